@@ -1,0 +1,40 @@
+fn piece(name: Name, inputs: List<Name> = [], rows: Amount = 1) -> DraftPiece {
+  DraftPiece { name, inputs, rows, row_memory: 4, work: 1, summary: 1 }
+}
+
+fn job_of(pieces: List<DraftPiece>, stations: List<Name> = ["ash", "elm"]) -> Job {
+  Job(Draft { workstations: stations.map(name => Workstation { name, memory: 10 }), pieces })
+}
+
+test "pieces are put in depth-first order, and linked both ways" {
+  job = job_of([
+    piece("c"),
+    piece("top", ["ab", "c"]),
+    piece("b"),
+    piece("ab", ["a", "b"]),
+    piece("a"),
+  ])
+  expect job.pieces.map(each => each.name).join(" ") == "a b ab c top"
+  expect job.pieces[job.root()].inputs == [PieceId(2), PieceId(3)]
+  expect job.pieces.filter_map(each => each.parent).map(id => Int(id)) == [2, 2, 4, 4]
+}
+
+test "anything but a single tree is refused" {
+  expect job_of([]) fails :no_pieces
+  expect job_of([piece("a"), piece("a")]) fails :repeated_name("a")
+  expect job_of([piece("a", ["x"])]) fails :unknown_input("x")
+  expect job_of([piece("a"), piece("b", ["a", "a"])]) fails :input_used_twice("a")
+  expect job_of([piece("a"), piece("b")]) fails :two_roots("a", "b")
+  expect job_of([piece("a", ["a"])]) fails :cycle("a")
+  expect job_of([piece("a", ["b"]), piece("b", ["a"]), piece("top")]) fails :cycle("a")
+}
+
+test "there have to be workstations, with different names" {
+  expect job_of([piece("a")], []) fails :no_workstations
+  expect job_of([piece("a")], ["ash", "ash"]) fails :repeated_name("ash")
+}
+
+test "a row can't be split between workstations" {
+  expect job_of([piece("a", rows: 4)]) succeeds
+  expect job_of([piece("a", rows: 5)]) fails :too_large("a")
+}
