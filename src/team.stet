@@ -1,0 +1,74 @@
+// Chooses the helpers for a calculation, and divides its rows among them.
+import ./job { Amount, StationId }
+
+pub type RowCount = Int where 0 <= it <= 1_000_000_000_000
+
+// How many of the calculation's rows a workstation is believed to have room for.
+pub data Offer { station: StationId, room: RowCount }
+
+// A helper's rows, from `first` up to but not including `end`.
+pub data Share { helper: StationId, first: RowCount, end: RowCount }
+
+pub fn Share.rows(self) -> Int { @end - @first }
+
+pub spec fn covers_once(shares: [Share], rows: Int) -> Bool {
+  every row: Int {
+    shares.count(share => share.first <= row < share.end) == if 0 <= row < rows { 1 } else { 0 }
+  }
+}
+
+// Shares the rows among the `wanted` roomiest workstations, or more if it takes more to hold them.
+pub fn choose(rows: Amount, offers: [Offer], wanted: Int) -> List<Share>? {
+  claim (result is none) == (offers.sum(offer => offer.room) < rows)
+  claim if result is some(shares) { covers_once(shares, rows) }
+  claim if result is some(shares) {
+    every share in shares {
+      any offer in offers {
+        offer.station == share.helper and 0 < share.rows() <= offer.room
+      }
+    }
+  }
+
+  roomiest = offers.sorted_by(offer => -offer.room)
+  var size = 0, room = 0
+  while size < roomiest.size and (size < wanted or room < rows) {
+    invariant room == roomiest[..size].sum(offer => offer.room)
+
+    room += roomiest[size].room
+    size += 1
+  }
+
+  if room < rows { return none }
+  split(rows, roomiest[..size], room).filter(share => share.first < share.end)
+}
+
+// Rounds the boundaries and not the sizes, so that no rows are left over.
+fn split(rows: Amount, offers: [Offer], total_room: Int) -> List<Share> {
+  proved require total_room == offers.sum(offer => offer.room) and rows <= total_room
+  claim covers_once(result, rows)
+  claim result.size == offers.size
+  claim every at, share in result { is_in_proportion(share, offers[at], rows, total_room) }
+
+  var shares = List<Share>(), room_so_far = 0, first: RowCount = 0
+  for at, offer in offers {
+    invariant room_so_far == offers[..at].sum(each => each.room)
+    invariant first * total_room <= rows * room_so_far < (first + 1) * total_room
+    invariant shares.size == at and covers_once(shares, first)
+    invariant every i, share in shares { is_in_proportion(share, offers[i], rows, total_room) }
+
+    room_so_far += offer.room
+    end = rows.mul_div(room_so_far, total_room, :floor) else panic("a fraction of an Int fits")
+    shares.push(Share { helper: offer.station, first, end })
+    first = end
+  }
+
+  shares
+}
+
+// The share fits the offer, and is less than a row away from `rows * offer.room / total_room`.
+spec fn is_in_proportion(share: Share, offer: Offer, rows: Int, total_room: Int) -> Bool {
+  size = share.end - share.first
+  share.helper == offer.station
+    and 0 <= size <= offer.room
+    and (size - 1) * total_room < rows * offer.room < (size + 1) * total_room
+}
