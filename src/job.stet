@@ -66,6 +66,10 @@ pub fn Piece.memory(self) -> Int { @rows * @row_memory }
 
 pub fn Job.root(self) -> PieceId { PieceId(@pieces.size - 1) }
 
+pub fn Job.station_ids(self) -> List<StationId> {
+  List.filled_by(@workstations.size, at => StationId(at))
+}
+
 pub fn Job.find_station(self, name: Str) -> StationId? {
   StationId(try @workstations.find_where(workstation => workstation.name == name))
 }
