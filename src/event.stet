@@ -1,0 +1,12 @@
+// What an observer is told about a run. No workstation's rules depend on these.
+import ./job { StationId }
+import ./protocol { Tick, Ticket }
+
+pub data Event { at: Tick, station: StationId, fact: Fact }
+
+pub type Fact =
+  // As a helper.
+  | reserved(Ticket, size: Int)
+  | refused(Ticket, size: Int, room: Int)
+  | lapsed(Ticket)
+  | computed(Ticket, since: Tick)

@@ -1,0 +1,29 @@
+// What every workstation knows from the start, and still knows after a crash.
+import ./job { Amount, Job }
+import ./plan { Plan, place }
+
+pub data Tuning {
+  report_every: Amount = 10,
+  max_delay: Amount = 5,
+  missed_reports: MissedReports = 16,
+  rows_per_helper: Amount = 100,
+}
+
+pub type MissedReports = Int where 5 <= it <= 1000
+
+// How long an owner waits for all its helpers to answer, which is enough to ask three times.
+pub fn Tuning.answer_time(self) -> Int { 2 * @report_every + 2 * @max_delay }
+
+// After this much silence a workstation is presumed to be down, and a reservation lapses.
+pub fn Tuning.silence(self) -> Int {
+  // A reservation outlasts the recruiting, even if the owner is a round late in giving up.
+  claim result > @answer_time() + @report_every
+
+  @missed_reports * @report_every + 2 * @max_delay
+}
+
+pub type Setup { pub readonly job: Job, pub readonly plan: Plan, pub readonly tuning: Tuning }
+
+pub fn Setup.new(take job: Job, tuning: Tuning = Tuning {}) -> Setup {
+  Setup { plan: place(job), job, tuning }
+}
