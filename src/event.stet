@@ -1,6 +1,7 @@
 // What an observer is told about a run. No workstation's rules depend on these.
 import ./job { StationId }
 import ./protocol { Tick, Ticket }
+import ./team { Share }
 
 pub data Event { at: Tick, station: StationId, fact: Fact }
 
@@ -10,3 +11,9 @@ pub type Fact =
   | refused(Ticket, size: Int, room: Int)
   | lapsed(Ticket)
   | computed(Ticket, since: Tick)
+  // As an owner.
+  | recruiting(Ticket, List<Share>)
+  | started(Ticket)
+  | abandoned(Ticket, Setback, culprit: StationId)
+
+pub type Setback = refused | unanswered | helper_lost

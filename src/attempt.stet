@@ -1,0 +1,123 @@
+// One attempt by an owner to get a piece calculated. It asks the whole team for memory, and then
+// either starts all the helpers or releases them all. It never holds on while it waits for room, so
+// two owners can't deadlock.
+import ./event { Setback }
+import ./job { PieceId, StationId }
+import ./protocol { Envelope, Reply, Ticket }
+import ./team { Share }
+import ./turn { Turn }
+
+pub type Attempt {
+  pub readonly ticket: Ticket,
+  shares: List<Share>,
+  work: Int,
+  granted: Set<StationId> = Set(),
+  done: Set<StationId> = Set(),
+}
+
+pub type Progress = under_way | finished | abandoned
+
+pub fn Attempt.open(
+  edit turn: Turn,
+  piece: PieceId,
+  take shares: List<Share>,
+  work: Int,
+) -> Attempt {
+  claim result.granted.is_empty() and result.done.is_empty()
+
+  attempt = Attempt { ticket: Ticket { owner: turn.me, piece, opened: turn.now }, shares, work }
+  turn.note(:recruiting(attempt.ticket, attempt.shares))
+  attempt.prompt(edit turn)
+  attempt
+}
+
+pub fn Attempt.hear(edit self, edit turn: Turn, helper: StationId, reply: Reply) -> Progress {
+  claim every id in @granted {
+    (old @granted).has(id) or (id == helper and reply == :granted)
+  }
+
+  claim if reply == :refused and not (old @done).has(helper) { result == :abandoned }
+  claim if result == :abandoned { @is_released(turn.outbox) }
+
+  if @done.has(helper) { return :under_way }
+  match reply {
+    :granted => if not @granted.has(helper) {
+      @granted.add(helper)
+      if @is_running() {
+        turn.note(:started(@ticket))
+        @prompt(edit turn)
+      }
+    }
+    :done => {
+      @done.add(helper)
+      turn.send(helper, :release(@ticket))
+    }
+    :refused => return @abandon(edit turn, :refused, helper)
+    :forgotten => return @abandon(edit turn, :helper_lost, helper)
+  }
+
+  if @shares.all(share => @done.has(share.helper)) { :finished } else { :under_way }
+}
+
+// Called once a round, to repeat what may have been lost, or else give up.
+pub fn Attempt.chase(self, edit turn: Turn, silent: Set<StationId>) -> Progress {
+  claim if not @is_running()
+      and old turn.now >= @ticket.opened + old turn.setup.tuning.answer_time() {
+    result == :abandoned
+  }
+
+  claim if result == :abandoned { @is_released(turn.outbox) }
+
+  is_overdue = turn.now >= @ticket.opened + turn.setup.tuning.answer_time()
+  if is_overdue and @shares.first_where(each => not @granted.has(each.helper)) is some(share) {
+    return @abandon(edit turn, :unanswered, share.helper)
+  }
+
+  lost = @shares.first_where(each => silent.has(each.helper) and not @done.has(each.helper))
+  if lost is some(share) { return @abandon(edit turn, :helper_lost, share.helper) }
+  @prompt(edit turn)
+  :under_way
+}
+
+fn Attempt.is_running(self) -> Bool { @shares.all(share => @granted.has(share.helper)) }
+
+// Sends each helper the request that it has yet to answer.
+fn Attempt.prompt(self, edit turn: Turn) {
+  claim before Turn.send(_, _, message) {
+    if message is :start(_, _) {
+      every share in @shares { @granted.has(share.helper) }
+    }
+  }
+
+  is_running = @is_running()
+  for share in @shares {
+    if not @granted.has(share.helper) {
+      turn.send(share.helper, :reserve(@ticket, share.rows()))
+    } else if is_running and not @done.has(share.helper) {
+      work = @work.mul_div(share.rows(), turn.piece(@ticket.piece).rows, :ceiling)
+      turn.send(share.helper, :start(@ticket, work else panic("a fraction of an Int fits")))
+    }
+  }
+}
+
+// Those who haven't answered are released too, since a grant may be on its way, or lost.
+fn Attempt.abandon(self, edit turn: Turn, setback: Setback, culprit: StationId) -> Progress {
+  claim result == :abandoned and @is_released(turn.outbox)
+
+  turn.note(:abandoned(@ticket, setback, culprit))
+  for at, share in @shares {
+    invariant every earlier in @shares[..at] { releases(turn.outbox, earlier.helper, @ticket) }
+
+    turn.send(share.helper, :release(@ticket))
+  }
+
+  :abandoned
+}
+
+spec fn Attempt.is_released(self, outbox: [Envelope]) -> Bool {
+  every share in @shares { releases(outbox, share.helper, @ticket) }
+}
+
+spec fn releases(outbox: [Envelope], helper: StationId, ticket: Ticket) -> Bool {
+  any sent in outbox { sent.to == helper and sent.message == :release(ticket) }
+}
