@@ -1,8 +1,5 @@
-import ./samples
+import ./samples { ash, birch, cedar }
 import ./setup { Setup }
-
-const birch = StationId(1)
-const cedar = StationId(2)
 
 // Describes what has been sent since the last call.
 fn sent(edit turn: Turn) -> Text {
@@ -19,7 +16,7 @@ fn sent(edit turn: Turn) -> Text {
 // Birch has granted its share of the root, and cedar has yet to answer.
 fn with_one_grant(scene: fn(edit Attempt, edit Turn)) {
   setup = Setup(samples.frame())
-  var turn = Turn { setup, me: StationId(0), now: 0 }
+  var turn = Turn { setup, me: ash, now: 0 }
   shares: List<Share> = [
     Share { helper: birch, first: 0, end: 300 },
     Share { helper: cedar, first: 300, end: 400 },

@@ -15,5 +15,8 @@ pub type Fact =
   | recruiting(Ticket, List<Share>)
   | started(Ticket)
   | abandoned(Ticket, Setback, culprit: StationId)
+  // About other workstations.
+  | lost_touch(StationId)
+  | back_in_touch(StationId)
 
 pub type Setback = refused | unanswered | helper_lost

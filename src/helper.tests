@@ -1,23 +1,17 @@
-import ./job { StationId }
 import ./protocol { Reply }
-import ./samples
+import ./samples { ash, birch }
 import ./setup { Setup }
-
-// Ash does 10 work in a tick, and each of the root's rows takes 7 memory.
-const ash = StationId(0)
-
-fn ticket(setup: Setup, opened: Tick) -> Ticket {
-  Ticket { owner: StationId(1), piece: setup.job.root(), opened }
-}
 
 fn replies(turn: Turn) -> List<Reply> {
   turn.outbox.filter_map(sent => if sent.message is :reply(_, reply) { reply } else { none })
 }
 
+// Ash does 10 work in a tick, and each of the root's rows takes 7 memory.
 fn with_helper(scene: fn(edit Helper, edit Turn, edit Memory, Ticket)) {
   setup = Setup(samples.frame())
   var helper = Helper(), turn = Turn { setup, me: ash, now: 0 }, memory = Memory(100)
-  scene(edit helper, edit turn, edit memory, ticket(setup, 0))
+  ticket = Ticket { owner: birch, piece: setup.job.root(), opened: 0 }
+  scene(edit helper, edit turn, edit memory, ticket)
 }
 
 test "a repeated request reserves once, and one that doesn't fit is refused" {

@@ -15,8 +15,14 @@ pub type Message =
   | release(Ticket)
   // From a helper to an owner.
   | reply(Ticket, Reply)
+  // From everyone to everyone, each round.
+  | report(MemoryReport)
 
 // `forgotten` answers a `start` whose reservation has lapsed, or was lost in a crash.
 pub type Reply = granted | refused | done | forgotten
+
+// A starved workstation has a piece that wouldn't fit even if every reservation ended, and so asks
+// everyone to spill their summaries.
+pub data MemoryReport { sent: Tick, room: Int, reserved: Int = 0, is_starved: Bool = false }
 
 pub data Envelope { from: StationId, to: StationId, message: Message }

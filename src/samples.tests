@@ -1,8 +1,12 @@
 // Jobs that several modules' tests use.
 import random
-import ./job { Amount, Draft, DraftPiece, Job, Name, Workstation }
+import ./job { Draft, DraftPiece, Job, StationId, Workstation }
 
 pub const frame_json: Str = embed "../examples/frame.json"
+
+pub const ash = StationId(0)
+pub const birch = StationId(1)
+pub const cedar = StationId(2)
 
 pub fn frame() -> Job { Job.parse(frame_json) }
 

@@ -1,0 +1,57 @@
+// What one workstation believes about the others. It all comes from their reports, so it's always
+// a little out of date, and two workstations may disagree.
+import ./job { PieceId, StationId }
+import ./protocol { MemoryReport, Tick }
+import ./turn { Turn }
+
+data Peer { report: MemoryReport, heard: Tick }
+
+pub type Peers { all: SideTable<StationId, Peer>, pub readonly silent: Set<StationId> = Set() }
+
+// Until it hears otherwise, a workstation assumes that everyone is up and empty.
+pub fn Peers.new(turn: Turn) -> Peers {
+  all = SideTable<StationId, Peer>.filled_by(turn.setup.job.workstations, workstation => {
+    Peer { report: MemoryReport { sent: 0, room: workstation.memory }, heard: turn.now }
+  })
+
+  Peers { all }
+}
+
+pub fn Peers.hear(edit self, now: Tick, from: StationId, report: MemoryReport) {
+  edit peer = @all[from]
+  peer.heard = now
+  if report.sent >= peer.report.sent { peer.report = report }
+}
+
+// Decides who is presumed to be down, and returns whether that has changed.
+pub fn Peers.review(edit self, edit turn: Turn) -> Bool {
+  var has_changed = false
+  for id in turn.setup.job.station_ids() {
+    is_silent = id != turn.me and turn.now - @all[id].heard > turn.setup.tuning.silence()
+    if is_silent == @silent.has(id) { continue }
+    has_changed = true
+    if is_silent {
+      @silent.add(id)
+      turn.note(:lost_touch(id))
+    } else {
+      @silent.swap_remove(id)
+      turn.note(:back_in_touch(id))
+    }
+  }
+
+  has_changed
+}
+
+pub fn Peers.in_touch(self, turn: Turn) -> List<StationId> {
+  turn.setup.job.station_ids().filter(id => not @silent.has(id))
+}
+
+pub fn Peers.report(self, id: StationId) -> MemoryReport { @all[id].report }
+
+// A silent workstation's pieces pass to the next one in the job's list. If it was only cut off, two
+// workstations solve the same piece, which wastes time but gives the same summary.
+pub fn Peers.owner(self, turn: Turn, piece: PieceId) -> StationId {
+  var owner = turn.setup.plan[piece].owner
+  while @silent.has(owner) { owner = StationId((Int(owner) + 1) % @all.items.size) }
+  owner
+}
