@@ -1,5 +1,5 @@
 // What an observer is told about a run. No workstation's rules depend on these.
-import ./job { StationId }
+import ./job { PieceId, StationId }
 import ./protocol { Tick, Ticket }
 import ./team { Share }
 
@@ -12,6 +12,9 @@ pub type Fact =
   | lapsed(Ticket)
   | computed(Ticket, since: Tick)
   // As an owner.
+  | took_on(PieceId)
+  | dropped(PieceId)
+  | ready(PieceId)
   | recruiting(Ticket, List<Share>)
   | started(Ticket)
   | abandoned(Ticket, Setback, culprit: StationId)

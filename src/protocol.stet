@@ -17,6 +17,9 @@ pub type Message =
   | reply(Ticket, Reply)
   // From everyone to everyone, each round.
   | report(MemoryReport)
+  // Between the owner of a piece and the owner of one of its inputs.
+  | want(PieceId)
+  | summary(PieceId)
 
 // `forgotten` answers a `start` whose reservation has lapsed, or was lost in a crash.
 pub type Reply = granted | refused | done | forgotten
