@@ -74,6 +74,8 @@ pub fn Agenda.save(edit self, edit turn: Turn, piece: PieceId) {
   if count == 0 { @make_ready(edit turn, parent) }
 }
 
+pub fn Agenda.has(self, piece: PieceId) -> Bool { @missing.has(piece) }
+
 // Whether the summary is an input of a piece that has been taken on.
 pub fn Agenda.has_use_for(self, turn: Turn, summary: PieceId) -> Bool {
   turn.piece(summary).parent is some(parent) and @missing.has(parent)

@@ -79,6 +79,20 @@ pub fn Attempt.chase(self, edit turn: Turn, silent: Set<StationId>) -> Progress 
   :under_way
 }
 
+// Those who haven't answered are released too, since a grant may be on its way, or lost.
+pub fn Attempt.abandon(self, edit turn: Turn, setback: Setback, culprit: StationId) -> Progress {
+  claim result == :abandoned and @is_released(turn.outbox)
+
+  turn.note(:abandoned(@ticket, setback, culprit))
+  for at, share in @shares {
+    invariant every earlier in @shares[..at] { releases(turn.outbox, earlier.helper, @ticket) }
+
+    turn.send(share.helper, :release(@ticket))
+  }
+
+  :abandoned
+}
+
 fn Attempt.is_running(self) -> Bool { @shares.all(share => @granted.has(share.helper)) }
 
 // Sends each helper the request that it has yet to answer.
@@ -98,20 +112,6 @@ fn Attempt.prompt(self, edit turn: Turn) {
       turn.send(share.helper, :start(@ticket, work else panic("a fraction of an Int fits")))
     }
   }
-}
-
-// Those who haven't answered are released too, since a grant may be on its way, or lost.
-fn Attempt.abandon(self, edit turn: Turn, setback: Setback, culprit: StationId) -> Progress {
-  claim result == :abandoned and @is_released(turn.outbox)
-
-  turn.note(:abandoned(@ticket, setback, culprit))
-  for at, share in @shares {
-    invariant every earlier in @shares[..at] { releases(turn.outbox, earlier.helper, @ticket) }
-
-    turn.send(share.helper, :release(@ticket))
-  }
-
-  :abandoned
 }
 
 spec fn Attempt.is_released(self, outbox: [Envelope]) -> Bool {

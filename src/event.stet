@@ -15,11 +15,13 @@ pub type Fact =
   | took_on(PieceId)
   | dropped(PieceId)
   | ready(PieceId)
+  | short_of_room(PieceId)
   | recruiting(Ticket, List<Share>)
   | started(Ticket)
   | abandoned(Ticket, Setback, culprit: StationId)
+  | solved(Ticket, last_helper: StationId)
   // About other workstations.
   | lost_touch(StationId)
   | back_in_touch(StationId)
 
-pub type Setback = refused | unanswered | helper_lost
+pub type Setback = refused | unanswered | helper_lost | unneeded

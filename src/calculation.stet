@@ -1,0 +1,104 @@
+// The rules for an owner with a ready piece. It waits for room, recruits a team, and backs off and
+// tries again until an attempt succeeds.
+import random
+import ./attempt { Attempt }
+import ./job { PieceId, StationId }
+import ./memory { Memory }
+import ./peers { Peers }
+import ./protocol { Reply, Tick, Ticket }
+import ./team { Offer }
+import ./turn { Turn }
+
+// Only an Attempt has reservations, so an owner that's waiting has none.
+type Stage = paused(until: Tick) | short_of_room(is_starved: Bool) | trying(Attempt)
+
+pub type Calculation {
+  pub readonly piece: PieceId,
+  pub readonly is_shared: Bool,
+  stage: Stage,
+  setbacks: Int = 0,
+}
+
+pub fn Calculation.new(turn: Turn, id: PieceId, on_disk: Set<PieceId>) -> Calculation {
+  require turn.piece(id).inputs.all(input => on_disk.has(input))
+
+  piece = turn.piece(id)
+  is_big_joint = turn.setup.plan[id].is_joint and piece.rows > turn.setup.tuning.rows_per_helper
+  is_too_large = piece.memory() > turn.setup.job.workstations[turn.me].memory
+  Calculation { piece: id, is_shared: is_big_joint or is_too_large, stage: :paused(turn.now) }
+}
+
+pub fn Calculation.is_starved(self) -> Bool { @stage is :short_of_room(true) }
+
+pub fn Calculation.is_under_way(self) -> Bool { @stage is :trying(_) }
+
+pub fn Calculation.paused_until(self) -> Tick? {
+  if @stage is :paused(until) { until } else { none }
+}
+
+// Opens an attempt, if it's time for one and the reports show enough room.
+pub fn Calculation.advance(edit self, edit turn: Turn, peers: Peers, memory: Memory) {
+  if @is_under_way() or (@stage is :paused(until) and turn.now < until) { return }
+  piece = turn.setup.job.pieces[@piece]
+  candidates: List<StationId> = if @is_shared { peers.in_touch(turn) } else { [turn.me] }
+  offers =
+    candidates.map(id => Offer { station: id, room: peers.report(id).room / piece.row_memory })
+  wanted = piece.rows.ceil_div(turn.setup.tuning.rows_per_helper)
+  if team.choose(piece.rows, offers, wanted) is some(shares) {
+    work = piece.work + reading_back(turn, @piece, memory)
+    @stage = :trying(Attempt.open(edit turn, @piece, shares, work))
+    return
+  }
+
+  if @stage is not :short_of_room(_) { turn.note(:short_of_room(@piece)) }
+  rows_in_prospect = candidates.sum(id => {
+    report = peers.report(id)
+    (report.room + report.reserved) / piece.row_memory
+  })
+
+  @stage = :short_of_room(rows_in_prospect < piece.rows)
+}
+
+// Returns whether that has solved the piece.
+pub fn Calculation.hear(
+  edit self,
+  edit turn: Turn,
+  edit rng: random.Rng,
+  ticket: Ticket,
+  helper: StationId,
+  reply: Reply,
+) -> Bool {
+  if edit @stage is :trying(attempt) and attempt.ticket == ticket {
+    match attempt.hear(edit turn, helper, reply) {
+      :under_way => {}
+      :finished => return true
+      :abandoned => @back_off(turn, edit rng)
+    }
+  }
+
+  false
+}
+
+pub fn Calculation.chase(edit self, edit turn: Turn, edit rng: random.Rng, peers: Peers) {
+  if @stage is :trying(attempt) and attempt.chase(edit turn, peers.silent) == :abandoned {
+    @back_off(turn, edit rng)
+  }
+}
+
+pub fn Calculation.cancel(take self, edit turn: Turn) {
+  if @stage is :trying(attempt) { _ = attempt.abandon(edit turn, :unneeded, turn.me) }
+}
+
+// Owners that refuse each other would do so forever if they retried in step. The pause is random,
+// and its range grows until there's time for every workstation to have a try of its own.
+fn Calculation.back_off(edit self, turn: Turn, edit rng: random.Rng) {
+  @setbacks += 1
+  tries = min(@setbacks, turn.setup.job.workstations.size)
+  @stage = :paused(turn.now + rng.between(1, tries * turn.setup.tuning.answer_time()))
+}
+
+// An input that's only on disk costs one unit of work for each unit of its size.
+fn reading_back(turn: Turn, piece: PieceId, memory: Memory) -> Int {
+  spilled = turn.piece(piece).inputs.filter(input => not memory.summaries.has(input))
+  spilled.sum(input => turn.piece(input).summary)
+}

@@ -1,0 +1,39 @@
+import ./protocol { MemoryReport }
+import ./samples { ash, birch }
+import ./setup { Setup }
+
+// Birch has the root ready, whose 400 rows only fit if ash takes some.
+fn with_root(scene: fn(edit Calculation, edit Turn, edit Peers)) {
+  setup = Setup(samples.frame())
+  root = setup.job.root()
+  var turn = Turn { setup, me: birch, now: 0 }, peers = Peers(turn)
+  var calculation = Calculation(turn, root, Set.of(turn.piece(root).inputs))
+  scene(edit calculation, edit turn, edit peers)
+}
+
+test "nobody is asked while the reports show too little room" {
+  with_root((calculation, turn, peers) => {
+    reserved = each(0, 1200)
+    peers.hear(0, ash, MemoryReport { sent: 0, room: 0, reserved })
+    calculation.advance(edit turn, peers, Memory(900))
+    expect turn.outbox.is_empty()
+    expect calculation.is_starved() == (reserved == 0)
+  })
+}
+
+test "a refusal leads to a pause and a new attempt, which old replies don't disturb" (seed: u8) {
+  with_root((calculation, turn, peers) => {
+    var rng = random.new(seed)
+    ticket = Ticket { owner: birch, piece: calculation.piece, opened: 0 }
+    calculation.advance(edit turn, peers, Memory(900))
+    expect not calculation.hear(edit turn, edit rng, ticket, ash, :refused)
+    until = calculation.paused_until() else panic("it should be paused")
+
+    for now in [until - 1, until] {
+      turn.now = now
+      calculation.advance(edit turn, peers, Memory(900))
+      expect not calculation.hear(edit turn, edit rng, ticket, ash, :refused)
+      expect calculation.is_under_way() == (now == until)
+    }
+  })
+}
