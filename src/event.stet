@@ -20,6 +20,8 @@ pub type Fact =
   | started(Ticket)
   | abandoned(Ticket, Setback, culprit: StationId)
   | solved(Ticket, last_helper: StationId)
+  | received(PieceId, from: StationId)
+  | spilled(PieceId)
   // About other workstations.
   | lost_touch(StationId)
   | back_in_touch(StationId)

@@ -1,0 +1,166 @@
+// A workstation, which is both an owner and a helper. It acts when a message comes or its alarm
+// rings, and learns about the others only from their messages.
+import random
+import ./agenda { Agenda }
+import ./calculation { Calculation }
+import ./helper { Helper }
+import ./job { PieceId, StationId }
+import ./memory { Memory }
+import ./peers { Peers }
+import ./protocol { MemoryReport, Message, Reply, Tick, Ticket }
+import ./turn { Turn }
+
+pub type Station {
+  pub readonly memory: Memory,
+  pub readonly agenda: Agenda,
+  peers: Peers,
+  helper: Helper = Helper(),
+  // At most one joint and one piece of a subtree, so that a joint's wait doesn't stop other work.
+  calculations: List<Calculation> = [],
+  next_round: Tick,
+  rng: random.Rng,
+}
+
+// Starts a workstation. After a crash, the summaries on its disk are all that it has.
+pub fn Station.new(edit turn: Turn, take on_disk: Set<PieceId>, seed: u64) -> Station {
+  peers = Peers(turn)
+  agenda = Agenda(edit turn, peers, on_disk)
+  memory = Memory(turn.setup.job.workstations[turn.me].memory)
+  Station { memory, agenda, peers, next_round: turn.now, rng: random.new(seed) }
+}
+
+pub fn Station.receive(edit self, edit turn: Turn, from: StationId, message: Message) {
+  @handle(edit turn, from, message)
+
+  // Reports are most of the traffic, so they're acted on together, in the next round.
+  if message is not :report(_) { @settle(edit turn) }
+}
+
+// When `wake` next has to be called.
+pub fn Station.alarm(self) -> Tick {
+  var alarm = @next_round
+  if @helper.busy_until() is some(end) { alarm = min(alarm, end) }
+  for calculation in @calculations {
+    if calculation.paused_until() is some(end) { alarm = min(alarm, end) }
+  }
+
+  alarm
+}
+
+pub fn Station.wake(edit self, edit turn: Turn) {
+  @helper.finish_if_due(edit turn)
+  @settle(edit turn)
+  if turn.now >= @next_round { @do_round(edit turn) }
+}
+
+fn Station.do_round(edit self, edit turn: Turn) {
+  @next_round = turn.now + turn.setup.tuning.report_every
+  @helper.expire(edit turn, edit @memory)
+  if @peers.review(edit turn) {
+    @agenda.rebuild(edit turn, @peers)
+    for piece in @memory.summaries.keys() {
+      if not @agenda.has_use_for(turn, piece) { @memory.drop_summary(piece) }
+    }
+  } else {
+    @agenda.remind(edit turn, @peers)
+  }
+
+  for edit calculation in @calculations { calculation.chase(edit turn, edit @rng, @peers) }
+  if @is_anyone_starved(turn) { @spill(edit turn) }
+  @settle(edit turn)
+
+  report = @report(turn.now)
+  for id in turn.setup.job.station_ids() {
+    if id != turn.me { turn.send(id, :report(report)) }
+  }
+}
+
+fn Station.handle(edit self, edit turn: Turn, from: StationId, message: Message) {
+  match message {
+    :reserve(ticket, rows) => @helper.reserve(edit turn, edit @memory, ticket, rows)
+    :start(ticket, work) => @helper.start(edit turn, ticket, work)
+    :release(ticket) => @helper.release(turn, edit @memory, ticket)
+    :reply(ticket, reply) => @hear(edit turn, ticket, from, reply)
+    :report(report) => @peers.hear(turn.now, from, report)
+    :want(piece) => @agenda.answer(edit turn, @peers, from, piece)
+    :summary(piece) => if not @agenda.on_disk.has(piece) {
+      turn.note(:received(piece, from))
+      @save(edit turn, piece)
+    }
+  }
+}
+
+fn Station.hear(edit self, edit turn: Turn, ticket: Ticket, helper: StationId, reply: Reply) {
+  at = @calculations.find_where(calculation => calculation.piece == ticket.piece) else return
+  is_solved = @calculations[at].hear(edit turn, edit @rng, ticket, helper, reply)
+  if not is_solved { return }
+  @calculations.remove(at)
+  turn.note(:solved(ticket, helper))
+
+  // The owner's own rows go first, so that the summary can have their room.
+  @helper.release(turn, edit @memory, ticket)
+  @save(edit turn, ticket.piece)
+}
+
+// A summary always goes to disk, and stays in memory too if it will be used here.
+fn Station.save(edit self, edit turn: Turn, piece: PieceId) {
+  for input in turn.piece(piece).inputs { @memory.drop_summary(input) }
+  if @agenda.has_use_for(turn, piece)
+      and not @memory.keep_summary(piece, turn.piece(piece).summary) {
+    turn.note(:spilled(piece))
+  }
+
+  @agenda.save(edit turn, piece)
+}
+
+// Does all that can be done without waiting. A joint gets the first chance at any room.
+fn Station.settle(edit self, edit turn: Turn) {
+  while @calculations.find_where(each => not @agenda.has(each.piece)) is some(at) {
+    @calculations.remove(at).cancel(edit turn)
+  }
+
+  @read_own_mail(edit turn)
+  for is_joint in [true, false] {
+    at = @find_or_begin(turn, is_joint) else continue
+    @peers.hear(turn.now, turn.me, @report(turn.now))
+    @calculations[at].advance(edit turn, @peers, @memory)
+    @read_own_mail(edit turn)
+  }
+}
+
+// An owner recruits itself as it does anyone else, but those messages don't cross the network.
+fn Station.read_own_mail(edit self, edit turn: Turn) {
+  while turn.outbox.find_where(envelope => envelope.to == turn.me) is some(at) {
+    envelope = turn.outbox.remove(at)
+    @handle(edit turn, envelope.from, envelope.message)
+  }
+}
+
+// Returns the position of the calculation of that kind, or none if there's nothing to calculate.
+fn Station.find_or_begin(edit self, turn: Turn, is_joint: Bool) -> Int? {
+  found = @calculations.find_where(each => turn.setup.plan[each.piece].is_joint == is_joint)
+  if found is some(at) { return at }
+  piece = try @agenda.first_ready(is_joint)
+  @calculations.push(Calculation(turn, piece, @agenda.on_disk))
+  @calculations.size - 1
+}
+
+fn Station.report(self, now: Tick) -> MemoryReport {
+  is_starved = @calculations.any(each => each.is_shared and each.is_starved())
+  MemoryReport { sent: now, room: @memory.room(), reserved: @memory.reserved, is_starved }
+}
+
+fn Station.is_anyone_starved(self, turn: Turn) -> Bool {
+  @calculations.any(each => each.is_starved())
+    or @peers.in_touch(turn).any(id => id != turn.me and @peers.report(id).is_starved)
+}
+
+// Frees every summary that no attempt is using.
+fn Station.spill(edit self, edit turn: Turn) {
+  for piece in @memory.summaries.keys() {
+    parent = turn.piece(piece).parent
+    if @calculations.any(each => each.piece == parent and each.is_under_way()) { continue }
+    @memory.drop_summary(piece)
+    turn.note(:spilled(piece))
+  }
+}

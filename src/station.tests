@@ -1,0 +1,27 @@
+import ./job { Amount, Draft, DraftPiece, Job, Workstation }
+import ./setup { Setup }
+
+// Runs a lone workstation on two leaves and a root, and returns when it finished, and its peak.
+fn solve_alone(memory: Amount) -> (Tick, Int) {
+  leaf = DraftPiece { name: "a", rows: 10, row_memory: 4, work: 7, summary: 15 }
+  root = DraftPiece { ..leaf, name: "top", inputs: ["a", "b"], rows: 20 }
+  pieces: List<DraftPiece> = [leaf, DraftPiece { ..leaf, name: "b" }, root]
+  setup = Setup(Job(Draft { workstations: [Workstation { name: "ash", memory }], pieces }))
+  var turn = Turn { setup, me: StationId(0), now: 0 }
+  var station = Station(edit turn, Set(), 1)
+  while not station.agenda.on_disk.has(setup.job.root()) {
+    turn.now = station.alarm()
+    station.wake(edit turn)
+  }
+
+  expect turn.outbox.is_empty() and station.memory.room() == memory
+  (turn.now, station.memory.peak)
+}
+
+test "the peak counts the summaries that wait beside a calculation" {
+  expect solve_alone(110) == (21, 80 + 15 + 15)
+}
+
+test "summaries in the way are spilled in the next round, and take time to read back" {
+  expect solve_alone(109) == (20 + 7 + 15 + 15, 80)
+}
