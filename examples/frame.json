@@ -2,7 +2,7 @@
   "workstations": [
     {"name": "ash", "memory": 1200, "speed": 10},
     {"name": "birch", "memory": 900, "speed": 10},
-    {"name": "cedar", "memory": 700, "speed": 8},
+    {"name": "cedar", "memory": 800, "speed": 8},
     {"name": "elm", "memory": 600, "speed": 8}
   ],
   "pieces": [

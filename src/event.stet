@@ -1,6 +1,6 @@
 // What an observer is told about a run. No workstation's rules depend on these.
 import ./job { PieceId, StationId }
-import ./protocol { Tick, Ticket }
+import ./protocol { Message, Tick, Ticket }
 import ./team { Share }
 
 pub data Event { at: Tick, station: StationId, fact: Fact }
@@ -25,5 +25,9 @@ pub type Fact =
   // About other workstations.
   | lost_touch(StationId)
   | back_in_touch(StationId)
+  // From the simulation.
+  | crashed
+  | restarted
+  | message_lost(Message, to: StationId)
 
 pub type Setback = refused | unanswered | helper_lost | unneeded

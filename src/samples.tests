@@ -7,6 +7,7 @@ pub const frame_json: Str = embed "../examples/frame.json"
 pub const ash = StationId(0)
 pub const birch = StationId(1)
 pub const cedar = StationId(2)
+pub const elm = StationId(3)
 
 pub fn frame() -> Job { Job.parse(frame_json) }
 

@@ -1,0 +1,166 @@
+// Runs the workstations on a simulated network and clock. The same seed gives the same run.
+import random
+import ./event { Event }
+import ./job { Amount, PieceId, StationId }
+import ./network { Network, Percent }
+import ./protocol { Tick }
+import ./setup { Setup }
+import ./station { Station }
+import ./turn { Turn }
+
+// With no downtime, the workstation never comes back.
+pub data Crash { station: StationId, at: Size, downtime: Amount? }
+pub data Faults { seed: Int = 1, loss: Percent = 0, crashes: List<Crash> = [] }
+
+pub type Ending = solved(by: StationId) | stalled
+
+// `outages` counts the crashes that it's in, since they may overlap. While it's down, `station` is
+// only kept for its disk and its peak.
+pub data Machine { station: Station, outages: Int = 0, earlier_peak: Int = 0 }
+
+pub fn Machine.is_up(self) -> Bool { @outages == 0 }
+
+pub fn Machine.peak(self) -> Int { max(@earlier_peak, @station.memory.peak) }
+
+fn Machine.alarm(self) -> Tick? {
+  if @is_up() { @station.alarm() } else { none }
+}
+
+fn Machine.is_due(self, now: Tick) -> Bool { @alarm() is some(alarm) and alarm <= now }
+
+data Switch { at: Tick, is_on: Bool, station: StationId }
+
+pub type Simulation {
+  pub readonly setup: read Setup,
+  pub readonly machines: SideTable<StationId, Machine> = SideTable(),
+  pub readonly network: Network,
+  pub readonly now: Tick = 0,
+  pub readonly ending: Ending? = none,
+  // The next one is last.
+  switches: List<Switch>,
+  rng: random.Rng,
+  events: List<Event> = [],
+  last_progress: Tick = 0,
+  patience: Int,
+}
+
+pub fn Simulation.new(setup: Setup, faults: Faults) -> Simulation {
+  var rng = random.new(faults.seed)
+  network = Network(faults.loss, setup.tuning.max_delay, rng.next())
+  switches = schedule(faults.crashes)
+  var simulation = Simulation { setup, network, switches, rng, patience: patience(setup) }
+  for id in setup.job.station_ids() {
+    station = simulation.boot(id, Set())
+    simulation.machines.push(Machine { station })
+  }
+
+  simulation
+}
+
+pub fn Simulation.run(edit self, observe: fn(Event)) -> Ending {
+  loop {
+    for event in @step() { observe(event) }
+    if @ending is some(ending) { return ending }
+  }
+}
+
+// Lets one thing happen, or else moves the clock on to when something will.
+pub fn Simulation.step(edit self) -> List<Event> {
+  if @switches.last() is some(switch) and switch.at <= @now {
+    @switches.pop()
+    if switch.is_on { @restart(switch.station) } else { @crash(switch.station) }
+  } else if @network.deliver(@now) is some(envelope) {
+    @act(
+      envelope.to,
+      (station, turn) => station.receive(edit turn, envelope.from, envelope.message),
+    )
+  } else if @machines.items.find_where(machine => machine.is_due(@now)) is some(at) {
+    @act(StationId(at), (station, turn) => station.wake(edit turn))
+  } else {
+    @move_clock()
+  }
+
+  replace(edit @events, [])
+}
+
+// A crash comes before a restart in the same tick, so the workstation stays down.
+fn schedule(crashes: [Crash]) -> List<Switch> {
+  var switches = List<Switch>()
+  for Crash { station, at, downtime } in crashes {
+    switches.push(Switch { at, is_on: false, station })
+    if downtime is some(ticks) {
+      switches.push(Switch { at: at + ticks, is_on: true, station })
+    }
+  }
+
+  switches.sorted_by(switch => (switch.at, switch.is_on)).reversed()
+}
+
+// How long a run may go without progress: long enough for the slowest workstation to do the whole
+// job from disk, and for a hundred timeouts.
+fn patience(setup: Setup) -> Int {
+  slowest = setup.job.workstations.min_by(each => each.speed) else panic("a job has workstations")
+  work = setup.job.pieces.sum(piece => piece.work + piece.summary)
+  work.ceil_div(slowest.speed) + 100 * setup.tuning.silence()
+}
+
+fn Simulation.move_clock(edit self) {
+  var times = @machines.items.filter_map(machine => machine.alarm())
+  if @network.next_arrival() is some(arrival) { times.push(arrival) }
+  if @switches.last() is some(switch) { times.push(switch.at) }
+  if times.min() is some(next) { @now = next }
+
+  is_stuck = times.is_empty() or @now - @last_progress > @patience
+  if is_stuck and @ending is none and not @switches.any(switch => switch.is_on) {
+    @ending = :stalled
+  }
+}
+
+fn Simulation.crash(edit self, id: StationId) {
+  if @machines[id].is_up() {
+    @events.push(Event { at: @now, station: id, fact: :crashed })
+  }
+
+  @machines[id].outages += 1
+}
+
+fn Simulation.restart(edit self, id: StationId) {
+  @machines[id].outages -= 1
+  if not @machines[id].is_up() { return }
+  @events.push(Event { at: @now, station: id, fact: :restarted })
+  station = @boot(id, @machines[id].station.agenda.on_disk)
+  @machines[id] = Machine { station, earlier_peak: @machines[id].peak() }
+  @last_progress = @now
+}
+
+fn Simulation.boot(edit self, id: StationId, take on_disk: Set<PieceId>) -> Station {
+  var turn = Turn { setup: @setup, me: id, now: @now }
+  station = Station(edit turn, on_disk, @rng.next())
+  @carry_out(turn)
+  station
+}
+
+fn Simulation.act(edit self, id: StationId, action: fn(edit Station, edit Turn)) {
+  if not @machines[id].is_up() { return }
+  var turn = Turn { setup: @setup, me: id, now: @now }
+  action(edit @machines[id].station, edit turn)
+  @carry_out(turn)
+}
+
+fn Simulation.carry_out(edit self, turn: Turn) {
+  for event in turn.events {
+    @events.push(event)
+    :solved(ticket, _) = event.fact else continue
+    @last_progress = @now
+    if ticket.piece == @setup.job.root() and @ending is none { @ending = :solved(turn.me) }
+  }
+
+  for envelope in turn.outbox {
+    if @network.send(@now, envelope) { continue }
+    @events.push(Event {
+      at: @now,
+      station: turn.me,
+      fact: :message_lost(envelope.message, envelope.to),
+    })
+  }
+}

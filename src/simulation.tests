@@ -1,0 +1,51 @@
+import ./samples { ash, birch, cedar }
+
+// Runs the frame, whose root belongs to birch, and can spare elm's memory but not ash's.
+fn run_frame(faults: Faults) -> (Ending, List<Event>) {
+  setup = Setup(samples.frame())
+  var simulation = Simulation(setup, faults), events = List<Event>()
+  ending = simulation.run(event => events.push(event))
+  (ending, events)
+}
+
+fn crash(station: StationId, at: Size, downtime: Amount? = none) -> Crash {
+  Crash { station, at, downtime }
+}
+
+fn count_solved(events: [Event]) -> Int { events.count(event => event.fact is :solved(_, _)) }
+
+test "each piece is solved once, even if messages are lost" {
+  (ending, events) = run_frame(Faults { loss: each(0, 20) })
+  expect ending == :solved(birch) and count_solved(events) == 15
+}
+
+test "the seed decides the run" {
+  expect run_frame(Faults { seed: 7, loss: 20 }) == run_frame(Faults { seed: 7, loss: 20 })
+  expect run_frame(Faults { seed: 7, loss: 20 }) != run_frame(Faults { seed: 8, loss: 20 })
+}
+
+test "a short crash loses no piece that was solved" {
+  (ending, events) =
+    run_frame(Faults { crashes: [crash(each(ash, birch, cedar), each(0, 100, 200, 300), 20)] })
+  expect ending == :solved(birch) and count_solved(events) == 15
+}
+
+test "the next workstation takes over from one that never comes back" {
+  (ending, events) = run_frame(Faults { crashes: [crash(samples.elm, 50)] })
+  expect ending == :solved(birch)
+  expect count_solved(events.filter(event => event.station == ash)) == 4 + 3
+}
+
+test "a run stalls if the memory that it needs is gone for good, but not if it will be back" {
+  expect run_frame(Faults { crashes: [crash(ash, 50)] }).0 == :stalled
+  expect run_frame(Faults { crashes: [crash(ash, 50, 25_000)] }).0 == :solved(birch)
+  expect run_frame(Faults { crashes: List.filled_by(4, at => crash(StationId(at), 9)) }).0
+    == :stalled
+}
+
+test "crashes that overlap or touch are one outage" {
+  (_, events) =
+    run_frame(Faults { crashes: [crash(ash, 30, 10), crash(ash, 10, 20), crash(ash, 15, 5)] })
+  expect events.filter(event => event.fact is :crashed | :restarted).map(event => event.at)
+    == [10, 40]
+}
