@@ -1,6 +1,8 @@
 // Jobs that several modules' tests use.
 import random
-import ./job { Draft, DraftPiece, Job, StationId, Workstation }
+import ./job { Amount, Draft, DraftPiece, Job, StationId, Workstation }
+import ./setup { Setup, Tuning }
+import ./simulation { Crash, Faults }
 
 pub const frame_json: Str = embed "../examples/frame.json"
 
@@ -11,10 +13,10 @@ pub const elm = StationId(3)
 
 pub fn frame() -> Job { Job.parse(frame_json) }
 
-// A tree of any shape on uneven workstations. Some pieces need all the memory that the first
-// `survivors` have between them, and some summaries are too large for any one of them.
+// A tree of any shape on uneven workstations. Some pieces need all the memory that the
+// `survivors` from w0 up have, and some summaries are too large for any one of them.
 pub fn random_job(edit rng: random.Rng, stations: Size, survivors: Size) -> Job {
-  workstations = List.filled_by(stations, at => {
+  var workstations = List.filled_by(stations, at => {
     Workstation { name: "w{at}", memory: rng.between(10, 200), speed: rng.between(1, 4) }
   })
 
@@ -33,5 +35,30 @@ pub fn random_job(edit rng: random.Rng, stations: Size, survivors: Size) -> Job 
     pieces.push(DraftPiece { name: "p{at}", rows, row_memory, work, summary })
   }
 
+  rng.shuffle(edit workstations)
   Job(Draft { workstations, pieces })
+}
+
+// A run that ought to finish: anyone may crash, but the survivors always come back.
+pub fn random_run(edit rng: random.Rng) -> (Setup, Faults) {
+  stations = rng.between(1, 6)
+  survivors = rng.between(1, stations)
+  job = random_job(edit rng, stations, survivors)
+  var crashes = List<Crash>()
+  for _ in 0..rng.below(6) {
+    number = rng.below(stations)
+    station = job.find_station("w{number}") else panic("random_job names them so")
+    longest = if rng.chance(0.5) { 5 } else { 500 }
+    downtime: Amount? = if number < survivors { rng.between(1, longest) } else { none }
+    crashes.push(Crash { station, at: rng.below(600), downtime })
+  }
+
+  tuning = Tuning {
+    report_every: rng.between(2, 20),
+    max_delay: rng.between(1, 20),
+    missed_reports: rng.between(5, 16),
+    rows_per_helper: rng.between(1, 40),
+  }
+
+  (Setup(job, tuning), Faults { seed: rng.below(1_000_000), loss: 10 * rng.below(5), crashes })
 }

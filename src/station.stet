@@ -47,24 +47,17 @@ pub fn Station.alarm(self) -> Tick {
   alarm
 }
 
+// A round gets a turn of its own, so the alarm may ring twice in one tick.
 pub fn Station.wake(edit self, edit turn: Turn) {
+  if turn.now >= @next_round and @helper.busy_until() != turn.now { return @do_round(edit turn) }
   @helper.finish_if_due(edit turn)
   @settle(edit turn)
-  if turn.now >= @next_round { @do_round(edit turn) }
 }
 
 fn Station.do_round(edit self, edit turn: Turn) {
   @next_round = turn.now + turn.setup.tuning.report_every
   @helper.expire(edit turn, edit @memory)
-  if @peers.review(edit turn) {
-    @agenda.rebuild(edit turn, @peers)
-    for piece in @memory.summaries.keys() {
-      if not @agenda.has_use_for(turn, piece) { @memory.drop_summary(piece) }
-    }
-  } else {
-    @agenda.remind(edit turn, @peers)
-  }
-
+  if @peers.review(edit turn) { @replan(edit turn) } else { @agenda.remind(edit turn, @peers) }
   for edit calculation in @calculations { calculation.chase(edit turn, edit @rng, @peers) }
   if @is_anyone_starved(turn) { @spill(edit turn) }
   @settle(edit turn)
@@ -73,6 +66,24 @@ fn Station.do_round(edit self, edit turn: Turn) {
   for id in turn.setup.job.station_ids() {
     if id != turn.me { turn.send(id, :report(report)) }
   }
+}
+
+// Lets go of whatever isn't needed now that pieces have changed hands.
+fn Station.replan(edit self, edit turn: Turn) {
+  @agenda.rebuild(edit turn, @peers)
+  for piece in @calculations.map(calculation => calculation.piece) {
+    if not @agenda.has(piece) { @cancel(edit turn, piece) }
+  }
+
+  for piece in @memory.summaries.keys() {
+    if not @agenda.has_use_for(turn, piece) { @memory.drop_summary(piece) }
+  }
+}
+
+fn Station.cancel(edit self, edit turn: Turn, piece: PieceId) {
+  at = @calculations.find_where(calculation => calculation.piece == piece) else return
+  @calculations.remove(at).cancel(edit turn)
+  @read_own_mail(edit turn)
 }
 
 fn Station.handle(edit self, edit turn: Turn, from: StationId, message: Message) {
@@ -84,6 +95,7 @@ fn Station.handle(edit self, edit turn: Turn, from: StationId, message: Message)
     :report(report) => @peers.hear(turn.now, from, report)
     :want(piece) => @agenda.answer(edit turn, @peers, from, piece)
     :summary(piece) => if not @agenda.on_disk.has(piece) {
+      @cancel(edit turn, piece)
       turn.note(:received(piece, from))
       @save(edit turn, piece)
     }
@@ -115,10 +127,6 @@ fn Station.save(edit self, edit turn: Turn, piece: PieceId) {
 
 // Does all that can be done without waiting. A joint gets the first chance at any room.
 fn Station.settle(edit self, edit turn: Turn) {
-  while @calculations.find_where(each => not @agenda.has(each.piece)) is some(at) {
-    @calculations.remove(at).cancel(edit turn)
-  }
-
   @read_own_mail(edit turn)
   for is_joint in [true, false] {
     at = @find_or_begin(turn, is_joint) else continue
