@@ -19,13 +19,13 @@ pub type Calculation {
   setbacks: Int = 0,
 }
 
-pub fn Calculation.new(turn: Turn, id: PieceId, on_disk: Set<PieceId>) -> Calculation {
+pub fn Calculation.new(turn: Turn, id: PieceId, on_disk: Set<PieceId>, start: Tick) -> Calculation {
   require turn.piece(id).inputs.all(input => on_disk.has(input))
 
   piece = turn.piece(id)
   is_big_joint = turn.setup.plan[id].is_joint and piece.rows > turn.setup.tuning.rows_per_helper
   is_too_large = piece.memory() > turn.setup.job.workstations[turn.me].memory
-  Calculation { piece: id, is_shared: is_big_joint or is_too_large, stage: :paused(turn.now) }
+  Calculation { piece: id, is_shared: is_big_joint or is_too_large, stage: :paused(start) }
 }
 
 pub fn Calculation.is_starved(self) -> Bool { @stage is :short_of_room(true) }

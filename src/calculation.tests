@@ -7,7 +7,7 @@ fn with_root(scene: fn(edit Calculation, edit Turn, edit Peers)) {
   setup = Setup(samples.frame())
   root = setup.job.root()
   var turn = Turn { setup, me: birch, now: 0 }, peers = Peers(turn)
-  var calculation = Calculation(turn, root, Set.of(turn.piece(root).inputs))
+  var calculation = Calculation(turn, root, Set.of(turn.piece(root).inputs), 0)
   scene(edit calculation, edit turn, edit peers)
 }
 

@@ -17,6 +17,8 @@ pub type Station {
   helper: Helper = Helper(),
   // At most one joint and one piece of a subtree, so that a joint's wait doesn't stop other work.
   calculations: List<Calculation> = [],
+  // A calculation that was canceled can't begin again in the same tick, or it might reuse a ticket.
+  earliest_start: Tick = 0,
   next_round: Tick,
   rng: random.Rng,
 }
@@ -83,6 +85,7 @@ fn Station.replan(edit self, edit turn: Turn) {
 fn Station.cancel(edit self, edit turn: Turn, piece: PieceId) {
   at = @calculations.find_where(calculation => calculation.piece == piece) else return
   @calculations.remove(at).cancel(edit turn)
+  @earliest_start = turn.now + 1
   @read_own_mail(edit turn)
 }
 
@@ -149,7 +152,7 @@ fn Station.find_or_begin(edit self, turn: Turn, is_joint: Bool) -> Int? {
   found = @calculations.find_where(each => turn.setup.plan[each.piece].is_joint == is_joint)
   if found is some(at) { return at }
   piece = try @agenda.first_ready(is_joint)
-  @calculations.push(Calculation(turn, piece, @agenda.on_disk))
+  @calculations.push(Calculation(turn, piece, @agenda.on_disk, @earliest_start))
   @calculations.size - 1
 }
 

@@ -1,4 +1,5 @@
 import ./job { Amount, Draft, DraftPiece, Job, Workstation }
+import ./samples { ash, birch }
 import ./setup { Setup }
 
 // Runs a lone workstation on two leaves and a root, and returns when it finished, and its peak.
@@ -7,7 +8,7 @@ fn solve_alone(memory: Amount) -> (Tick, Int) {
   root = DraftPiece { ..leaf, name: "top", inputs: ["a", "b"], rows: 20 }
   pieces: List<DraftPiece> = [leaf, DraftPiece { ..leaf, name: "b" }, root]
   setup = Setup(Job(Draft { workstations: [Workstation { name: "ash", memory }], pieces }))
-  var turn = Turn { setup, me: StationId(0), now: 0 }
+  var turn = Turn { setup, me: ash, now: 0 }
   var station = Station(edit turn, Set(), 1)
   while not station.agenda.on_disk.has(setup.job.root()) {
     turn.now = station.alarm()
@@ -24,4 +25,27 @@ test "the peak counts the summaries that wait beside a calculation" {
 
 test "summaries in the way are spilled in the next round, and take time to read back" {
   expect solve_alone(109) == (20 + 7 + 15 + 15, 80)
+}
+
+test "a piece that's dropped and asked for again in one tick gets a new ticket" {
+  setup = Setup(samples.frame())
+  var turn = Turn { setup, me: ash, now: 0 }
+  var station = Station(edit turn, Set(), 1)
+
+  // Ash hears nobody, and so takes on the whole frame. It begins its second piece at 210.
+  while turn.now < 210 {
+    turn.now = station.alarm()
+    station.wake(edit turn)
+  }
+
+  station.receive(edit turn, birch, :report(MemoryReport { sent: 209, room: 900 }))
+  station.wake(edit turn)
+  station.receive(edit turn, birch, :want(PieceId(1)))
+  turn.now = station.alarm()
+  station.wake(edit turn)
+  opened = turn.events.filter_map(event => {
+    if event.fact is :recruiting(ticket, _) { ticket.opened } else { none }
+  })
+
+  expect opened == [180, 210, 211]
 }
