@@ -39,7 +39,7 @@ pub fn Attempt.hear(edit self, edit turn: Turn, helper: StationId, reply: Reply)
   claim if reply == :refused and not (old @done).has(helper) { result == :abandoned }
   claim if result == :abandoned { @is_released(turn.outbox) }
 
-  if @done.has(helper) { return :under_way }
+  if @done.has(helper) and reply != :done { return :under_way }
   match reply {
     :granted => if not @granted.has(helper) {
       @granted.add(helper)

@@ -34,10 +34,11 @@ test "the last grant starts everyone, and the last result finishes the piece" {
     expect attempt.hear(edit turn, cedar, :granted) == :under_way
     expect sent(edit turn) == "1: start 60, 2: start 20"
     expect attempt.hear(edit turn, cedar, :done) == :under_way
-    expect attempt.hear(edit turn, cedar, each(:done, :forgotten)) == :under_way
+    expect attempt.hear(edit turn, cedar, :forgotten) == :under_way
+    expect attempt.hear(edit turn, cedar, :done) == :under_way
     expect attempt.chase(edit turn, Set.of([cedar])) == :under_way
     expect attempt.hear(edit turn, birch, :done) == :finished
-    expect sent(edit turn) == "2: release, 1: start 60, 1: release"
+    expect sent(edit turn) == "2: release, 2: release, 1: start 60, 1: release"
   })
 }
 

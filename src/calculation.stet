@@ -32,6 +32,10 @@ pub fn Calculation.is_starved(self) -> Bool { @stage is :short_of_room(true) }
 
 pub fn Calculation.is_under_way(self) -> Bool { @stage is :trying(_) }
 
+pub fn Calculation.ticket(self) -> Ticket? {
+  if @stage is :trying(attempt) { attempt.ticket } else { none }
+}
+
 pub fn Calculation.paused_until(self) -> Tick? {
   if @stage is :paused(until) { until } else { none }
 }
@@ -59,24 +63,21 @@ pub fn Calculation.advance(edit self, edit turn: Turn, peers: Peers, memory: Mem
   @stage = :short_of_room(rows_in_prospect < piece.rows)
 }
 
-// Returns whether that has solved the piece.
+// Takes a reply about the current ticket, and returns whether that has solved the piece.
 pub fn Calculation.hear(
   edit self,
   edit turn: Turn,
   edit rng: random.Rng,
-  ticket: Ticket,
   helper: StationId,
   reply: Reply,
 ) -> Bool {
-  if edit @stage is :trying(attempt) and attempt.ticket == ticket {
-    match attempt.hear(edit turn, helper, reply) {
-      :under_way => {}
-      :finished => return true
-      :abandoned => @back_off(turn, edit rng)
-    }
+  progress = match edit @stage {
+    :trying(attempt) => attempt.hear(edit turn, helper, reply)
+    else => panic("only an attempt has a ticket")
   }
 
-  false
+  if progress == :abandoned { @back_off(turn, edit rng) }
+  progress == :finished
 }
 
 pub fn Calculation.chase(edit self, edit turn: Turn, edit rng: random.Rng, peers: Peers) {

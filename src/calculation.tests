@@ -21,19 +21,19 @@ test "nobody is asked while the reports show too little room" {
   })
 }
 
-test "a refusal leads to a pause and a new attempt, which old replies don't disturb" (seed: u8) {
+test "a refusal leads to a pause and a new attempt with a new ticket" (seed: u8) {
   with_root((calculation, turn, peers) => {
     var rng = random.new(seed)
-    ticket = Ticket { owner: birch, piece: calculation.piece, opened: 0 }
     calculation.advance(edit turn, peers, Memory(900))
-    expect not calculation.hear(edit turn, edit rng, ticket, ash, :refused)
+    expect not calculation.hear(edit turn, edit rng, ash, :refused)
     until = calculation.paused_until() else panic("it should be paused")
 
     for now in [until - 1, until] {
       turn.now = now
       calculation.advance(edit turn, peers, Memory(900))
-      expect not calculation.hear(edit turn, edit rng, ticket, ash, :refused)
       expect calculation.is_under_way() == (now == until)
     }
+
+    expect calculation.ticket()?.opened == until
   })
 }

@@ -80,13 +80,17 @@ pub fn Helper.finish_if_due(edit self, edit turn: Turn) {
   }
 }
 
-// This frees the memory if an owner has crashed, or its release was lost.
-pub fn Helper.expire(edit self, edit turn: Turn, edit memory: Memory) {
+// Reminds owners of their reservations, in case a release was lost, and frees those of any owner
+// that has gone quiet.
+pub fn Helper.review(edit self, edit turn: Turn, edit memory: Memory) {
   @closed.retain((_, until) => until > turn.now)
-  for ticket in @leases.keys() {
-    if @leases[ticket].expires > turn.now { continue }
-    turn.note(:lapsed(ticket))
-    @release(turn, edit memory, ticket)
+  for ticket, lease in copy @leases {
+    if turn.now < lease.expires {
+      turn.send(ticket.owner, :reply(ticket, if lease.stage == :done { :done } else { :granted }))
+    } else {
+      turn.note(:lapsed(ticket))
+      @release(turn, edit memory, ticket)
+    }
   }
 }
 

@@ -67,11 +67,11 @@ test "a reservation lapses unless its owner renews it" {
     turn.now = 100
     helper.start(edit turn, first, 9000)
     turn.now = 269
-    helper.expire(edit turn, edit memory)
+    helper.review(edit turn, edit memory)
     expect memory.reserved == 70
 
     turn.now = 270
-    helper.expire(edit turn, edit memory)
+    helper.review(edit turn, edit memory)
     expect memory.reserved == 0 and helper.busy_until() is none
   })
 }

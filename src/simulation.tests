@@ -49,3 +49,13 @@ test "crashes that overlap or touch are one outage" {
   expect events.filter(event => event.fact is :crashed | :restarted).map(event => event.at)
     == [10, 40]
 }
+
+test "memory is freed without waiting for a lapse, if a release is lost or its owner restarts" {
+  faults = if each(true, false) {
+    Faults { seed: each(0..10), loss: 20 }
+  } else {
+    Faults { crashes: [crash(each(ash, birch), 120 + 20 * each(0..5), 1)] }
+  }
+
+  expect not run_frame(faults).1.any(event => event.fact is :lapsed(_))
+}

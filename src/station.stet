@@ -58,7 +58,7 @@ pub fn Station.wake(edit self, edit turn: Turn) {
 
 fn Station.do_round(edit self, edit turn: Turn) {
   @next_round = turn.now + turn.setup.tuning.report_every
-  @helper.expire(edit turn, edit @memory)
+  @helper.review(edit turn, edit @memory)
   if @peers.review(edit turn) { @replan(edit turn) } else { @agenda.remind(edit turn, @peers) }
   for edit calculation in @calculations { calculation.chase(edit turn, edit @rng, @peers) }
   if @is_anyone_starved(turn) { @spill(edit turn) }
@@ -106,8 +106,12 @@ fn Station.handle(edit self, edit turn: Turn, from: StationId, message: Message)
 }
 
 fn Station.hear(edit self, edit turn: Turn, ticket: Ticket, helper: StationId, reply: Reply) {
-  at = @calculations.find_where(calculation => calculation.piece == ticket.piece) else return
-  is_solved = @calculations[at].hear(edit turn, edit @rng, ticket, helper, reply)
+  at = @calculations.find_where(calculation => calculation.ticket() == ticket) else {
+    if reply is :granted | :done { turn.send(helper, :release(ticket)) }
+    return
+  }
+
+  is_solved = @calculations[at].hear(edit turn, edit @rng, helper, reply)
   if not is_solved { return }
   @calculations.remove(at)
   turn.note(:solved(ticket, helper))

@@ -49,3 +49,18 @@ test "a piece that's dropped and asked for again in one tick gets a new ticket" 
 
   expect opened == [180, 210, 211]
 }
+
+test "a reply to an old attempt doesn't disturb the new one, and an old grant is released" {
+  setup = Setup(samples.frame())
+  root = setup.job.root()
+  var turn = Turn { setup, me: birch, now: 50 }
+  var station = Station(edit turn, Set.of(turn.piece(root).inputs), 1)
+  station.wake(edit turn)
+  expect station.memory.reserved > 0
+
+  turn = Turn { setup, me: birch, now: 51 }
+  earlier = Ticket { owner: birch, piece: root, opened: 40 }
+  station.receive(edit turn, ash, :reply(earlier, :refused))
+  station.receive(edit turn, ash, :reply(earlier, :granted))
+  expect turn.events.is_empty() and turn.outbox.map(sent => sent.message) == [:release(earlier)]
+}
