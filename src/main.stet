@@ -3,11 +3,10 @@ import cli
 import io
 import system
 import ./job { Job }
-
-// Simulates workstations that solve a tree of calculations.
-data Options { job: cli.FileOrDash }
-
-Options is cli.Cli { job as "JOB" }
+import ./options { Options }
+import ./report { Report }
+import ./setup { Setup }
+import ./simulation { Simulation }
 
 fn read_job(file: cli.FileOrDash) -> Job { Job.parse(io.reader_or_stdin(file.path()).read_all()) }
 
@@ -16,6 +15,11 @@ fn refuse(message: Str) -> u8 { io.report(2, "worktree: {system.unquoted_line(me
 fn main() -> u8 {
   options = cli.read<Options>("worktree") catch e { return cli.report(e) }
   job = read_job(options.job) catch e { return refuse("{e}") }
-  Console.print("The root is {job.pieces[job.root()].name}.")
-  0
+  faults = options.faults(job) catch e { return refuse("--crash: {e.name} isn't a workstation") }
+  setup = Setup(job, options.tuning())
+
+  var simulation = Simulation(setup, faults), report = Report(setup.job)
+  ending = simulation.run(event => report.record(event))
+  Console.print(report.render(simulation, ending).trim_end())
+  if ending == :stalled { 1 } else { 0 }
 }

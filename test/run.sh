@@ -26,7 +26,12 @@ cat > job.json <<'JOB'
 JOB
 
 expect_exit 0 "$PROGRAM" job.json
-expect_text out truss
+expect_text out 'Solved truss'
+expect_text out '270 of 300'
+expect_text out '90 of 100'
+
+expect_exit 1 "$PROGRAM" job.json --crash elm@30
+expect_text out 'Gave up on truss'
 
 expect_exit 2 "$PROGRAM" missing
 expect_text err 'no such file or folder'
