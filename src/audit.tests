@@ -42,7 +42,7 @@ fn Audit.observe(edit self, simulation: Simulation, event: Event) {
       @attempts[ticket] = Record { shares }
     }
     :started(ticket) => @observe_start(simulation, ticket)
-    :computed(ticket, since) => {
+    :computed(ticket, _, since) => {
       edit record = @attempts[ticket]
       expect record.started is some(start) and start <= since
       expect not record.computed_by.has(station) or @last_crash.has(station)

@@ -10,7 +10,7 @@ pub type Fact =
   | reserved(Ticket, size: Int)
   | refused(Ticket, size: Int, room: Int)
   | lapsed(Ticket)
-  | computed(Ticket, since: Tick)
+  | computed(Ticket, queued: Tick, since: Tick)
   // As an owner.
   | took_on(PieceId)
   | dropped(PieceId)

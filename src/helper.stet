@@ -7,7 +7,7 @@ import ./turn { Turn }
 
 type Stage = reserved | started | done
 data Lease { expires: Tick, stage: Stage }
-data Chore { ticket: Ticket, duration: Int }
+data Chore { ticket: Ticket, queued: Tick, duration: Int }
 
 pub type Helper {
   // There's one for each reservation in memory.
@@ -52,7 +52,7 @@ pub fn Helper.start(edit self, edit turn: Turn, ticket: Ticket, work: Int) {
       lease.stage = :started
       if @chores.is_empty() { @since = turn.now }
       speed = turn.setup.job.workstations[turn.me].speed
-      @chores.push(Chore { ticket, duration: work.ceil_div(speed) })
+      @chores.push(Chore { ticket, queued: turn.now, duration: work.ceil_div(speed) })
     }
     :started => {}
     :done => turn.send(ticket.owner, :reply(ticket, :done))
@@ -72,9 +72,9 @@ pub fn Helper.busy_until(self) -> Tick? { @since + (try @chores.first()).duratio
 // The finished rows stay in memory until the owner has them, and releases them.
 pub fn Helper.finish_if_due(edit self, edit turn: Turn) {
   if @busy_until() is some(end) and end <= turn.now {
-    ticket = @chores.remove(0).ticket
+    Chore { ticket, queued, .. } = @chores.remove(0)
     @leases[ticket].stage = :done
-    turn.note(:computed(ticket, @since))
+    turn.note(:computed(ticket, queued, @since))
     turn.send(ticket.owner, :reply(ticket, :done))
     @since = turn.now
   }

@@ -22,7 +22,7 @@ pub fn Report.record(edit self, event: Event) {
   edit tally = @tallies[event.station]
   match event.fact {
     :solved(_, _) => tally.solved += 1
-    :computed(ticket, _) if ticket.owner != event.station => tally.helped += 1
+    :computed(ticket, _, _) if ticket.owner != event.station => tally.helped += 1
     :refused(_, _, _) => tally.refused += 1
     :spilled(_) => tally.spilled += 1
     :crashed => tally.crashes += 1

@@ -1,0 +1,185 @@
+// Works out what held up the root. It follows the input that came last, from the root down to a
+// leaf, and gives a cause for every tick along that critical path.
+import ./event { Event, Setback }
+import ./job { Job, PieceId, StationId }
+import ./protocol { Tick, Ticket }
+
+pub table Cause | heading: Str | description: Str {
+  computing     | "Computing"  | "computing"
+  queued        | "Queued"     | "waiting behind other work"
+  room          | "No room"    | "waiting for room"
+  refused       | "Refused"    | "refused reservations"
+  messages      | "Messages"   | "slow or lost messages"
+  outage        | "Outages"    | "workstations that were down or silent"
+}
+
+// A piece on the critical path. It has the ticks from when its last input was solved until `end`,
+// by cause.
+pub data Leg { piece: PieceId, station: StationId, end: Tick, ticks: Map<Cause, Int> }
+
+// A cause applies from its mark until the next.
+data Mark { at: Tick, cause: Cause }
+
+type Stage =
+  | off_agenda
+  | lacks_inputs
+  | ready
+  | trying(opened: Tick)
+  | solved(Tick)
+  | received(Tick, from: StationId)
+
+// One workstation's dealings with one piece. The marks begin when the piece is first ready.
+data Timeline { stage: Stage = :off_agenda, taken_on: Tick = 0, marks: List<Mark> = [] }
+
+data ShareTimes { queued: Tick, began: Tick, ended: Tick }
+
+pub type History {
+  timelines: SideTable<StationId, Map<PieceId, Timeline>>,
+  restarts: SideTable<StationId, List<Tick>>,
+  shares: Map<(Ticket, StationId), ShareTimes> = Map(),
+  down: Set<StationId> = Set(),
+  first_outage: Tick? = none,
+}
+
+pub fn History.new(job: Job) -> History {
+  History {
+    timelines: SideTable.filled(job.workstations, Map<PieceId, Timeline>()),
+    restarts: SideTable.filled(job.workstations, List<Tick>()),
+  }
+}
+
+pub fn History.record(edit self, event: Event) {
+  Event { at, station, fact } = event
+  edit timelines = @timelines[station]
+  match fact {
+    :took_on(piece) => timelines.get_or_insert(piece, Timeline {}).take_on(at)
+    :ready(piece) => if timelines[piece].stage == :lacks_inputs {
+      timelines[piece].enter(:ready, at, :queued)
+    }
+    :short_of_room(piece) => timelines[piece].mark(at, :room)
+    :recruiting(ticket, _) => timelines[ticket.piece].enter(:trying(at), at, :messages)
+    :abandoned(ticket, setback, culprit) => {
+      was_down = @down.has(culprit) or @restarts[culprit].any(time => time > ticket.opened)
+      timelines[ticket.piece].enter(:ready, ticket.opened, blame(setback, was_down))
+    }
+    :computed(ticket, queued, began) => @shares[(ticket, station)] = ShareTimes {
+      queued,
+      began,
+      ended: at,
+    }
+    :solved(ticket, helper) => timelines[ticket.piece].solve(at, @shares[(ticket, helper)])
+    :received(piece, from) =>
+      timelines.get_or_insert(piece, Timeline {}).stage = :received(at, from)
+    :dropped(piece) => timelines[piece].interrupt(at)
+    :crashed => {
+      @down.add(station)
+      for piece in timelines.keys() { timelines[piece].interrupt(at) }
+    }
+    :restarted => {
+      @down.swap_remove(station)
+      @restarts[station].push(at)
+    }
+    else => {}
+  }
+
+  if fact is :crashed | :lost_touch(_) and @first_outage is none { @first_outage = at }
+}
+
+// Returns the legs from a leaf up to the root, which `solver` has to have solved.
+pub fn History.critical_path(self, job: Job, solver: StationId) -> List<Leg> {
+  var legs = List<Leg>(), piece = job.root(), station = solver
+  while job.pieces[piece].inputs.max_by(each => @timelines[station][each].saved()) is some(input) {
+    maker = @maker(station, input)
+    legs.push(@leg(station, piece, @wait_for_input(station, piece, maker, input)))
+    (piece, station) = (input, maker)
+  }
+
+  // A leaf waits for nothing but to be asked for.
+  follows_outage = @first_outage is some(at) and at <= @timelines[station][piece].taken_on
+  legs.push(@leg(station, piece, [
+    Mark { at: 0, cause: if follows_outage { :outage } else { :messages } },
+  ]))
+  legs.reversed()
+}
+
+fn History.maker(self, holder: StationId, piece: PieceId) -> StationId {
+  var station = holder
+  while @timelines[station][piece].stage is :received(_, from) { station = from }
+  station
+}
+
+// An input is only solved on request, so if nobody was there to send or receive it, an outage is to
+// blame.
+fn History.wait_for_input(
+  self,
+  station: StationId,
+  piece: PieceId,
+  maker: StationId,
+  input: PieceId,
+) -> List<Mark> {
+  made = @timelines[maker][input].saved()
+  arrived = @timelines[station][input].saved()
+  sender_up = @restarts[maker].last_where(at => made < at <= arrived) else made
+  both_up = max(sender_up, @timelines[station][piece].taken_on)
+  [Mark { at: made, cause: :outage }, Mark { at: both_up, cause: :messages }]
+}
+
+fn History.leg(self, station: StationId, piece: PieceId, take until_ready: List<Mark>) -> Leg {
+  timeline = @timelines[station][piece]
+  marks = until_ready + timeline.marks
+  var ticks = Map.of(Cause.all, cause => (cause, 0)), end = timeline.saved()
+  for mark in reverse marks {
+    ticks[mark.cause] += end - mark.at
+    end = mark.at
+  }
+
+  Leg { piece, station, end: timeline.saved(), ticks }
+}
+
+// A failed attempt, and the pause after it, are put down to whatever made it fail.
+table blame(setback: Setback, was_culprit_down: Bool) -> Cause {
+  :refused                  | _     => :refused
+  :unanswered               | false => :messages
+  :unanswered               | true  => :outage
+  :helper_lost or :unneeded | _     => :outage
+}
+
+// This may go back in time, and then replaces what was thought before.
+fn Timeline.mark(edit self, since: Tick, cause: Cause) {
+  while @marks.last() is some(last) and last.at >= since { @marks.pop() }
+  @marks.push(Mark { at: since, cause })
+}
+
+fn Timeline.enter(edit self, stage: Stage, since: Tick, cause: Cause) {
+  @stage = stage
+  @mark(since, cause)
+}
+
+// An agenda that's rebuilt takes its pieces on again, which changes nothing.
+fn Timeline.take_on(edit self, at: Tick) {
+  if @stage != :off_agenda { return }
+  @stage = :lacks_inputs
+  if @marks.is_empty() { @taken_on = at }
+}
+
+fn Timeline.interrupt(edit self, at: Tick) {
+  match @stage {
+    :lacks_inputs => @stage = :off_agenda
+    :ready => @enter(:off_agenda, at, :outage)
+    :trying(opened) => @enter(:off_agenda, opened, :outage)
+    :off_agenda | :solved(_) | :received(_, _) => {}
+  }
+}
+
+fn Timeline.solve(edit self, at: Tick, last_share: ShareTimes) {
+  @mark(last_share.queued, :queued)
+  @mark(last_share.began, :computing)
+  @enter(:solved(at), last_share.ended, :messages)
+}
+
+fn Timeline.saved(self) -> Tick {
+  match @stage {
+    :solved(at) | :received(at, _) => at
+    else => panic("whoever solved a piece has its summary, and those of its inputs")
+  }
+}

@@ -1,0 +1,71 @@
+import random
+import ./job { Amount, Draft, DraftPiece, Workstation }
+import ./samples { ash, birch }
+import ./setup { Setup, Tuning }
+import ./simulation { Crash, Faults, Simulation }
+
+// Returns the critical path, and when the root was solved.
+fn path_of(setup: Setup, faults: Faults) -> (List<Leg>, Tick) {
+  var simulation = Simulation(setup, faults), history = History(setup.job)
+  :solved(solver) = simulation.run(event => history.record(event)) else panic("the run stalled")
+  (history.critical_path(setup.job, solver), simulation.now)
+}
+
+test "the path climbs from a leaf to the root, and accounts for every tick" (seed: u32) {
+  var rng = random.new(seed)
+  (setup, faults) = samples.random_run(edit rng)
+  (legs, solved) = path_of(setup, faults)
+  expect setup.job.pieces[legs[0].piece].inputs.is_empty()
+
+  var elapsed = 0
+  for at, leg in legs {
+    expect setup.job.pieces[leg.piece].parent == legs.get(at + 1)?.piece
+    expect leg.ticks.all((_, ticks) => ticks >= 0) and leg.ticks[:computing] > 0
+    if faults.loss == 0 and faults.crashes.is_empty() { expect leg.ticks[:outage] == 0 }
+    elapsed += leg.ticks.values().sum()
+    expect leg.end == elapsed
+  }
+
+  expect elapsed == solved
+}
+
+// Describes the path when ash solves `a` and the root, birch solves `b`, and a message takes a
+// tick. A leaf needs both of them if it has over 100 rows.
+fn holdups(rows: Amount, crashes: List<Crash> = []) -> Text {
+  workstation = Workstation { name: "ash", memory: 100 }
+  leaf = DraftPiece { name: "a", rows, row_memory: 1, work: 40, summary: 1 }
+  root = DraftPiece { ..leaf, name: "top", inputs: ["a", "b"], rows: 1, work: 5 }
+  job = Job(Draft {
+    workstations: [workstation, Workstation { ..workstation, name: "birch" }],
+    pieces: [leaf, DraftPiece { ..leaf, name: "b" }, root],
+  })
+
+  (legs, _) = path_of(Setup(job, Tuning { max_delay: 1 }), Faults { crashes })
+  var words = List<Text>()
+  for leg in legs {
+    words.push("{job.pieces[leg.piece].name}:")
+    for cause, ticks in leg.ticks {
+      if ticks > 0 { words.push("{cause.name} {ticks}") }
+    }
+  }
+
+  words.join(" ")
+}
+
+test "the input that came last is the one that's blamed" {
+  expect holdups(10) == "b: computing 40 messages 1 top: computing 5 messages 1"
+}
+
+test "a crash is blamed for the work that it wiped out, and its downtime" {
+  expect holdups(10, [Crash { station: ash, at: 30, downtime: 20 }])
+    == "a: computing 40 outage 50 top: computing 5"
+}
+
+test "a takeover is blamed on the outage" {
+  expect holdups(10, [Crash { station: birch, at: 0, downtime: none }])
+    == "b: computing 40 outage 170 top: computing 5"
+}
+
+test "two joints that each hold what the other needs are refused, and then take turns" {
+  expect holdups(160) == "b: computing 20 room 33 refused 8 messages 5 top: computing 5 messages 1"
+}
