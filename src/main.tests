@@ -2,6 +2,8 @@
 import server/scenarios { CommandResult, run_command }
 import ./samples { frame_json }
 
+const frame_report: Str = embed "../examples/frame.report"
+
 fn with_tool(scene: fn()) {
   scenarios.run(main, autostart: false, files: [("frame.json", frame_json)], scene)
 }
@@ -35,5 +37,30 @@ test "an option that's wrong is refused" with scenarios {
     ] {
       expect run_command("frame.json {option}").exit_code == 2
     }
+  })
+}
+
+test "the report on the frame" with scenarios {
+  with_tool(() => {
+    expect run_command("frame.json") == CommandResult { stdout: frame_report }
+  })
+}
+
+test "the report blames a crash that mattered" with scenarios {
+  with_tool(() => {
+    expect run_command("frame.json --loss 10 --crash elm@100 --crash ash@150+30").stdout
+      .ends_with("by workstations that were down or silent, above all at right-rafter.\n")
+  })
+}
+
+test "a run that stalls exits with 1, and says why" with scenarios {
+  with_tool(() => {
+    crashed = run_command("frame.json --crash ash@9")
+    expect crashed.exit_code == 1 and crashed.stdout.contains("ash is down for good.")
+    expect crashed.stdout.contains("can hold {900 / 7 + 800 / 7 + 600 / 7} of its 400 rows.")
+
+    cut_off = run_command("frame.json --loss 100")
+    expect cut_off.exit_code == 1
+    expect cut_off.stdout.contains("elm can't finish left: it can't get a team together")
   })
 }

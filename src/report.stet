@@ -1,8 +1,12 @@
 // What the designer reads after a run.
 import unicode
 import ./event { Event }
-import ./job { Job, StationId }
+import ./history { Cause, History, Leg }
+import ./job { Job, Piece, StationId }
 import ./simulation { Ending, Simulation }
+
+// Of a longer critical path, only the slowest pieces are listed.
+const most_legs_listed = 20
 
 data Tally {
   solved: Int = 0,
@@ -12,13 +16,14 @@ data Tally {
   crashes: Int = 0,
 }
 
-pub type Report { tallies: SideTable<StationId, Tally> }
+pub type Report { tallies: SideTable<StationId, Tally>, history: History }
 
 pub fn Report.new(job: Job) -> Report {
-  Report { tallies: SideTable.filled(job.workstations, Tally {}) }
+  Report { tallies: SideTable.filled(job.workstations, Tally {}), history: History(job) }
 }
 
 pub fn Report.record(edit self, event: Event) {
+  @history.record(event)
   edit tally = @tallies[event.station]
   match event.fact {
     :solved(_, _) => tally.solved += 1
@@ -31,7 +36,13 @@ pub fn Report.record(edit self, event: Event) {
 }
 
 pub fn Report.render(self, simulation: Simulation, ending: Ending) -> Text {
-  "{headline(simulation, ending)}\n{@workstation_table(simulation)}"
+  job = simulation.setup.job
+  holdups = match ending {
+    :solved(by) => explain_path(job, @history.critical_path(job, by))
+    :stalled => explain_stall(simulation)
+  }
+
+  "{headline(simulation, ending)}\n{@workstation_table(simulation)}\n{holdups}"
 }
 
 fn headline(simulation: Simulation, ending: Ending) -> Text {
@@ -61,4 +72,72 @@ fn Report.workstation_table(self, simulation: Simulation) -> Text {
   }
 
   unicode.format_table(rows, [:left, :right, :right, :right, :right, :right, :right])
+}
+
+fn explain_path(job: Job, legs: [Leg]) -> Text {
+  causes = Cause.all.filter(cause => total(legs, cause) > 0)
+  slowest = legs.sorted_by(leg => -leg.ticks.values().sum())
+  listed = slowest.first_items(most_legs_listed).sorted_by(leg => leg.end)
+  others = slowest[listed.size..]
+
+  var rows: List<List<Text>> = [["Critical path", "Owner", "Solved at"]]
+  rows[0] += causes.map(cause => "{cause.heading}")
+  for leg in listed {
+    owner = job.workstations[leg.station].name
+    rows.push(path_row([job.pieces[leg.piece].name, owner, "{leg.end}"], [leg], causes))
+  }
+
+  if not others.is_empty() {
+    rows.push(path_row(["({others.size} more)", "", ""], others, causes))
+  }
+
+  rows.push(path_row(["Total", "", ""], legs, causes))
+
+  var alignments: List<unicode.Align> = [:left, :left]
+  alignments.grow_to(rows[0].size, :right)
+  "{unicode.format_table(rows, alignments)}\n{verdict(job, legs)}"
+}
+
+fn path_row(take labels: List<Text>, legs: [Leg], causes: [Cause]) -> List<Text> {
+  labels + causes.map(cause => "{total(legs, cause)}")
+}
+
+fn total(legs: [Leg], cause: Cause) -> Int { legs.sum(leg => leg.ticks[cause]) }
+
+fn verdict(job: Job, legs: [Leg]) -> Text {
+  delays = Cause.all.filter(cause => cause != :computing and total(legs, cause) > 0)
+  worst = delays.max_by(cause => total(legs, cause))
+    else return "Nothing held up the root but computing.\n"
+  leg = legs.max_by(each => each.ticks[worst]) else panic("a path includes the root")
+  place = job.pieces[leg.piece].name
+  "The root was held up most by {worst.description}, above all at {place}.\n"
+}
+
+fn explain_stall(simulation: Simulation) -> Text {
+  job = simulation.setup.job
+  var reasons = List<Text>()
+  for id: StationId, workstation in job.workstations {
+    if not simulation.machines[id].is_up() {
+      reasons.push("{workstation.name} is down for good.")
+      continue
+    }
+
+    for calculation in simulation.machines[id].station.calculations {
+      piece = job.pieces[calculation.piece]
+      reasons.push("{workstation.name} can't finish {piece.name}: {obstacle(simulation, piece)}.")
+    }
+  }
+
+  if reasons.is_empty() { reasons.push("Summaries were asked for, and never came.") }
+  "What held up the root:\n  {reasons.join("\n  ")}\n"
+}
+
+fn obstacle(simulation: Simulation, piece: Piece) -> Text {
+  survivors = simulation.machines.items.filter(machine => machine.is_up())
+  rows_that_fit = survivors.sum(machine => machine.station.memory.capacity / piece.row_memory)
+  if rows_that_fit >= piece.rows {
+    return "it can't get a team together and keep in touch with it"
+  }
+
+  "the workstations that are left can hold {rows_that_fit} of its {piece.rows} rows"
 }

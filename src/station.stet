@@ -16,7 +16,7 @@ pub type Station {
   peers: Peers,
   helper: Helper = Helper(),
   // At most one joint and one piece of a subtree, so that a joint's wait doesn't stop other work.
-  calculations: List<Calculation> = [],
+  pub readonly calculations: List<Calculation> = [],
   // A calculation that was canceled can't begin again in the same tick, or it might reuse a ticket.
   earliest_start: Tick = 0,
   next_round: Tick,
