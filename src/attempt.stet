@@ -3,7 +3,7 @@
 // two owners can't deadlock.
 import ./event { Setback }
 import ./job { PieceId, StationId }
-import ./protocol { Envelope, Reply, Ticket }
+import ./protocol { Envelope, Reply, Tick, Ticket }
 import ./team { Share }
 import ./turn { Turn }
 
@@ -11,6 +11,8 @@ pub type Attempt {
   pub readonly ticket: Ticket,
   shares: List<Share>,
   work: Int,
+  // When it gives up on helpers that haven't answered.
+  deadline: Tick,
   granted: Set<StationId> = Set(),
   done: Set<StationId> = Set(),
 }
@@ -22,11 +24,13 @@ pub fn Attempt.open(
   piece: PieceId,
   take shares: List<Share>,
   work: Int,
+  deadline: Tick,
 ) -> Attempt {
   claim result.granted.is_empty() and result.done.is_empty()
 
-  attempt = Attempt { ticket: Ticket { owner: turn.me, piece, opened: turn.now }, shares, work }
-  turn.note(:recruiting(attempt.ticket, attempt.shares))
+  ticket = Ticket { owner: turn.me, piece, opened: turn.now }
+  attempt = Attempt { ticket, shares, work, deadline }
+  turn.note(:recruiting(ticket, attempt.shares))
   attempt.prompt(edit turn)
   attempt
 }
@@ -61,14 +65,10 @@ pub fn Attempt.hear(edit self, edit turn: Turn, helper: StationId, reply: Reply)
 
 // Called once a round, to repeat what may have been lost, or else give up.
 pub fn Attempt.chase(self, edit turn: Turn, silent: Set<StationId>) -> Progress {
-  claim if not @is_running()
-      and old turn.now >= @ticket.opened + old turn.setup.tuning.answer_time() {
-    result == :abandoned
-  }
-
+  claim if not @is_running() and old turn.now >= @deadline { result == :abandoned }
   claim if result == :abandoned { @is_released(turn.outbox) }
 
-  is_overdue = turn.now >= @ticket.opened + turn.setup.tuning.answer_time()
+  is_overdue = turn.now >= @deadline
   if is_overdue and @shares.first_where(each => not @granted.has(each.helper)) is some(share) {
     return @abandon(edit turn, :unanswered, share.helper)
   }

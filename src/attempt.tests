@@ -22,7 +22,7 @@ fn with_one_grant(scene: fn(edit Attempt, edit Turn)) {
     Share { helper: cedar, first: 300, end: 400 },
   ]
 
-  var attempt = Attempt.open(edit turn, setup.job.root(), shares, 80)
+  var attempt = Attempt.open(edit turn, setup.job.root(), shares, 80, 30)
   expect attempt.hear(edit turn, birch, :granted) == :under_way
   expect sent(edit turn) == "1: reserve 300, 2: reserve 100"
   scene(edit attempt, edit turn)

@@ -50,7 +50,8 @@ pub fn Calculation.advance(edit self, edit turn: Turn, peers: Peers, memory: Mem
   wanted = piece.rows.ceil_div(turn.setup.tuning.rows_per_helper)
   if team.choose(piece.rows, offers, wanted) is some(shares) {
     work = piece.work + reading_back(turn, @piece, memory)
-    @stage = :trying(Attempt.open(edit turn, @piece, shares, work))
+    deadline = turn.now + turn.setup.tuning.answer_time(@setbacks)
+    @stage = :trying(Attempt.open(edit turn, @piece, shares, work, deadline))
     return
   }
 
@@ -95,7 +96,7 @@ pub fn Calculation.cancel(take self, edit turn: Turn) {
 fn Calculation.back_off(edit self, turn: Turn, edit rng: random.Rng) {
   @setbacks += 1
   tries = min(@setbacks, turn.setup.job.workstations.size)
-  @stage = :paused(turn.now + rng.between(1, tries * turn.setup.tuning.answer_time()))
+  @stage = :paused(turn.now + rng.between(1, tries * turn.setup.tuning.answer_time(0)))
 }
 
 // An input that's only on disk costs one unit of work for each unit of its size.

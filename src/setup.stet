@@ -11,15 +11,17 @@ pub data Tuning {
 
 pub type MissedReports = Int where 5 <= it <= 1000
 
-// How long an owner waits for all its helpers to answer, which is enough to ask three times.
-pub fn Tuning.answer_time(self) -> Int { 2 * @report_every + 2 * @max_delay }
-
 // After this much silence a workstation is presumed to be down, and a reservation lapses.
-pub fn Tuning.silence(self) -> Int {
-  // A reservation outlasts the recruiting, even if the owner is a round late in giving up.
-  claim result > @answer_time() + @report_every
+pub fn Tuning.silence(self) -> Int { @missed_reports * @report_every + 2 * @max_delay }
 
-  @missed_reports * @report_every + 2 * @max_delay
+// How long an owner waits for all its helpers to answer. At first that's enough to ask three times.
+// It grows, since on a bad network a large team would never all answer so soon.
+pub fn Tuning.answer_time(self, setbacks: Int) -> Int {
+  // A reservation outlasts the recruiting, even if the owner is a round late in giving up.
+  claim result + @report_every < @silence()
+
+  rounds = min(2 + 2 * setbacks, @missed_reports - 2)
+  rounds * @report_every + 2 * @max_delay
 }
 
 pub type Setup { pub readonly job: Job, pub readonly plan: Plan, pub readonly tuning: Tuning }

@@ -1,3 +1,4 @@
+import ./job { Draft, DraftPiece, Job, Workstation }
 import ./samples { ash, birch, cedar }
 
 // Runs the frame, whose root belongs to birch, and can spare elm's memory but not ash's.
@@ -58,4 +59,13 @@ test "memory is freed without waiting for a lapse, if a release is lost or its o
   }
 
   expect not run_frame(faults).1.any(event => event.fact is :lapsed(_))
+}
+
+test "a large team is recruited in a few attempts on a bad network" {
+  workstations = List.filled_by(40, at => Workstation { name: "w{at}", memory: 1 })
+  root = DraftPiece { name: "top", rows: 40, row_memory: 1, work: 1, summary: 1 }
+  setup = Setup(Job(Draft { workstations, pieces: [root] }))
+  var simulation = Simulation(setup, Faults { loss: 50 }), attempts = 0
+  ending = simulation.run(event => if event.fact is :recruiting(_, _) { attempts += 1 })
+  expect ending is :solved(_) and attempts <= 10
 }
