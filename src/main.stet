@@ -3,6 +3,7 @@ import cli
 import io
 import system
 import ./job { Job }
+import ./narration
 import ./options { Options }
 import ./report { Report }
 import ./setup { Setup }
@@ -19,7 +20,11 @@ fn main() -> u8 {
   setup = Setup(job, options.tuning())
 
   var simulation = Simulation(setup, faults), report = Report(setup.job)
-  ending = simulation.run(event => report.record(event))
+  ending = simulation.run(event => {
+    if options.trace { Console.print(narration.line(setup.job, event)) }
+    report.record(event)
+  })
+
   Console.print(report.render(simulation, ending).trim_end())
   if ending == :stalled { 1 } else { 0 }
 }

@@ -1,0 +1,58 @@
+// Puts events into words, for --trace.
+import ./event { Event, Fact }
+import ./job { Job }
+import ./protocol { Message, Ticket }
+
+pub fn line(job: Job, event: Event) -> Text {
+  "{"{event.at}".pad_start(6)}  {event.station.name} {describe(job, event.fact)}"
+}
+
+fn describe(job: Job, fact: Fact) -> Text {
+  match fact {
+    :reserved(ticket, size) => "reserves {size} for {label(job, ticket)}"
+    :refused(ticket, size, room) => "refuses {size} for {label(job, ticket)}, with room for {room}"
+    :lapsed(ticket) => "lets its reservation for {label(job, ticket)} lapse"
+    :computed(ticket, _, since) => "finishes its rows of {label(job, ticket)}, begun at {since}"
+    :took_on(piece) => "takes on {piece.name}"
+    :dropped(piece) => "drops {piece.name}"
+    :ready(piece) => "is ready for {piece.name}"
+    :short_of_room(piece) => "waits for room for {piece.name}"
+    :recruiting(ticket, shares) => {
+      ranges = shares.map(share => "{share.helper.name} {share.first + 1}-{share.end}")
+      "recruits for {label(job, ticket)}: {ranges.join(", ")}"
+    }
+    :started(ticket) => "starts {label(job, ticket)}"
+    :abandoned(ticket, setback, culprit) => {
+      reason = match setback {
+        :refused => "{culprit.name} refused"
+        :unanswered => "{culprit.name} didn't answer"
+        :helper_lost => "{culprit.name} is silent or has lost its rows"
+        :unneeded => "it's no longer needed"
+      }
+
+      "releases everyone from {label(job, ticket)}: {reason}"
+    }
+    :solved(ticket, _) => "solves {ticket.piece.name}"
+    :received(piece, from) => "receives {piece.name} from {from.name}"
+    :spilled(piece) => "spills {piece.name} to disk"
+    :lost_touch(peer) => "presumes that {peer.name} is down"
+    :back_in_touch(peer) => "hears from {peer.name} again"
+    :crashed => "crashes"
+    :restarted => "restarts"
+    :message_lost(message, to) => "loses a message to {to.name}: {quote(job, message)}"
+  }
+}
+
+fn quote(job: Job, message: Message) -> Text {
+  match message {
+    :reserve(ticket, _) => "reserve {label(job, ticket)}"
+    :start(ticket, _) => "start {label(job, ticket)}"
+    :release(ticket) => "release {label(job, ticket)}"
+    :reply(ticket, reply) => "{reply.name} {label(job, ticket)}"
+    :report(report) => "room {report.room}"
+    :want(piece) => "want {piece.name}"
+    :summary(piece) => "summary {piece.name}"
+  }
+}
+
+fn label(job: Job, ticket: Ticket) -> Text { "{ticket.piece.name}@{ticket.opened}" }
