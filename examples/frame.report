@@ -3,7 +3,7 @@ Messages: 862 sent, 0 lost.
 
 Workstation   Peak memory  Solved  Helped  Refused  Spilled  Crashes
 ash          1196 of 1200       4       2        0        0        0
-birch          866 of 900       5       0        2        0        0
+birch          866 of 900       5       0        1        0        0
 cedar          786 of 800       3       3        0        0        0
 elm            588 of 600       3       2        0        0        0
 

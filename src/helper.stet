@@ -15,7 +15,8 @@ pub type Helper {
   // The first has had the processor since `since`.
   chores: List<Chore> = [],
   since: Tick = 0,
-  // Attempts that are over, and when to forget them. A late request can't reopen one.
+  // Attempts that were refused or released, and when to forget them. A late request can't reopen
+  // one.
   closed: Map<Ticket, Tick> = Map(),
 }
 
@@ -29,11 +30,12 @@ pub fn Helper.reserve(
   ticket: Ticket,
   rows: Amount,
 ) {
-  if @closed.has(ticket) { return }
+  if @closed.has(ticket) { return turn.send(ticket.owner, :reply(ticket, :refused)) }
   if not @leases.has(ticket) {
     size = rows * turn.piece(ticket.piece).row_memory
     if not memory.reserve(ticket, size) {
       turn.note(:refused(ticket, size, memory.room()))
+      @closed[ticket] = expiry(turn)
       return turn.send(ticket.owner, :reply(ticket, :refused))
     }
 

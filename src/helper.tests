@@ -23,6 +23,16 @@ test "a repeated request reserves once, and one that doesn't fit is refused" {
   })
 }
 
+test "a refusal is final, and is noted once" {
+  with_helper((helper, turn, memory, first) => {
+    expect memory.keep_summary(first.piece, 50)
+    helper.reserve(edit turn, edit memory, first, 10)
+    memory.drop_summary(first.piece)
+    helper.reserve(edit turn, edit memory, first, 10)
+    expect replies(turn) == [:refused, :refused] and turn.events.size == 1
+  })
+}
+
 test "rows are computed once, however often the owner says to start" {
   with_helper((helper, turn, memory, first) => {
     helper.reserve(edit turn, edit memory, first, 10)
@@ -44,7 +54,9 @@ test "a release that overtakes its request leaves nothing to reserve or start" {
     helper.release(turn, edit memory, first)
     helper.reserve(edit turn, edit memory, first, 10)
     helper.start(edit turn, first, 45)
-    expect replies(turn) == [:forgotten] and memory.reserved == 0 and helper.busy_until() is none
+    expect replies(turn) == [:refused, :forgotten]
+      and memory.reserved == 0
+      and helper.busy_until() is none
   })
 }
 
