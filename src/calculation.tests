@@ -11,6 +11,18 @@ fn with_root(scene: fn(edit Calculation, edit Turn, edit Peers)) {
   scene(edit calculation, edit turn, edit peers)
 }
 
+test "rows are divided by the reported room, and not by the whole memory" {
+  with_root((calculation, turn, peers) => {
+    peers.hear(0, ash, MemoryReport { sent: 0, room: 7 * 73 + 6 })
+    calculation.advance(edit turn, peers, Memory(900))
+    asked = turn.outbox.filter_map(sent => {
+      if sent.message is :reserve(_, rows) { "{sent.to}:{rows}" } else { none }
+    })
+
+    expect asked.join(" ") == "1:{900 / 7} 2:{800 / 7} 3:{600 / 7} 0:73"
+  })
+}
+
 test "nobody is asked while the reports show too little room" {
   with_root((calculation, turn, peers) => {
     reserved = each(0, 1200)
