@@ -19,3 +19,28 @@
    that remain have the memory for it and can hear each other.
 6. The report is honest: its peaks are the real peaks, and what held up the root adds up to the time
    that the root took.
+
+## Other rules
+- A piece is a joint if the work in and below it is more than half of one workstation's even share,
+  or if it or a piece below it fits on no single workstation. The rest form the subtrees.
+- A joint seeks one helper for every `--rows-per-helper` rows, roomiest first, and more if the rows
+  need them. Its owner may or may not be one. An owner does a joint of no more rows than that alone,
+  like a subtree's piece, unless it's too large for the owner's memory.
+- An owner works on at most one joint and one subtree piece at a time. A workstation computes one
+  share at a time, in the order that they were started.
+- After a refusal or a missing answer, the owner pauses for a random time before it tries again. If
+  a helper is lost, the whole piece is done again.
+- A helper can crash after it grants and before the start, which no owner can know. It then computes
+  nothing, and the attempt is abandoned.
+- A workstation is presumed down after `--missed-reports` rounds and a round trip of silence. Its
+  pieces go to the next one in the job's list until it's heard again. A reservation that isn't
+  renewed lapses after the same time.
+- Summaries are spilled if there's no room to keep one, or if a piece wouldn't fit even after every
+  reservation ended. Reading one back adds its size to the piece's work.
+- A message takes from 1 to `--max-delay` ticks, whatever its size.
+- A job is refused if some piece's rows don't fit in all the workstations together.
+- A run stalls if no restart is still to come, and either everyone is down, or nothing has been
+  solved for as long as the slowest workstation would take over the whole job, plus 100 timeouts.
+- In the report, a failed attempt and the pause after it are put down to what made it fail. A
+  critical path of over 20 pieces lists its 20 slowest, and adds up the rest in one row.
+- Names are ASCII letters, digits, `-`, `_` and `.`.

@@ -1,4 +1,94 @@
 # worktree
 
-Simulates workstations that solve a large structure piece by piece, up a tree. SPEC.md has the
-brief, and examples/frame.json is a job.
+Simulates workstations that solve a large structure piece by piece, up a tree. Each owns whole
+subtrees near the bottom, and recruits helpers for the big joints near the top, going by memory
+reports that are always a little stale. SPEC.md has the brief, and NOTES.md the rules and choices.
+
+    stet build
+    tmp/main examples/frame.json
+
+```
+Solved frame at tick 485, on birch.
+Messages: 862 sent, 0 lost.
+
+Workstation   Peak memory  Solved  Helped  Refused  Spilled  Crashes
+ash          1196 of 1200       4       2        0        0        0
+birch          866 of 900       5       0        1        0        0
+cedar          786 of 800       3       3        0        0        0
+elm            588 of 600       3       2        0        0        0
+
+Critical path  Owner  Solved at  Computing  Queued  No room  Refused  Messages
+left-rafter    cedar         74         40      30        0        0         4
+left-beam      cedar        124         50       0        0        0         0
+left           ash          323        105       0       57       25        12
+frame          birch        485        135       0       15        0        12
+Total                                  330      30       72       25        28
+
+The root was held up most by waiting for room, above all at left.
+```
+
+The critical path follows the input that came last, and gives a cause for every tick of the run.
+To add faults, or to watch each reservation, refusal and release:
+
+    tmp/main examples/frame.json --loss 10 --crash elm@100 --crash ash@150+30
+    tmp/main examples/frame.json --seed 2 --trace
+
+In the first, a tenth of the messages are lost, elm crashes for good at tick 100, and ash is down
+for 30 ticks. `--help` lists the other options. The exit code is 0 if the root was solved, 1 if the
+run stalled, and 2 if the job or an option is wrong.
+
+## A job
+
+```json
+{
+  "workstations": [{"name": "ash", "memory": 900, "speed": 2}, {"name": "elm", "memory": 500}],
+  "pieces": [
+    {"name": "truss", "rows": 300, "row_memory": 4, "work": 600, "summary": 10, "inputs": ["tie"]},
+    {"name": "tie", "rows": 50, "row_memory": 3, "work": 80, "summary": 40}
+  ]
+}
+```
+
+A piece needs `rows` times `row_memory` while it's calculated, and leaves a `summary` of that size
+for its parent. A workstation does `speed` work in a tick, or 1 if that's left out. Each number is a
+whole one from 1 to 10^12.
+
+Every report is simulated, so a run costs about ticks / `--report-every` × workstations² messages,
+at several million a second. A tree of 100,000 pieces on 64 workstations takes about a second. If
+pieces or messages take millions of ticks, raise `--report-every` to match.
+
+## The code
+
+A workstation's rules see nothing but the job, the time and their own messages.
+
+| In src/ | What it does |
+|-|-|
+| job, plan, setup | The tree, who owns each piece, and the timeouts |
+| protocol, turn, event | The messages, and what a workstation may see, send and note |
+| station | One workstation, made of the next two rows |
+| agenda, calculation, attempt, team | As an owner: what's ready, when to try, recruiting, and dividing rows |
+| helper, memory, peers | As a helper: reserving and computing. What it believes about the others |
+| simulation, network | The clock, crashes, delays and losses |
+| history, report, narration | The critical path, the report and the trace |
+| main, options | The command |
+
+## What's proved, and what's only tested
+
+Proved, about one workstation's decisions:
+- A team's row ranges cover every row exactly once, and none is larger than the room that its helper
+  was believed to have. A team is found whenever that room adds up to enough. The division among a
+  team's members is less than a row from exact proportion to their room.
+- A workstation's reservations and summaries never add up to more than its memory, and its peak
+  since it last started is the most that they've added up to.
+- The code that sends an owner's requests only says to start once every helper counts as having
+  granted memory, and a helper only comes to count so by its own grant.
+- An attempt is abandoned if a helper that hasn't finished refuses, or if it's checked after its
+  deadline with a grant missing. A release is then sent to every helper.
+
+Checked on every calculation: all its inputs are on the owner's disk.
+
+Only tested: that these parts keep the rules when they run together. src/audit.tests looks inside
+every workstation at every step of generated runs, with crashes and up to 40% loss. It checks that
+helpers really hold their memory at each start, that no reservation is left behind, that peaks are
+right across crashes, and that the root gets solved. The plan, the use of memory reports, the
+critical path and the printed report are only tested too.
