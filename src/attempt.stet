@@ -84,11 +84,7 @@ pub fn Attempt.abandon(self, edit turn: Turn, setback: Setback, culprit: Station
   claim result == :abandoned and @is_released(turn.outbox)
 
   turn.note(:abandoned(@ticket, setback, culprit))
-  for at, share in @shares {
-    invariant every earlier in @shares[..at] { releases(turn.outbox, earlier.helper, @ticket) }
-
-    turn.send(share.helper, :release(@ticket))
-  }
+  for share in @shares { turn.send(share.helper, :release(@ticket)) }
 
   :abandoned
 }
