@@ -1,0 +1,139 @@
+// Checks what the report prints against what an observer saw during the run.
+import random
+import ./history { History }
+import ./samples
+import ./setup { Setup }
+import ./simulation { Faults }
+
+data Run {
+  printed: Text,
+  ending: Ending,
+  end: Int,
+  events: List<Event>,
+  // The most that each workstation's memory held after any step.
+  peaks: SideTable<StationId, Int>,
+}
+
+fn watch(setup: Setup, faults: Faults) -> Run {
+  var simulation = Simulation(setup, faults), report = Report(setup.job), events = List<Event>()
+  var peaks = SideTable<StationId, Int>.filled(setup.job.workstations, 0)
+  loop {
+    for event in simulation.step() {
+      report.record(event)
+      events.push(event)
+    }
+
+    for id, machine in simulation.machines {
+      memory = machine.station.memory
+      var used = 0
+      for _, size in memory.reservations { used += size }
+      for _, size in memory.summaries { used += size }
+      peaks[id] = max(peaks[id], used)
+    }
+
+    ending = simulation.ending else continue
+    printed = report.render(simulation, ending)
+    return Run { printed, ending, end: simulation.now, events, peaks }
+  }
+}
+
+// The lines of one of the report's paragraphs, without the padding between columns.
+fn Run.paragraph(self, number: Int) -> List<Text> {
+  text = @printed.split_text("\n\n").get(number) else panic("the report is too short")
+  text.lines().map(line => line.words().list().join(" "))
+}
+
+fn check_workstations(job: Job, run: Run) {
+  var expected: List<Text> = ["Workstation Peak memory Solved Helped Refused Spilled Crashes"]
+  for id: StationId, workstation in job.workstations {
+    facts = run.events.filter(event => event.station == id).map(event => event.fact)
+    counts = [
+      facts.count(fact => fact is :solved(_, _)),
+      facts.count(fact => fact is :computed(ticket, _, _) and ticket.owner != id),
+      facts.count(fact => fact is :refused(_, _, _)),
+      facts.count(fact => fact is :spilled(_)),
+      facts.count(fact => fact is :crashed),
+    ]
+
+    expected.push("{workstation.name} {run.peaks[id]} of {workstation.memory} {spaced(counts)}")
+  }
+
+  expect run.paragraph(1) == expected
+}
+
+fn spaced(numbers: [Int]) -> Text { numbers.map(number => "{number}").join(" ") }
+
+// The path has to be short enough to be listed in full.
+fn check_path(job: Job, run: Run) {
+  :solved(solver) = run.ending else panic("the run stalled")
+  expect run.paragraph(0)[0] == "Solved p0 at tick {run.end}, on {job.workstations[solver].name}."
+
+  var history = History(job)
+  for event in run.events { history.record(event) }
+  legs = history.critical_path(job, solver)
+  causes = Cause.all.filter(cause => legs.any(leg => leg.ticks[cause] != 0))
+  var expected: List<Text> = [
+    "Critical path Owner Solved at {causes.map(cause => cause.heading).join(" ")}",
+  ]
+
+  for leg in legs {
+    ticks = spaced(causes.map(cause => leg.ticks[cause]))
+    expected.push(
+      "{job.pieces[leg.piece].name} {job.workstations[leg.station].name} {leg.end} {ticks}"
+    )
+  }
+
+  totals = causes.map(cause => legs.sum(leg => leg.ticks[cause]))
+  expect run.paragraph(2) == expected + ["Total {spaced(totals)}"] and totals.sum() == run.end
+  expect fair_verdicts(job, legs).has(run.paragraph(3).join("\n"))
+}
+
+// There are several if there's a tie.
+fn fair_verdicts(job: Job, legs: [Leg]) -> List<Text> {
+  delays = Cause.all.filter(cause => cause != :computing)
+  most = delays.map(cause => legs.sum(leg => leg.ticks[cause])).max() else 0
+  if most == 0 { return ["Nothing held up the root but computing."] }
+
+  var verdicts = List<Text>()
+  for cause in delays.filter(each => legs.sum(leg => leg.ticks[each]) == most) {
+    for leg in legs.filter(each => legs.all(other => other.ticks[cause] <= each.ticks[cause])) {
+      place = job.pieces[leg.piece].name
+      verdicts.push("The root was held up most by {cause.description}, above all at {place}.")
+    }
+  }
+
+  verdicts
+}
+
+test "the report prints the real peaks and counts, and the whole critical path" (seed: u32) {
+  var rng = random.new(seed)
+  (setup, faults) = samples.random_run(edit rng)
+  run = watch(setup, faults)
+  check_workstations(setup.job, run)
+  check_path(setup.job, run)
+}
+
+// Ash solves a chain by itself. Piece n has n work and n rows, and the last is the root.
+fn chain(length: Size) -> Setup {
+  var pieces = List<job.DraftPiece>()
+  for n in 1..=length {
+    pieces.push(job.DraftPiece { name: "p{n}", rows: n, row_memory: 1, work: n, summary: 1 })
+    if n > 1 { pieces[n - 1].inputs.push("p{n - 1}") }
+  }
+
+  Setup(Job(job.Draft { workstations: [job.Workstation { name: "ash", memory: 100 }], pieces }))
+}
+
+test "a long path lists its 20 slowest pieces in order, and adds up the rest" {
+  run = watch(chain(23), Faults {})
+  listed = List.filled_by(20, at => at + 4).map(n => "p{n} ash {n * (n + 1) / 2} {n}")
+  expect run.paragraph(2)[1..] == listed + ["(3 more) 6", "Total 276"]
+  expect run.paragraph(3) == ["Nothing held up the root but computing."]
+}
+
+test "a peak from before a restart is still printed" {
+  // Ash has done its part of the root by then, and holds nothing after it restarts.
+  setup = Setup(samples.frame())
+  crash = simulation.Crash { station: samples.ash, at: 484, downtime: 1 }
+  expect watch(setup, Faults { crashes: [crash] }).paragraph(1)[1] == "ash 1196 of 1200 4 2 0 0 1"
+}
