@@ -40,7 +40,8 @@
 - A message takes from 1 to `--max-delay` ticks, whatever its size.
 - A job is refused if some piece's rows don't fit in all the workstations together.
 - A run stalls if no restart is still to come, and either everyone is down, or nothing has been
-  solved for as long as the slowest workstation would take over the whole job, plus 100 timeouts.
+  solved, crashed or restarted for as long as the slowest workstation would take over the whole job,
+  plus 100 timeouts.
 - In the report, a failed attempt and the pause after it are put down to what made it fail. A
   critical path of over 20 pieces lists its 20 slowest, and adds up the rest in one row.
 - Names are ASCII letters, digits, `-`, `_` and `.`.

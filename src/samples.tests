@@ -62,3 +62,17 @@ pub fn random_run(edit rng: random.Rng) -> (Setup, Faults) {
 
   (Setup(job, tuning), Faults { seed: rng.below(1_000_000), loss: 10 * rng.below(5), crashes })
 }
+
+// A run that ought to finish, with one piece that takes hundreds of timeouts. Any workstation can
+// hold it, and all but the last crash for good.
+pub fn random_long_run(edit rng: random.Rng) -> (Setup, Faults) {
+  workstations = List.filled_by(rng.between(2, 3), at => Workstation { name: "w{at}", memory: 10 })
+  (rows, work) = (rng.between(1, 9), rng.between(5000, 10_000))
+  root = DraftPiece { name: "p0", rows, row_memory: 1, work, summary: 1 }
+  crashes = List.filled_by(workstations.size - 1, at => {
+    Crash { station: StationId(at), at: rng.below(work), downtime: none }
+  })
+
+  tuning = Tuning { report_every: 4, max_delay: 1, missed_reports: 5, rows_per_helper: 7 }
+  (Setup(Job(Draft { workstations, pieces: [root] }), tuning), Faults { crashes })
+}

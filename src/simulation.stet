@@ -40,7 +40,8 @@ pub type Simulation {
   switches: List<Switch>,
   rng: random.Rng,
   events: List<Event> = [],
-  last_progress: Tick = 0,
+  // When a piece was last solved, or a workstation crashed or restarted.
+  last_change: Tick = 0,
   patience: Int,
 }
 
@@ -96,7 +97,7 @@ fn schedule(crashes: [Crash]) -> List<Switch> {
   switches.sorted_by(switch => (switch.at, switch.is_on)).reversed()
 }
 
-// How long a run may go without progress: long enough for the slowest workstation to do the whole
+// How long a run may go without a change: long enough for the slowest workstation to do the whole
 // job from disk, and for a hundred timeouts.
 fn patience(setup: Setup) -> Int {
   slowest = setup.job.workstations.min_by(each => each.speed) else panic("a job has workstations")
@@ -110,7 +111,7 @@ fn Simulation.move_clock(edit self) {
   if @switches.last() is some(switch) { times.push(switch.at) }
   if times.min() is some(next) { @now = next }
 
-  is_stuck = times.is_empty() or @now - @last_progress > @patience
+  is_stuck = times.is_empty() or @now - @last_change > @patience
   if is_stuck and @ending is none and not @switches.any(switch => switch.is_on) {
     @ending = :stalled
   }
@@ -119,6 +120,7 @@ fn Simulation.move_clock(edit self) {
 fn Simulation.crash(edit self, id: StationId) {
   if @machines[id].is_up() {
     @events.push(Event { at: @now, station: id, fact: :crashed })
+    @last_change = @now
   }
 
   @machines[id].outages += 1
@@ -130,7 +132,7 @@ fn Simulation.restart(edit self, id: StationId) {
   @events.push(Event { at: @now, station: id, fact: :restarted })
   station = @boot(id, @machines[id].station.agenda.on_disk)
   @machines[id] = Machine { station, earlier_peak: @machines[id].peak() }
-  @last_progress = @now
+  @last_change = @now
 }
 
 fn Simulation.boot(edit self, id: StationId, take on_disk: Set<PieceId>) -> Station {
@@ -151,7 +153,7 @@ fn Simulation.carry_out(edit self, turn: Turn) {
   for event in turn.events {
     @events.push(event)
     :solved(ticket, _) = event.fact else continue
-    @last_progress = @now
+    @last_change = @now
     if ticket.piece == @setup.job.root() and @ending is none { @ending = :solved(turn.me) }
   }
 

@@ -69,3 +69,11 @@ test "a large team is recruited in a few attempts on a bad network" {
   ending = simulation.run(event => if event.fact is :recruiting(_, _) { attempts += 1 })
   expect ending is :solved(_) and attempts <= 10
 }
+
+test "a piece that a late crash wiped out gets the time to be done again" {
+  workstations = List.filled_by(3, at => Workstation { name: "w{at}", memory: 1 })
+  root = DraftPiece { name: "top", rows: 1, row_memory: 1, work: 50_000, summary: 1 }
+  setup = Setup(Job(Draft { workstations, pieces: [root] }))
+  var simulation = Simulation(setup, Faults { crashes: [crash(ash, 49_000), crash(birch, 98_000)] })
+  expect simulation.run(_ => {}) == :solved(cedar)
+}
