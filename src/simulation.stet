@@ -14,11 +14,10 @@ pub data Faults { seed: Int = 1, loss: Percent = 0, crashes: List<Crash> = [] }
 
 pub type Ending = solved(by: StationId) | stalled
 
-// `outages` counts the crashes that it's in, since they may overlap. While it's down, `station` is
-// only kept for its disk and its peak.
-pub data Machine { station: Station, outages: Int = 0, earlier_peak: Int = 0 }
+// While it's down, `station` is only kept for its disk and its peak.
+pub data Machine { station: Station, is_down: Bool = false, earlier_peak: Int = 0 }
 
-pub fn Machine.is_up(self) -> Bool { @outages == 0 }
+pub fn Machine.is_up(self) -> Bool { not @is_down }
 
 pub fn Machine.peak(self) -> Int { max(@earlier_peak, @station.memory.peak) }
 
@@ -84,7 +83,8 @@ pub fn Simulation.step(edit self) -> List<Event> {
   replace(edit @events, [])
 }
 
-// A crash comes before a restart in the same tick, so the workstation stays down.
+// Crashes that overlap or touch are one outage. Only the switches that change something are kept,
+// so that a run never waits for a restart of a workstation that's down for good.
 fn schedule(crashes: [Crash]) -> List<Switch> {
   var switches = List<Switch>()
   for Crash { station, at, downtime } in crashes {
@@ -94,7 +94,15 @@ fn schedule(crashes: [Crash]) -> List<Switch> {
     }
   }
 
-  switches.sorted_by(switch => (switch.at, switch.is_on)).reversed()
+  var open_crashes = Map<StationId, Int>(), changes = List<Switch>()
+  for switch in switches.sorted_by(each => (each.at, each.is_on)) {
+    edit count = open_crashes.get_or_insert(switch.station, 0)
+    was_up = count == 0
+    count += if switch.is_on { -1 } else { 1 }
+    if was_up or count == 0 { changes.push(switch) }
+  }
+
+  changes.reversed()
 }
 
 // How long a run may go without a change: long enough for the slowest workstation to do the whole
@@ -118,17 +126,12 @@ fn Simulation.move_clock(edit self) {
 }
 
 fn Simulation.crash(edit self, id: StationId) {
-  if @machines[id].is_up() {
-    @events.push(Event { at: @now, station: id, fact: :crashed })
-    @last_change = @now
-  }
-
-  @machines[id].outages += 1
+  @events.push(Event { at: @now, station: id, fact: :crashed })
+  @machines[id].is_down = true
+  @last_change = @now
 }
 
 fn Simulation.restart(edit self, id: StationId) {
-  @machines[id].outages -= 1
-  if not @machines[id].is_up() { return }
   @events.push(Event { at: @now, station: id, fact: :restarted })
   station = @boot(id, @machines[id].station.agenda.on_disk)
   @machines[id] = Machine { station, earlier_peak: @machines[id].peak() }

@@ -1,5 +1,7 @@
+import random
 import ./job { Draft, DraftPiece, Job, Workstation }
 import ./samples { ash, birch, cedar }
+import ./setup { Tuning }
 
 // Runs the frame, whose root belongs to birch, and can spare elm's memory but not ash's.
 fn run_frame(faults: Faults) -> (Ending, List<Event>) {
@@ -76,4 +78,35 @@ test "a piece that a late crash wiped out gets the time to be done again" {
   setup = Setup(Job(Draft { workstations, pieces: [root] }))
   var simulation = Simulation(setup, Faults { crashes: [crash(ash, 49_000), crash(birch, 98_000)] })
   expect simulation.run(_ => {}) == :solved(cedar)
+}
+
+test "a crash of a workstation that's down for good doesn't put off the end" {
+  setup = Setup(samples.frame())
+  for_good = List.filled_by(each(1, 4), at => crash(StationId(at), 9))
+  var plain = Simulation(setup, Faults { crashes: for_good })
+  var again = Simulation(setup, Faults { crashes: for_good + [crash(ash, 50_000, each(none, 9))] })
+  expect plain.run(_ => {}) == :stalled and again.run(_ => {}) == :stalled
+  expect again.now == plain.now
+}
+
+test "a workstation is down exactly while one of its crashes lasts" (seed: u32) {
+  var rng = random.new(seed)
+  crashes = List.filled_by(rng.below(7), _ => {
+    downtime: Amount? = if rng.chance(0.8) { rng.between(1, 8) } else { none }
+    crash(StationId(rng.below(3)), rng.below(20), downtime)
+  })
+
+  setup = Setup(samples.frame(), Tuning { report_every: 1 })
+  var simulation = Simulation(setup, Faults { crashes })
+  while simulation.now < 30 {
+    tick = simulation.now
+    while simulation.now == tick { _ = simulation.step() }
+    for id, machine in simulation.machines {
+      expect machine.is_up() != crashes.any(each => {
+        each.station == id
+          and each.at <= tick
+          and not (each.downtime is some(ticks) and each.at + ticks <= tick)
+      })
+    }
+  }
 }
