@@ -42,6 +42,8 @@
 - A run stalls if no restart is still to come, and either everyone is down, or nothing has been
   solved, crashed or restarted for as long as the slowest workstation would take over the whole job,
   plus 100 timeouts.
+- A stall is put down to the workstations that are down, and to the pieces that don't fit in the
+  rest. If there's no such piece, it's put down to those that have failed to get helpers.
 - In the report, a failed attempt and the pause after it are put down to what made it fail. A
   critical path of over 20 pieces lists its 20 slowest, and adds up the rest in one row.
 - Names are ASCII letters, digits, `-`, `_` and `.`.

@@ -32,6 +32,10 @@ pub fn Calculation.is_starved(self) -> Bool { @stage is :short_of_room(true) }
 
 pub fn Calculation.is_under_way(self) -> Bool { @stage is :trying(_) }
 
+pub fn Calculation.has_lacked_helpers(self) -> Bool {
+  @is_shared and (@setbacks > 0 or @stage is :short_of_room(_))
+}
+
 pub fn Calculation.ticket(self) -> Ticket? {
   if @stage is :trying(attempt) { attempt.ticket } else { none }
 }

@@ -1,6 +1,7 @@
 // Checks what the report prints against what an observer saw during the run.
 import random
 import ./history { History }
+import ./job { PieceId }
 import ./samples
 import ./setup { Setup }
 import ./simulation { Faults }
@@ -136,4 +137,102 @@ test "a peak from before a restart is still printed" {
   setup = Setup(samples.frame())
   crash = simulation.Crash { station: samples.ash, at: 484, downtime: 1 }
   expect watch(setup, Faults { crashes: [crash] }).paragraph(1)[1] == "ash 1196 of 1200 4 2 0 0 1"
+}
+
+fn Run.has_summary(self, id: StationId, piece: PieceId) -> Bool {
+  @events.any(
+    event => event.station == id and match event.fact {
+      :solved(ticket, _) => ticket.piece == piece
+      :received(summary, _) => summary == piece
+      else => false
+    }
+  )
+}
+
+// Whether the workstation has failed to get the piece calculated for want of others.
+fn Run.has_lacked_team(self, id: StationId, piece: PieceId) -> Bool {
+  @events.any(
+    event => event.station == id and match event.fact {
+      :abandoned(ticket, setback, _) => ticket.piece == piece and setback != :unneeded
+      :short_of_room(waiting) => waiting == piece
+      else => false
+    }
+  )
+}
+
+fn check_patience(setup: Setup, run: Run, survivors: [StationId]) {
+  Setup { job, tuning, .. } = setup
+  changes = run.events.filter(event => event.fact is :solved(_, _) | :crashed | :restarted)
+  quiet = run.end - (changes.last()?.at else 0)
+  if survivors.is_empty() {
+    expect quiet <= tuning.max_delay
+    return
+  }
+
+  slowest = job.workstations.map(each => each.speed).min() else 1
+  timeout = tuning.missed_reports * tuning.report_every + 2 * tuning.max_delay
+  patience = job.pieces.sum(piece => piece.work + piece.summary).ceil_div(slowest) + 100 * timeout
+  expect patience < quiet <= patience + tuning.report_every
+}
+
+fn check_stall(setup: Setup, faults: Faults, run: Run) {
+  job = setup.job
+  expect run.paragraph(0)[0] == "Gave up on p0 at tick {run.end}."
+  survivors = job.station_ids().filter(id => {
+    not faults.crashes.any(crash => crash.station == id and crash.downtime is none)
+  })
+
+  check_patience(setup, run, survivors)
+
+  // Everything that could truly be said.
+  var losses = List<Text>(), shortages = List<Text>(), troubles = List<Text>()
+  for id: StationId, workstation in job.workstations {
+    if not survivors.has(id) {
+      losses.push("{workstation.name} is down for good.")
+      continue
+    }
+
+    for piece_id: PieceId, piece in job.pieces {
+      if run.has_summary(id, piece_id) { continue }
+      if not piece.inputs.all(input => run.has_summary(id, input)) { continue }
+      room = survivors.sum(each => job.workstations[each].memory / piece.row_memory)
+      opening = "{workstation.name} can't finish {piece.name}:"
+      if room < piece.rows {
+        shortages.push(
+          "{opening} the workstations that are left can hold {room} of its {piece.rows} rows."
+        )
+      } else if faults.loss > 40 and run.has_lacked_team(id, piece_id) {
+        troubles.push("{opening} it can't get a team together and keep in touch with it.")
+      }
+    }
+  }
+
+  if faults.loss > 40 and not survivors.is_empty() {
+    troubles.push("Summaries were asked for, and never came.")
+  }
+
+  reasons = run.paragraph(2)[1..]
+  expect not reasons.is_empty() and losses.all(loss => reasons.has(loss))
+  for reason in reasons { expect (losses + shortages + troubles).has(reason) }
+
+  // While they can hear each other, only a lack of memory may stop them.
+  if faults.loss <= 40 and not survivors.is_empty() {
+    expect reasons.any(reason => shortages.has(reason))
+  }
+}
+
+fn check_risky_run(seed: Int) {
+  var rng = random.new(seed)
+  (setup, faults) = samples.random_risky_run(edit rng)
+  run = watch(setup, faults)
+  check_workstations(setup.job, run)
+  if run.ending == :stalled { check_stall(setup, faults, run) } else { check_path(setup.job, run) }
+}
+
+test "a hopeless run ends in time, and every reason that it gives is true" (seed: u32) {
+  check_risky_run(seed)
+}
+
+test "a piece that was taken over just before the end isn't blamed for a stall" {
+  check_risky_run(each(10_698, 15_749))
 }

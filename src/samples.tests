@@ -53,14 +53,30 @@ pub fn random_run(edit rng: random.Rng) -> (Setup, Faults) {
     crashes.push(Crash { station, at: rng.below(600), downtime })
   }
 
-  tuning = Tuning {
+  tuning = random_tuning(edit rng)
+  (Setup(job, tuning), Faults { seed: rng.below(1_000_000), loss: 10 * rng.below(5), crashes })
+}
+
+// A run that may be hopeless: anyone may crash for good, and any share of the messages may be lost.
+pub fn random_risky_run(edit rng: random.Rng) -> (Setup, Faults) {
+  stations = rng.between(1, 4)
+  job = random_job(edit rng, stations, stations)
+  crashes = List.filled_by(rng.below(4), _ => {
+    downtime: Amount? = if rng.chance(0.3) { rng.between(1, 500) } else { none }
+    Crash { station: StationId(rng.below(stations)), at: rng.below(600), downtime }
+  })
+
+  loss = [0, 0, 20, 40, 70, 90, 100][rng.below(7)]
+  (Setup(job, random_tuning(edit rng)), Faults { seed: rng.below(1_000_000), loss, crashes })
+}
+
+fn random_tuning(edit rng: random.Rng) -> Tuning {
+  Tuning {
     report_every: rng.between(2, 20),
     max_delay: rng.between(1, 20),
     missed_reports: rng.between(5, 16),
     rows_per_helper: rng.between(1, 40),
   }
-
-  (Setup(job, tuning), Faults { seed: rng.below(1_000_000), loss: 10 * rng.below(5), crashes })
 }
 
 // A run that ought to finish, with one piece that takes hundreds of timeouts. Any workstation can
