@@ -1,8 +1,9 @@
 // Checks the rules in NOTES.md on whole runs, as an observer who can look inside every workstation.
 import random
+import ./audit_teams { TeamAudit }
 import ./event { Event }
 import ./job { PieceId, StationId }
-import ./protocol { Tick, Ticket }
+import ./protocol { Envelope, Tick, Ticket }
 import ./samples
 import ./setup { Setup }
 import ./simulation { Faults, Simulation }
@@ -18,6 +19,7 @@ data Record {
 type Audit {
   // How long a reservation may outlive its attempt.
   grace: Int,
+  teams: TeamAudit,
   attempts: Map<Ticket, Record> = Map(),
   solved: Set<PieceId> = Set(),
   // The summaries that each workstation has solved or been sent.
@@ -102,8 +104,19 @@ fn Audit.inspect_memory(edit self, simulation: Simulation) {
   }
 }
 
+// The message that's about to be delivered. If a crash or a restart comes first, it's seen again.
+fn arriving(simulation: Simulation) -> Envelope? {
+  if simulation.network.next_arrival() != simulation.now { return none }
+  var network = copy simulation.network
+  envelope = try network.deliver(simulation.now)
+  if simulation.machines[envelope.to].is_up() { envelope } else { none }
+}
+
 fn Audit.step(edit self, edit simulation: Simulation) {
-  for event in simulation.step() { @observe(simulation, event) }
+  if arriving(simulation) is some(envelope) { @teams.deliver(simulation.now, envelope) }
+  events = simulation.step()
+  for event in events { @observe(simulation, event) }
+  @teams.observe(simulation, events)
   @inspect_memory(simulation)
 }
 
@@ -111,7 +124,8 @@ fn audit_run(setup: Setup, faults: Faults) {
   tuning = setup.tuning
   time_to_lapse = tuning.max_delay + tuning.silence() + tuning.report_every
   is_reliable = faults.loss == 0 and faults.crashes.is_empty()
-  var audit = Audit { grace: if is_reliable { tuning.max_delay } else { time_to_lapse } }
+  grace = if is_reliable { tuning.max_delay } else { time_to_lapse }
+  var audit = Audit { grace, teams: TeamAudit(setup) }
   var simulation = Simulation(setup, faults)
   while simulation.ending is none { audit.step(edit simulation) }
   expect simulation.ending is some(:solved(_)) and audit.solved.size == setup.job.pieces.size

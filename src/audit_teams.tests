@@ -1,0 +1,105 @@
+// The part of the audit that checks each team against the reports that had reached its owner.
+import ./event { Event }
+import ./job { Piece, StationId }
+import ./protocol { Envelope, Tick }
+import ./setup { Setup }
+import ./simulation { Simulation }
+import ./team { Share }
+
+data Belief { room: Int, sent: Tick, heard: Tick, is_silent: Bool = false }
+
+pub type TeamAudit {
+  // What the first workstation has been told about the second, since it last started.
+  beliefs: Map<(StationId, StationId), Belief> = Map(),
+  // Each room that a workstation really had, and when.
+  rooms: Set<(StationId, Tick, Int)> = Set(),
+}
+
+pub fn TeamAudit.new(setup: Setup) -> TeamAudit {
+  var audit = TeamAudit {}
+  for id in setup.job.station_ids() { audit.boot(setup, id, 0) }
+  audit
+}
+
+fn TeamAudit.boot(edit self, setup: Setup, id: StationId, now: Tick) {
+  for other: StationId, workstation in setup.job.workstations {
+    @beliefs[(id, other)] = Belief { room: workstation.memory, sent: 0, heard: now }
+  }
+}
+
+pub fn TeamAudit.deliver(edit self, now: Tick, envelope: Envelope) {
+  :report(report) = envelope.message else return
+  expect @rooms.has((envelope.from, report.sent, report.room))
+  edit belief = @beliefs[(envelope.to, envelope.from)]
+  belief.heard = now
+  if report.sent >= belief.sent { (belief.room, belief.sent) = (report.room, report.sent) }
+}
+
+// Takes the events of one step, and the simulation as it is after that step.
+pub fn TeamAudit.observe(edit self, simulation: Simulation, events: [Event]) {
+  for position, event in events {
+    Event { at, station, fact } = event
+    match fact {
+      :restarted => @boot(simulation.setup, station, at)
+      :lost_touch(peer) | :back_in_touch(peer) => {
+        edit belief = @beliefs[(station, peer)]
+        belief.is_silent = at - belief.heard > simulation.setup.tuning.silence()
+        expect belief.is_silent == (fact is :lost_touch(_))
+      }
+      :recruiting(ticket, shares) => {
+        // An owner knows its own room exactly, though it may have reserved some since.
+        since =
+          events[position..].sum(each => if each.fact is :reserved(_, size) { size } else { 0 })
+        @beliefs[(station, station)].room = room_of(simulation, station) + since
+
+        setup = simulation.setup
+        piece = setup.job.pieces[ticket.piece]
+        is_alone = piece.rows * piece.row_memory <= setup.job.workstations[station].memory
+          and (not setup.plan[ticket.piece].is_joint or piece.rows <= setup.tuning.rows_per_helper)
+        rooms = @rooms_in_rows(station, piece, is_alone)
+        check_team(shares, rooms, piece.rows, setup.tuning.rows_per_helper)
+      }
+      else => {}
+    }
+  }
+
+  for id, _ in simulation.machines { @rooms.add((id, simulation.now, room_of(simulation, id))) }
+}
+
+fn room_of(simulation: Simulation, id: StationId) -> Int {
+  memory = simulation.machines[id].station.memory
+  simulation.setup.job.workstations[id].memory - memory.reserved - memory.in_summaries
+}
+
+fn TeamAudit.rooms_in_rows(
+  self,
+  owner: StationId,
+  piece: Piece,
+  is_alone: Bool,
+) -> Map<StationId, Int> {
+  var rooms = Map<StationId, Int>()
+  for (believer, other), belief in @beliefs {
+    if believer != owner or belief.is_silent or (is_alone and other != owner) { continue }
+    rooms[other] = belief.room / piece.row_memory
+  }
+
+  rooms
+}
+
+fn check_team(shares: [Share], rooms: Map<StationId, Int>, rows: Int, rows_per_helper: Int) {
+  expect shares.all(share => rooms.has(share.helper))
+
+  // The least roomy leave for as long as they aren't wanted or needed.
+  var team = rooms.keys().sorted_by(id => -rooms[id])
+  while (team.size - 1) * rows_per_helper >= rows
+      and team[..team.size - 1].sum(id => rooms[id]) >= rows {
+    team.pop()
+  }
+
+  total = team.sum(id => rooms[id])
+  for id, room in rooms {
+    given = shares.filter(share => share.helper == id).sum(share => share.end - share.first)
+    expect if team.has(id) { (given * total - rows * room).abs() < total } else { given == 0 }
+    expect given <= room
+  }
+}
