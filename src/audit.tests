@@ -1,5 +1,6 @@
 // Checks the rules in NOTES.md on whole runs, as an observer who can look inside every workstation.
 import random
+import ./audit_shares { ShareAudit }
 import ./audit_teams { TeamAudit }
 import ./event { Event }
 import ./job { PieceId, StationId }
@@ -20,6 +21,7 @@ type Audit {
   // How long a reservation may outlive its attempt.
   grace: Int,
   teams: TeamAudit,
+  shares: ShareAudit = ShareAudit(),
   attempts: Map<Ticket, Record> = Map(),
   solved: Set<PieceId> = Set(),
   // The summaries that each workstation has solved or been sent.
@@ -113,10 +115,15 @@ fn arriving(simulation: Simulation) -> Envelope? {
 }
 
 fn Audit.step(edit self, edit simulation: Simulation) {
-  if arriving(simulation) is some(envelope) { @teams.deliver(simulation.now, envelope) }
+  if arriving(simulation) is some(envelope) {
+    @teams.deliver(simulation.now, envelope)
+    @shares.deliver(simulation, envelope)
+  }
+
   events = simulation.step()
   for event in events { @observe(simulation, event) }
   @teams.observe(simulation, events)
+  @shares.observe(simulation, events)
   @inspect_memory(simulation)
 }
 
