@@ -58,6 +58,7 @@ pub fn History.record(edit self, event: Event) {
     }
     :short_of_room(piece) => timelines[piece].mark(at, :room)
     :recruiting(ticket, _) => timelines[ticket.piece].enter(:trying(at), at, :messages)
+    :abandoned(ticket, :unneeded, _) => timelines[ticket.piece].interrupt(at)
     :abandoned(ticket, setback, culprit) => {
       was_down = @down.has(culprit) or @restarts[culprit].any(time => time > ticket.opened)
       timelines[ticket.piece].enter(:ready, ticket.opened, blame(setback, was_down))

@@ -1,5 +1,5 @@
 import random
-import ./job { Amount, Draft, DraftPiece, Workstation }
+import ./job { Amount }
 import ./samples { ash, birch }
 import ./setup { Setup, Tuning }
 import ./simulation { Crash, Faults, Simulation }
@@ -29,17 +29,9 @@ test "the path climbs from a leaf to the root, and accounts for every tick" (see
   expect elapsed == solved
 }
 
-// Describes the path when ash solves `a` and the root, birch solves `b`, and a message takes a
-// tick. A leaf needs both of them if it has over 100 rows.
+// Describes the fork's path when a message takes a tick.
 fn holdups(rows: Amount, crashes: List<Crash> = []) -> Text {
-  workstation = Workstation { name: "ash", memory: 100 }
-  leaf = DraftPiece { name: "a", rows, row_memory: 1, work: 40, summary: 1 }
-  root = DraftPiece { ..leaf, name: "top", inputs: ["a", "b"], rows: 1, work: 5 }
-  job = Job(Draft {
-    workstations: [workstation, Workstation { ..workstation, name: "birch" }],
-    pieces: [leaf, DraftPiece { ..leaf, name: "b" }, root],
-  })
-
+  job = samples.fork(rows)
   (legs, _) = path_of(Setup(job, Tuning { max_delay: 1 }), Faults { crashes })
   var words = List<Text>()
   for leg in legs {

@@ -13,6 +13,18 @@ pub const elm = StationId(3)
 
 pub fn frame() -> Job { Job.parse(frame_json) }
 
+// Ash solves `a` and the root, and birch solves `b`. A leaf needs both of them if it has over 100
+// rows.
+pub fn fork(rows: Amount) -> Job {
+  workstation = Workstation { name: "ash", memory: 100 }
+  leaf = DraftPiece { name: "a", rows, row_memory: 1, work: 40, summary: 1 }
+  root = DraftPiece { ..leaf, name: "top", inputs: ["a", "b"], rows: 1, work: 5 }
+  Job(Draft {
+    workstations: [workstation, Workstation { ..workstation, name: "birch" }],
+    pieces: [leaf, DraftPiece { ..leaf, name: "b" }, root],
+  })
+}
+
 // A tree of any shape on uneven workstations. Some pieces need all the memory that the
 // `survivors` from w0 up have, and some summaries are too large for any one of them.
 pub fn random_job(edit rng: random.Rng, stations: Size, survivors: Size) -> Job {

@@ -1,0 +1,207 @@
+// A slow model of what held up the root. Where History only reads events, this runs the job again,
+// looks at what each owner on the path is doing, and judges every tick by itself.
+import random
+import ./event { Event }
+import ./history { Cause, History, Leg }
+import ./job { PieceId, StationId }
+import ./protocol { Tick, Ticket }
+import ./samples
+import ./setup { Setup }
+import ./simulation { Faults, Simulation }
+
+// `absent` means that the owner is down, or doesn't take the piece to be its job.
+type Doing =
+  | absent
+  | lacking_inputs
+  | waiting_its_turn
+  | lacking_room
+  | trying(Ticket)
+  | pausing(after: Ticket)
+
+// What was seen of one leg's piece on that leg's workstation.
+data Watch {
+  doing: Doing = :absent,
+  by_tick: List<Doing> = [],
+  first_ready: Tick? = none,
+  // When it last came onto the agenda, before it was first ready.
+  joined: Tick = 0,
+}
+
+data Run { setup: read Setup, legs: List<Leg>, events: List<Event>, watches: List<Watch> }
+
+fn Watch.look(self, simulation: Simulation, leg: Leg) -> Doing {
+  machine = simulation.machines[leg.station]
+  if not machine.is_up() or not machine.station.agenda.has(leg.piece) { return :absent }
+  inputs = simulation.setup.job.pieces[leg.piece].inputs
+  if not inputs.all(input => machine.station.agenda.on_disk.has(input)) { return :lacking_inputs }
+  calculation = machine.station.calculations.first_where(each => each.piece == leg.piece)
+    else return :waiting_its_turn
+  if calculation.ticket() is some(ticket) { return :trying(ticket) }
+  if calculation.paused_until() is none { return :lacking_room }
+  if not calculation.has_lacked_helpers() { return :waiting_its_turn }
+  match @doing {
+    :trying(ticket) | :pausing(ticket) => :pausing(ticket)
+    else => panic("a pause follows an attempt")
+  }
+}
+
+fn Watch.update(edit self, simulation: Simulation, leg: Leg) {
+  (now, doing) = (simulation.now, @look(simulation, leg))
+  @by_tick.grow_to(now, @doing)
+  if @first_ready is none and doing != :absent {
+    if @doing == :absent { @joined = now }
+    if doing != :lacking_inputs { @first_ready = now }
+  }
+
+  @doing = doing
+}
+
+fn Run.new(setup: Setup, faults: Faults) -> Run {
+  var first = Simulation(setup, faults), history = History(setup.job), events = List<Event>()
+  :solved(solver) = first.run(event => events.push(event)) else panic("the run stalled")
+  for event in events { history.record(event) }
+  legs = history.critical_path(setup.job, solver)
+
+  var again = Simulation(setup, faults), watches = List.filled(legs.size, Watch {})
+  loop {
+    for at, leg in legs { watches[at].update(again, leg) }
+    if again.ending is not none { return Run { setup, legs, events, watches } }
+    _ = again.step()
+  }
+}
+
+// The event by which a workstation came to have a summary.
+fn Run.arrival(self, station: StationId, piece: PieceId) -> Event {
+  found = @events.first_where(
+    event => event.station == station and match event.fact {
+      :solved(ticket, _) => ticket.piece == piece
+      :received(summary, _) => summary == piece
+      else => false
+    }
+  )
+
+  found else panic("the workstation never had that summary")
+}
+
+fn Run.is_down(self, station: StationId, tick: Tick) -> Bool {
+  @events.last_where(event => {
+    event.station == station and event.at <= tick and event.fact is :crashed | :restarted
+  })?.fact == :crashed
+}
+
+// Whether the workstation restarts after `tick`, and by `limit`.
+fn Run.comes_back(self, station: StationId, tick: Tick, limit: Tick) -> Bool {
+  @events.any(
+    event => event.station == station and event.fact == :restarted and tick < event.at <= limit
+  )
+}
+
+fn Run.judge_attempt(self, ticket: Ticket, tick: Tick) -> Cause {
+  for event in @events {
+    if event.station != ticket.owner or event.at < ticket.opened { continue }
+    match event.fact {
+      :solved(solved, helper) if solved == ticket => return @judge_success(ticket, helper, tick)
+      :abandoned(failed, setback, culprit) if failed == ticket => {
+        if setback == :refused { return :refused }
+        was_down = @is_down(culprit, event.at) or @comes_back(culprit, ticket.opened, event.at)
+        return if setback == :unanswered and not was_down { :messages } else { :outage }
+      }
+      :crashed if event.at > ticket.opened => return :outage
+      else => {}
+    }
+  }
+
+  panic("the attempt never ended")
+}
+
+// The audit checks the times in a `computed` event.
+fn Run.judge_success(self, ticket: Ticket, last_helper: StationId, tick: Tick) -> Cause {
+  solved = @arrival(ticket.owner, ticket.piece).at
+  report = @events.last_where(event => {
+    event.station == last_helper
+      and event.at <= solved
+      and event.fact is :computed(each, _, _)
+      and each == ticket
+  }) else panic("the helper never finished")
+
+  :computed(_, queued, began) = report.fact else panic("that's what was looked for")
+  if began <= tick < report.at { return :computing }
+  if queued <= tick < began { return :queued }
+  :messages
+}
+
+// Judges a tick from before the piece was first ready.
+fn Run.judge_wait(self, at: Int, tick: Tick) -> Cause {
+  joined = @watches[at].joined
+  if at == 0 {
+    was_outage =
+      @events.any(event => event.at <= joined and event.fact is :crashed | :lost_touch(_))
+    return if was_outage { :outage } else { :messages }
+  }
+
+  input = @legs[at - 1]
+  arrived = @arrival(@legs[at].station, input.piece).at
+  if tick < joined or @comes_back(input.station, tick, arrived) { :outage } else { :messages }
+}
+
+fn Run.judge(self, at: Int, tick: Tick) -> Cause {
+  watch = @watches[at]
+  if watch.first_ready is some(ready) and tick < ready { return @judge_wait(at, tick) }
+  match watch.by_tick[tick] {
+    :absent => :outage
+    :lacking_inputs => panic("a summary that's on disk stays there")
+    :waiting_its_turn => :queued
+    :lacking_room => :room
+    :trying(ticket) | :pausing(ticket) => @judge_attempt(ticket, tick)
+  }
+}
+
+// Each leg has to end when its piece is solved, and follow the input that reached its owner last.
+fn Run.check_route(self) {
+  for at, leg in @legs {
+    solved = @arrival(leg.station, leg.piece)
+    expect solved.fact is :solved(_, _) and solved.at == leg.end
+    if at == 0 { continue }
+
+    var last = @arrival(leg.station, @legs[at - 1].piece)
+    inputs = @setup.job.pieces[leg.piece].inputs
+    expect inputs.all(input => @arrival(leg.station, input).at <= last.at)
+    while last.fact is :received(piece, from) { last = @arrival(from, piece) }
+    expect last.station == @legs[at - 1].station
+  }
+}
+
+fn check_causes(setup: Setup, faults: Faults) {
+  run = Run(setup, faults)
+  run.check_route()
+  var start = 0
+  for at, leg in run.legs {
+    var ticks = Map.of(Cause.all, cause => (cause, 0))
+    for tick in start..leg.end { ticks[run.judge(at, tick)] += 1 }
+    expect leg.ticks == ticks
+    start = leg.end
+  }
+}
+
+fn check_drawn_run(seed: Int) {
+  var rng = random.new(seed)
+  (setup, faults) = samples.random_run(edit rng)
+  check_causes(setup, faults)
+}
+
+test "every tick of the path has the cause that the model gives it" (seed: u32) {
+  check_drawn_run(seed)
+}
+
+test "a piece that was dropped in mid-attempt, and taken on again, is queued like any other" {
+  check_drawn_run(22_826)
+}
+
+// A drawn crash seldom lands in the few ticks that a summary or a request is on its way.
+test "the causes are right whichever tick a crash comes in" {
+  setup = Setup(samples.fork(each(10, 160)))
+  (station, downtime) = (StationId(each(0, 1)), each(1, 12, 45, 250))
+  for at in 0..100 {
+    check_causes(setup, Faults { crashes: [simulation.Crash { station, at, downtime }] })
+  }
+}
