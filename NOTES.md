@@ -44,6 +44,9 @@
   plus 100 timeouts.
 - A stall is put down to the workstations that are down, and to the pieces that don't fit in the
   rest. If there's no such piece, it's put down to those that have failed to get helpers.
-- In the report, a failed attempt and the pause after it are put down to what made it fail. A
-  critical path of over 20 pieces lists its 20 slowest, and adds up the rest in one row.
+- In the report, a failed attempt and the pause after it are put down to what made it fail. One
+  that succeeds is timed by the helper that was heard from last.
+- A wait for helpers or for an input is put down to outages until everyone that it needs is back, or
+  has been given up on. Only the rest is put down to messages.
+- A critical path of over 20 pieces lists its 20 slowest, and adds up the rest in one row.
 - Names are ASCII letters, digits, `-`, `_` and `.`.

@@ -60,7 +60,7 @@ fn Run.new(setup: Setup, faults: Faults) -> Run {
   var first = Simulation(setup, faults), history = History(setup.job), events = List<Event>()
   :solved(solver) = first.run(event => events.push(event)) else panic("the run stalled")
   for event in events { history.record(event) }
-  legs = history.critical_path(setup.job, solver)
+  legs = history.critical_path(setup, solver)
 
   var again = Simulation(setup, faults), watches = List.filled(legs.size, Watch {})
   loop {
@@ -114,6 +114,17 @@ fn Run.judge_attempt(self, ticket: Ticket, tick: Tick) -> Cause {
   panic("the attempt never ended")
 }
 
+// Whether one of the team has yet to come back before the attempt can start.
+fn Run.awaits_helper(self, ticket: Ticket, tick: Tick) -> Bool {
+  start =
+    @events.first_where(event => event.fact == :started(ticket)) else panic("it never started")
+  @events.any(event => {
+    event.fact is :recruiting(each, shares)
+      and each == ticket
+      and shares.any(share => @comes_back(share.helper, tick, start.at))
+  })
+}
+
 // The audit checks the times in a `computed` event.
 fn Run.judge_success(self, ticket: Ticket, last_helper: StationId, tick: Tick) -> Cause {
   solved = @arrival(ticket.owner, ticket.piece).at
@@ -127,7 +138,7 @@ fn Run.judge_success(self, ticket: Ticket, last_helper: StationId, tick: Tick) -
   :computed(_, queued, began) = report.fact else panic("that's what was looked for")
   if began <= tick < report.at { return :computing }
   if queued <= tick < began { return :queued }
-  :messages
+  if @awaits_helper(ticket, tick) { :outage } else { :messages }
 }
 
 // Judges a tick from before the piece was first ready.
@@ -139,9 +150,32 @@ fn Run.judge_wait(self, at: Int, tick: Tick) -> Cause {
     return if was_outage { :outage } else { :messages }
   }
 
-  input = @legs[at - 1]
-  arrived = @arrival(@legs[at].station, input.piece).at
-  if tick < joined or @comes_back(input.station, tick, arrived) { :outage } else { :messages }
+  if tick < joined or @awaits_sender(@legs[at].station, @legs[at - 1], tick) {
+    :outage
+  } else {
+    :messages
+  }
+}
+
+// Whether an outage has yet to end, or to be noticed, before the input can reach the workstation.
+fn Run.awaits_sender(self, station: StationId, input: Leg, tick: Tick) -> Bool {
+  arrival = @arrival(station, input.piece)
+  :received(_, sender) = arrival.fact else return false
+  if [input.station, sender].any(each => @comes_back(each, tick, arrival.at)) { return true }
+
+  var asked = @setup.plan[input.piece].owner
+  while asked != sender {
+    is_given_up_later = @events.any(event => {
+      event.station == station
+        and event.fact == :lost_touch(asked)
+        and tick < event.at <= arrival.at
+    })
+
+    if is_given_up_later { return true }
+    asked = StationId((Int(asked) + 1) % @setup.job.workstations.size)
+  }
+
+  false
 }
 
 fn Run.judge(self, at: Int, tick: Tick) -> Cause {
@@ -196,6 +230,8 @@ test "every tick of the path has the cause that the model gives it" (seed: u32) 
 test "a piece that was dropped in mid-attempt, and taken on again, is queued like any other" {
   check_drawn_run(22_826)
 }
+
+test "an input is waited for while its dead owner is still being asked" { check_drawn_run(772) }
 
 // A drawn crash seldom lands in the few ticks that a summary or a request is on its way.
 test "the causes are right whichever tick a crash comes in" {

@@ -3,6 +3,7 @@
 import ./event { Event, Setback }
 import ./job { Job, PieceId, StationId }
 import ./protocol { Tick, Ticket }
+import ./setup { Setup }
 
 pub table Cause | heading: Str | description: Str {
   computing     | "Computing"  | "computing"
@@ -24,18 +25,22 @@ type Stage =
   | off_agenda
   | lacks_inputs
   | ready
-  | trying(opened: Tick)
+  | trying(opened: Tick, team: List<StationId>)
   | solved(Tick)
   | received(Tick, from: StationId)
 
 // One workstation's dealings with one piece. The marks begin when the piece is first ready.
 data Timeline { stage: Stage = :off_agenda, taken_on: Tick = 0, marks: List<Mark> = [] }
 
+// When a workstation came to presume that `peer` is down.
+data Silence { at: Tick, peer: StationId }
+
 data ShareTimes { queued: Tick, began: Tick, ended: Tick }
 
 pub type History {
   timelines: SideTable<StationId, Map<PieceId, Timeline>>,
   restarts: SideTable<StationId, List<Tick>>,
+  silences: SideTable<StationId, List<Silence>>,
   shares: Map<(Ticket, StationId), ShareTimes> = Map(),
   down: Set<StationId> = Set(),
   first_outage: Tick? = none,
@@ -45,6 +50,7 @@ pub fn History.new(job: Job) -> History {
   History {
     timelines: SideTable.filled(job.workstations, Map<PieceId, Timeline>()),
     restarts: SideTable.filled(job.workstations, List<Tick>()),
+    silences: SideTable.filled(job.workstations, List<Silence>()),
   }
 }
 
@@ -57,7 +63,9 @@ pub fn History.record(edit self, event: Event) {
       timelines[piece].enter(:ready, at, :queued)
     }
     :short_of_room(piece) => timelines[piece].mark(at, :room)
-    :recruiting(ticket, _) => timelines[ticket.piece].enter(:trying(at), at, :messages)
+    :recruiting(ticket, shares) =>
+      timelines[ticket.piece].enter(:trying(at, shares.map(share => share.helper)), at, :messages)
+    :started(ticket) => timelines[ticket.piece].start(@restarts)
     :abandoned(ticket, :unneeded, _) => timelines[ticket.piece].interrupt(at)
     :abandoned(ticket, setback, culprit) => {
       was_down = @down.has(culprit) or @restarts[culprit].any(time => time > ticket.opened)
@@ -72,6 +80,7 @@ pub fn History.record(edit self, event: Event) {
     :received(piece, from) =>
       timelines.get_or_insert(piece, Timeline {}).stage = :received(at, from)
     :dropped(piece) => timelines[piece].interrupt(at)
+    :lost_touch(peer) => @silences[station].push(Silence { at, peer })
     :crashed => {
       @down.add(station)
       for piece in timelines.keys() { timelines[piece].interrupt(at) }
@@ -87,11 +96,12 @@ pub fn History.record(edit self, event: Event) {
 }
 
 // Returns the legs from a leaf up to the root, which `solver` has to have solved.
-pub fn History.critical_path(self, job: Job, solver: StationId) -> List<Leg> {
+pub fn History.critical_path(self, setup: Setup, solver: StationId) -> List<Leg> {
+  job = setup.job
   var legs = List<Leg>(), piece = job.root(), station = solver
   while job.pieces[piece].inputs.max_by(each => @timelines[station][each].saved()) is some(input) {
     maker = @maker(station, input)
-    legs.push(@leg(station, piece, @wait_for_input(station, piece, maker, input)))
+    legs.push(@leg(station, piece, @wait_for_input(setup, station, piece, maker, input)))
     (piece, station) = (input, maker)
   }
 
@@ -110,19 +120,36 @@ fn History.maker(self, holder: StationId, piece: PieceId) -> StationId {
 }
 
 // An input is only solved on request, so if nobody was there to send or receive it, an outage is to
-// blame.
+// blame. So it is while the requests go to a workstation that will be given up on.
 fn History.wait_for_input(
   self,
+  setup: Setup,
   station: StationId,
   piece: PieceId,
   maker: StationId,
   input: PieceId,
 ) -> List<Mark> {
   made = @timelines[maker][input].saved()
-  arrived = @timelines[station][input].saved()
-  sender_up = @restarts[maker].last_where(at => made < at <= arrived) else made
-  both_up = max(sender_up, @timelines[station][piece].taken_on)
+  var both_up = max(made, @timelines[station][piece].taken_on)
+  if @timelines[station][input].stage is :received(arrived, sender) {
+    for holder in [maker, sender] {
+      both_up = max(both_up, @restarts[holder].last_where(at => at <= arrived) else made)
+    }
+
+    passed_on = @silences[station].last_where(silence => {
+      silence.at <= arrived
+        and place_in_line(setup, input, silence.peer) < place_in_line(setup, input, sender)
+    })
+
+    both_up = max(both_up, passed_on?.at else made)
+  }
+
   [Mark { at: made, cause: :outage }, Mark { at: both_up, cause: :messages }]
+}
+
+// How many workstations have to fall silent before the piece passes to this one.
+fn place_in_line(setup: Setup, piece: PieceId, station: StationId) -> Int {
+  (Int(station) - Int(setup.plan[piece].owner)).floor_mod(setup.job.workstations.size)
 }
 
 fn History.leg(self, station: StationId, piece: PieceId, take until_ready: List<Mark>) -> Leg {
@@ -151,7 +178,7 @@ fn Timeline.mark(edit self, since: Tick, cause: Cause) {
   @marks.push(Mark { at: since, cause })
 }
 
-fn Timeline.enter(edit self, stage: Stage, since: Tick, cause: Cause) {
+fn Timeline.enter(edit self, take stage: Stage, since: Tick, cause: Cause) {
   @stage = stage
   @mark(since, cause)
 }
@@ -167,8 +194,17 @@ fn Timeline.interrupt(edit self, at: Tick) {
   match @stage {
     :lacks_inputs => @stage = :off_agenda
     :ready => @enter(:off_agenda, at, :outage)
-    :trying(opened) => @enter(:off_agenda, opened, :outage)
+    :trying(opened, _) => @enter(:off_agenda, opened, :outage)
     :off_agenda | :solved(_) | :received(_, _) => {}
+  }
+}
+
+// Waiting for a helper to come back isn't the network's fault.
+fn Timeline.start(edit self, restarts: SideTable<StationId, List<Tick>>) {
+  :trying(opened, team) = @stage else panic("only an attempt starts")
+  if team.filter_map(helper => restarts[helper].last()).max() is some(all_up) and all_up > opened {
+    @mark(opened, :outage)
+    @mark(all_up, :messages)
   }
 }
 

@@ -8,7 +8,7 @@ import ./simulation { Crash, Faults, Simulation }
 fn path_of(setup: Setup, faults: Faults) -> (List<Leg>, Tick) {
   var simulation = Simulation(setup, faults), history = History(setup.job)
   :solved(solver) = simulation.run(event => history.record(event)) else panic("the run stalled")
-  (history.critical_path(setup.job, solver), simulation.now)
+  (history.critical_path(setup, solver), simulation.now)
 }
 
 test "the path climbs from a leaf to the root, and accounts for every tick" (seed: u32) {
@@ -27,6 +27,25 @@ test "the path climbs from a leaf to the root, and accounts for every tick" (see
   }
 
   expect elapsed == solved
+}
+
+// With no loss, a leg has six messages to wait for: want, summary, reserve, granted, start and
+// done. A workstation that has just come back may be a round late in being asked. A leaf is asked
+// for by each piece above it in turn.
+fn check_network_is_not_blamed(seed: Int) {
+  var rng = random.new(seed)
+  (setup, faults) = samples.random_run(edit rng)
+  (legs, _) = path_of(setup, Faults { ..faults, loss: 0 })
+  for at, leg in legs {
+    messages = if at == 0 { legs.size + 3 } else { 6 }
+    rounds = if faults.crashes.is_empty() { 0 } else { 2 }
+    expect leg.ticks[:messages]
+      <= messages * setup.tuning.max_delay + rounds * setup.tuning.report_every
+  }
+}
+
+test "a network that loses nothing is never blamed for a long wait" (seed: u32) {
+  check_network_is_not_blamed(seed)
 }
 
 // Describes the fork's path when a message takes a tick.
@@ -60,4 +79,13 @@ test "a takeover is blamed on the outage" {
 
 test "two joints that each hold what the other needs are refused, and then take turns" {
   expect holdups(160) == "b: computing 20 room 33 refused 8 messages 5 top: computing 5 messages 1"
+}
+
+test "a helper that comes back in time to be recruited is still blamed for the wait" {
+  expect holdups(160, [Crash { station: birch, at: 0, downtime: 19 }])
+    == "b: computing 20 room 23 refused 18 messages 4 outage 21 top: computing 5 messages 1"
+}
+
+test "asking a dead workstation for an input isn't put down to the network" {
+  check_network_is_not_blamed(each(772, 6971, 8275, 9952))
 }

@@ -38,7 +38,7 @@ pub fn Report.record(edit self, event: Event) {
 pub fn Report.render(self, simulation: Simulation, ending: Ending) -> Text {
   job = simulation.setup.job
   holdups = match ending {
-    :solved(by) => explain_path(job, @history.critical_path(job, by))
+    :solved(by) => explain_path(job, @history.critical_path(simulation.setup, by))
     :stalled => explain_stall(simulation)
   }
 

@@ -65,13 +65,14 @@ fn check_workstations(job: Job, run: Run) {
 fn spaced(numbers: [Int]) -> Text { numbers.map(number => "{number}").join(" ") }
 
 // The path has to be short enough to be listed in full.
-fn check_path(job: Job, run: Run) {
+fn check_path(setup: Setup, run: Run) {
+  job = setup.job
   :solved(solver) = run.ending else panic("the run stalled")
   expect run.paragraph(0)[0] == "Solved p0 at tick {run.end}, on {job.workstations[solver].name}."
 
   var history = History(job)
   for event in run.events { history.record(event) }
-  legs = history.critical_path(job, solver)
+  legs = history.critical_path(setup, solver)
   causes = Cause.all.filter(cause => legs.any(leg => leg.ticks[cause] != 0))
   var expected: List<Text> = [
     "Critical path Owner Solved at {causes.map(cause => cause.heading).join(" ")}",
@@ -111,7 +112,7 @@ test "the report prints the real peaks and counts, and the whole critical path" 
   (setup, faults) = samples.random_run(edit rng)
   run = watch(setup, faults)
   check_workstations(setup.job, run)
-  check_path(setup.job, run)
+  check_path(setup, run)
 }
 
 // Ash solves a chain by itself. Piece n has n work and n rows, and the last is the root.
@@ -226,7 +227,7 @@ fn check_risky_run(seed: Int) {
   (setup, faults) = samples.random_risky_run(edit rng)
   run = watch(setup, faults)
   check_workstations(setup.job, run)
-  if run.ending == :stalled { check_stall(setup, faults, run) } else { check_path(setup.job, run) }
+  if run.ending == :stalled { check_stall(setup, faults, run) } else { check_path(setup, run) }
 }
 
 test "a hopeless run ends in time, and every reason that it gives is true" (seed: u32) {
