@@ -48,5 +48,7 @@
   that succeeds is timed by the helper that was heard from last.
 - A wait for helpers or for an input is put down to outages until everyone that it needs is back, or
   has been given up on. Only the rest is put down to messages.
+- The wait for the path's leaf to be asked for is put down to outages if an owner on the path had
+  crashed or been presumed down by then.
 - A critical path of over 20 pieces lists its 20 slowest, and adds up the rest in one row.
 - Names are ASCII letters, digits, `-`, `_` and `.`.

@@ -145,8 +145,15 @@ fn Run.judge_success(self, ticket: Ticket, last_helper: StationId, tick: Tick) -
 fn Run.judge_wait(self, at: Int, tick: Tick) -> Cause {
   joined = @watches[at].joined
   if at == 0 {
-    was_outage =
-      @events.any(event => event.at <= joined and event.fact is :crashed | :lost_touch(_))
+    owners = @legs.map(leg => @setup.plan[leg.piece].owner)
+    was_outage = @events.any(
+      event => event.at <= joined and match event.fact {
+        :crashed => owners.has(event.station)
+        :lost_touch(peer) => owners.has(peer)
+        else => false
+      }
+    )
+
     return if was_outage { :outage } else { :messages }
   }
 

@@ -43,7 +43,8 @@ pub type History {
   silences: SideTable<StationId, List<Silence>>,
   shares: Map<(Ticket, StationId), ShareTimes> = Map(),
   down: Set<StationId> = Set(),
-  first_outage: Tick? = none,
+  // When each workstation first crashed, or was presumed down.
+  first_outages: Map<StationId, Tick> = Map(),
 }
 
 pub fn History.new(job: Job) -> History {
@@ -80,8 +81,12 @@ pub fn History.record(edit self, event: Event) {
     :received(piece, from) =>
       timelines.get_or_insert(piece, Timeline {}).stage = :received(at, from)
     :dropped(piece) => timelines[piece].interrupt(at)
-    :lost_touch(peer) => @silences[station].push(Silence { at, peer })
+    :lost_touch(peer) => {
+      @silences[station].push(Silence { at, peer })
+      _ = @first_outages.get_or_insert(peer, at)
+    }
     :crashed => {
+      _ = @first_outages.get_or_insert(station, at)
       @down.add(station)
       for piece in timelines.keys() { timelines[piece].interrupt(at) }
     }
@@ -91,8 +96,6 @@ pub fn History.record(edit self, event: Event) {
     }
     else => {}
   }
-
-  if fact is :crashed | :lost_touch(_) and @first_outage is none { @first_outage = at }
 }
 
 // Returns the legs from a leaf up to the root, which `solver` has to have solved.
@@ -105,8 +108,12 @@ pub fn History.critical_path(self, setup: Setup, solver: StationId) -> List<Leg>
     (piece, station) = (input, maker)
   }
 
-  // A leaf waits for nothing but to be asked for.
-  follows_outage = @first_outage is some(at) and at <= @timelines[station][piece].taken_on
+  // A leaf waits for nothing but to be asked for, which only involves the owners on its path.
+  asked = @timelines[station][piece].taken_on
+  follows_outage = (legs.map(leg => leg.piece) + [piece]).any(each => {
+    @first_outages.get(setup.plan[each].owner) is some(at) and at <= asked
+  })
+
   legs.push(@leg(station, piece, [
     Mark { at: 0, cause: if follows_outage { :outage } else { :messages } },
   ]))

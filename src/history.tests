@@ -1,5 +1,5 @@
 import random
-import ./job { Amount }
+import ./job { Amount, Draft, DraftPiece, Workstation }
 import ./samples { ash, birch }
 import ./setup { Setup, Tuning }
 import ./simulation { Crash, Faults, Simulation }
@@ -88,4 +88,22 @@ test "a helper that comes back in time to be recruited is still blamed for the w
 
 test "asking a dead workstation for an input isn't put down to the network" {
   check_network_is_not_blamed(each(772, 6971, 8275, 9952))
+}
+
+test "the crash of a workstation that had no part in the run isn't blamed" {
+  workstation = Workstation { name: "ash", memory: 100 }
+  idle = Workstation { name: "cedar", memory: 1 }
+  leaf = DraftPiece { name: "a", rows: 10, row_memory: 2, work: 40, summary: 1 }
+  setup = Setup(Job(Draft {
+    workstations: [workstation, Workstation { ..workstation, name: "birch" }, idle],
+    pieces: [
+      leaf,
+      DraftPiece { ..leaf, name: "b" },
+      DraftPiece { ..leaf, name: "top", inputs: ["a", "b"] },
+    ],
+  }))
+
+  crash = Crash { station: samples.cedar, at: 0, downtime: each(none, 1) }
+  (legs, _) = path_of(setup, Faults { seed: each(0..10), loss: 30, crashes: [crash] })
+  expect legs.all(leg => leg.ticks[:outage] == 0)
 }
