@@ -46,6 +46,18 @@ pub fn Calculation.paused_until(self) -> Tick? {
 
 // Opens an attempt, if it's time for one and the reports show enough room.
 pub fn Calculation.advance(edit self, edit turn: Turn, peers: Peers, memory: Memory) {
+  // The team is chosen for all the piece's rows, by the room in each one's latest report.
+  spec sizes = (old turn).piece(old @piece)
+  claim before team.choose(rows, offers, _) {
+    rows == sizes.rows and every offer in offers {
+      offer.room == peers.report(offer.station).room / sizes.row_memory
+    }
+  }
+
+  claim before Attempt.open(_, id, shares, _, _) {
+    id == old @piece and last team.choose returned some(chosen) and chosen == shares
+  }
+
   if @is_under_way() or (@stage is :paused(until) and turn.now < until) { return }
   piece = turn.setup.job.pieces[@piece]
   candidates: List<StationId> = if @is_shared { peers.in_touch(turn) } else { [turn.me] }

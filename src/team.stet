@@ -29,17 +29,37 @@ pub fn choose(rows: Amount, offers: [Offer], wanted: Int) -> List<Share>? {
     }
   }
 
-  roomiest = offers.sorted_by(offer => -offer.room)
+  spec ranked = roomiest_first(offers)
+  claim if result is some(shares) {
+    any size in 1..=offers.size {
+      is_team_size(size, ranked, rows, wanted) and is_fair(shares, ranked[..size], rows)
+    }
+  }
+
+  roomiest = roomiest_first(offers)
   var size = 0, room = 0
   while size < roomiest.size and (size < wanted or room < rows) {
     invariant room == roomiest[..size].sum(offer => offer.room)
+    invariant size == 0 or size <= wanted or room_of(roomiest[..size - 1]) < rows
 
     room += roomiest[size].room
     size += 1
   }
 
   if room < rows { return none }
-  split(rows, roomiest[..size], room).filter(share => share.first < share.end)
+  parts = split(rows, roomiest[..size], room)
+  shares = parts.filter(share => share.first < share.end)
+  prove is_team_size(size, ranked, rows, wanted)
+  proof dropping_empty_is_fair(parts, roomiest[..size], rows)
+  prove is_fair(shares, ranked[..size], rows)
+  shares
+}
+
+fn roomiest_first(offers: [Offer]) -> List<Offer> {
+  claim is_permutation(result, offers)
+  claim every at in 1..result.size { result[at - 1].room >= result[at].room }
+
+  offers.sorted_by(offer => -offer.room)
 }
 
 // Rounds the boundaries and not the sizes, so that no rows are left over.
@@ -65,10 +85,44 @@ fn split(rows: Amount, offers: [Offer], total_room: Int) -> List<Share> {
   shares
 }
 
+spec fn room_of(offers: [Offer]) -> Int { offers.sum(offer => offer.room) }
+
+// The first `size` offers are as many as are wanted and needed, and no more.
+spec fn is_team_size(size: Int, offers: [Offer], rows: Int, wanted: Int) -> Bool {
+  1 <= size <= offers.size
+    and size >= min(wanted, offers.size)
+    and room_of(offers[..size]) >= rows
+    and (size <= wanted or room_of(offers[..size - 1]) < rows)
+}
+
+// Each share is in proportion to a member's room, and only a member that's due less than a row can
+// be left without one.
+spec fn is_fair(shares: [Share], team: [Offer], rows: Int) -> Bool {
+  total = room_of(team)
+  shares.all(share => team.any(offer => is_in_proportion(share, offer, rows, total)))
+    and team.all(offer => {
+      rows * offer.room < total or shares.any(share => is_in_proportion(share, offer, rows, total))
+    })
+}
+
 // The share fits the offer, and is less than a row away from `rows * offer.room / total_room`.
 spec fn is_in_proportion(share: Share, offer: Offer, rows: Int, total_room: Int) -> Bool {
   size = share.end - share.first
   share.helper == offer.station
     and 0 <= size <= offer.room
     and (size - 1) * total_room < rows * offer.room < (size + 1) * total_room
+}
+
+proof fn dropping_empty_is_fair(parts: [Share], team: [Offer], rows: Int) {
+  require parts.size == team.size
+  require every at, part in parts { is_in_proportion(part, team[at], rows, room_of(team)) }
+  claim is_fair(parts.filter(share => share.first < share.end), team, rows)
+
+  shares = parts.filter(share => share.first < share.end)
+  total = room_of(team)
+  prove every share in shares {
+    any offer in team { is_in_proportion(share, offer, rows, total) }
+  }
+
+  prove every at, offer in team { rows * offer.room < total or shares.has(parts[at]) }
 }
