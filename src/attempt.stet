@@ -16,6 +16,9 @@ pub type Attempt {
   granted: Set<StationId> = Set(),
   done: Set<StationId> = Set(),
 }
+  claim every method {
+    @ticket == old @ticket and @shares == old @shares and @work == old @work
+  }
 
 pub type Progress = under_way | finished | abandoned
 
@@ -27,6 +30,7 @@ pub fn Attempt.open(
   deadline: Tick,
 ) -> Attempt {
   claim result.granted.is_empty() and result.done.is_empty()
+  claim result.shares == old shares and result.work == work and result.ticket.piece == piece
 
   ticket = Ticket { owner: turn.me, piece, opened: turn.now }
   attempt = Attempt { ticket, shares, work, deadline }
@@ -40,7 +44,17 @@ pub fn Attempt.hear(edit self, edit turn: Turn, helper: StationId, reply: Reply)
     (old @granted).has(id) or (id == helper and reply == :granted)
   }
 
+  claim every id: StationId {
+    @done.has(id) == ((old @done).has(id) or (id == helper and reply == :done))
+  }
+
+  claim if result == :finished { @is_done() }
+  claim if reply == :done {
+    (result == :finished) == @is_done() and releases(turn.outbox, helper, @ticket)
+  }
+
   claim if reply == :refused and not (old @done).has(helper) { result == :abandoned }
+  claim if reply == :forgotten and not (old @done).has(helper) { result == :abandoned }
   claim if result == :abandoned { @is_released(turn.outbox) }
 
   if @done.has(helper) and reply != :done { return :under_way }
@@ -65,6 +79,7 @@ pub fn Attempt.hear(edit self, edit turn: Turn, helper: StationId, reply: Reply)
 
 // Called once a round, to repeat what may have been lost, or else give up.
 pub fn Attempt.chase(self, edit turn: Turn, silent: Set<StationId>) -> Progress {
+  claim result != :finished
   claim if not @is_running() and old turn.now >= @deadline { result == :abandoned }
   claim if result == :abandoned { @is_released(turn.outbox) }
 
@@ -99,6 +114,19 @@ fn Attempt.prompt(self, edit turn: Turn) {
     }
   }
 
+  // A helper is asked for its own rows, and for their part of the work, rounded up.
+  spec all_rows = (old turn).piece(@ticket.piece).rows
+  claim before Turn.send(_, to, message) {
+    any share in @shares {
+      share.helper == to and match message {
+        :reserve(ticket, rows) => ticket == @ticket and rows == share.end - share.first
+        :start(ticket, work) => ticket == @ticket
+          and (work - 1) * all_rows < @work * (share.end - share.first) <= work * all_rows
+        else => false
+      }
+    }
+  }
+
   is_running = @is_running()
   for share in @shares {
     if not @granted.has(share.helper) {
@@ -110,7 +138,11 @@ fn Attempt.prompt(self, edit turn: Turn) {
   }
 }
 
-spec fn Attempt.is_released(self, outbox: [Envelope]) -> Bool {
+pub spec fn Attempt.is_done(self) -> Bool {
+  every share in @shares { @done.has(share.helper) }
+}
+
+pub spec fn Attempt.is_released(self, outbox: [Envelope]) -> Bool {
   every share in @shares { releases(outbox, share.helper, @ticket) }
 }
 

@@ -5,7 +5,7 @@ import ./attempt { Attempt }
 import ./job { PieceId, StationId }
 import ./memory { Memory }
 import ./peers { Peers }
-import ./protocol { Reply, Tick, Ticket }
+import ./protocol { Envelope, Reply, Tick, Ticket }
 import ./team { Offer }
 import ./turn { Turn }
 
@@ -46,6 +46,8 @@ pub fn Calculation.paused_until(self) -> Tick? {
 
 // Opens an attempt, if it's time for one and the reports show enough room.
 pub fn Calculation.advance(edit self, edit turn: Turn, peers: Peers, memory: Memory) {
+  claim if (old self).is_under_way() { identical(self, old self) }
+
   // The team is chosen for all the piece's rows, by the room in each one's latest report.
   spec sizes = (old turn).piece(old @piece)
   claim before team.choose(rows, offers, _) {
@@ -88,6 +90,9 @@ pub fn Calculation.hear(
   helper: StationId,
   reply: Reply,
 ) -> Bool {
+  claim if result { @stage is :trying(attempt) and attempt.is_done() }
+  claim @continues_or_releases(old self, turn.outbox)
+
   progress = match edit @stage {
     :trying(attempt) => attempt.hear(edit turn, helper, reply)
     else => panic("only an attempt has a ticket")
@@ -98,12 +103,16 @@ pub fn Calculation.hear(
 }
 
 pub fn Calculation.chase(edit self, edit turn: Turn, edit rng: random.Rng, peers: Peers) {
+  claim @continues_or_releases(old self, turn.outbox)
+
   if @stage is :trying(attempt) and attempt.chase(edit turn, peers.silent) == :abandoned {
     @back_off(turn, edit rng)
   }
 }
 
 pub fn Calculation.cancel(take self, edit turn: Turn) {
+  claim if old @stage is :trying(attempt) { attempt.is_released(turn.outbox) }
+
   if @stage is :trying(attempt) { _ = attempt.abandon(edit turn, :unneeded, turn.me) }
 }
 
@@ -119,4 +128,14 @@ fn Calculation.back_off(edit self, turn: Turn, edit rng: random.Rng) {
 fn reading_back(turn: Turn, piece: PieceId, memory: Memory) -> Int {
   spilled = turn.piece(piece).inputs.filter(input => not memory.summaries.has(input))
   spilled.sum(input => turn.piece(input).summary)
+}
+
+// If there was an attempt, it either goes on, or each of its helpers has been sent a release.
+spec fn Calculation.continues_or_releases(self, earlier: Calculation, outbox: [Envelope]) -> Bool {
+  :trying(attempt) = earlier.stage else return true
+  if @stage is :trying(current) {
+    current.ticket == attempt.ticket
+  } else {
+    attempt.is_released(outbox)
+  }
 }
