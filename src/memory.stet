@@ -29,6 +29,7 @@ pub fn Memory.reserve(edit self, ticket: Ticket, size: Int) -> Bool {
   require size >= 1, not @reservations.has(ticket)
   claim result == (old @reserved + old @in_summaries + size <= @capacity)
   claim if result { @reservations.get(ticket) == size } else { identical(self, old self) }
+  claim @differs_only_at(ticket, old self)
 
   if size > @room() { return false }
   @reservations[ticket] = size
@@ -38,6 +39,9 @@ pub fn Memory.reserve(edit self, ticket: Ticket, size: Int) -> Bool {
 }
 
 pub fn Memory.release(edit self, ticket: Ticket) {
+  claim not @reservations.has(ticket) and @differs_only_at(ticket, old self)
+  claim @reserved == old @reserved - ((old @reservations).get(ticket) else 0)
+
   if @reservations.swap_remove(ticket) is some(size) { @reserved -= size }
 }
 
@@ -54,4 +58,11 @@ pub fn Memory.keep_summary(edit self, piece: PieceId, size: Amount) -> Bool {
 
 pub fn Memory.drop_summary(edit self, piece: PieceId) {
   if @summaries.swap_remove(piece) is some(size) { @in_summaries -= size }
+}
+
+// No other reservation has changed, and nor has any summary.
+pub spec fn Memory.differs_only_at(self, ticket: Ticket, earlier: Memory) -> Bool {
+  identical(@summaries, earlier.summaries) and every other: Ticket {
+    other == ticket or @reservations.get(other) == earlier.reservations.get(other)
+  }
 }

@@ -22,6 +22,7 @@ pub type Station {
   next_round: Tick,
   rng: random.Rng,
 }
+  claim @helper.matches(@memory)
 
 // Starts a workstation. After a crash, the summaries on its disk are all that it has.
 pub fn Station.new(edit turn: Turn, take on_disk: Set<PieceId>, seed: u64) -> Station {
@@ -90,6 +91,8 @@ fn Station.cancel(edit self, edit turn: Turn, piece: PieceId) {
 }
 
 fn Station.handle(edit self, edit turn: Turn, from: StationId, message: Message) {
+  claim if message is :release(ticket) { not @memory.reservations.has(ticket) }
+
   match message {
     :reserve(ticket, rows) => @helper.reserve(edit turn, edit @memory, ticket, rows)
     :start(ticket, work) => @helper.start(edit turn, ticket, work)
