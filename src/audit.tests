@@ -12,6 +12,7 @@ import ./team { Share }
 
 data Record {
   shares: List<Share>,
+  inputs_in_memory: List<PieceId>,
   started: Tick? = none,
   ended: Tick? = none,
   computed_by: Set<StationId> = Set(),
@@ -43,7 +44,12 @@ fn Audit.observe(edit self, simulation: Simulation, event: Event) {
       expect Set.of(shares.map(share => share.helper)).size == shares.size
       rows = shares.flat_map(share => List.filled_by(share.end - share.first, i => share.first + i))
       expect rows == List.filled_by(simulation.setup.job.pieces[ticket.piece].rows, i => i)
-      @attempts[ticket] = Record { shares }
+      in_memory = simulation.machines[station].station.memory.summaries
+      inputs = simulation.setup.job.pieces[ticket.piece].inputs
+      @attempts[ticket] = Record {
+        shares,
+        inputs_in_memory: inputs.filter(each => in_memory.has(each)),
+      }
     }
     :started(ticket) => @observe_start(simulation, ticket)
     :computed(ticket, _, since) => {
@@ -103,6 +109,23 @@ fn Audit.inspect_memory(edit self, simulation: Simulation) {
     for ticket, _ in memory.reservations {
       if @attempts[ticket].ended is some(end) { expect simulation.now <= end + @grace }
     }
+
+    @inspect_summaries(simulation, id)
+  }
+}
+
+// A peak is only honest if summaries count in full while they're used, and no longer.
+fn Audit.inspect_summaries(self, simulation: Simulation, id: StationId) {
+  station = simulation.machines[id].station
+  for piece, size in station.memory.summaries {
+    expect @held.has((id, piece)) and size == simulation.setup.job.pieces[piece].summary
+    expect simulation.setup.job.pieces[piece].parent is some(parent) and station.agenda.has(parent)
+  }
+
+  for calculation in station.calculations {
+    expect not @held.has((id, calculation.piece))
+    ticket = calculation.ticket() else continue
+    expect @attempts[ticket].inputs_in_memory.all(input => station.memory.summaries.has(input))
   }
 }
 
@@ -163,4 +186,9 @@ test "the rules hold for the frame, whoever crashes and whenever" {
   }
 
   audit_run(setup, Faults { crashes: [crash] })
+}
+
+test "the rules hold when workstations keep losing touch" {
+  (setup, faults) = samples.frame_in_doubt(each(0..20))
+  audit_run(setup, faults)
 }

@@ -248,3 +248,8 @@ test "the causes are right whichever tick a crash comes in" {
     check_causes(setup, Faults { crashes: [simulation.Crash { station, at, downtime }] })
   }
 }
+
+test "the causes are right when workstations keep losing touch" {
+  (setup, faults) = samples.frame_in_doubt(each(0..40))
+  check_causes(setup, faults)
+}

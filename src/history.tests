@@ -1,8 +1,10 @@
 import random
+import ./event { Fact }
 import ./job { Amount, Draft, DraftPiece, Workstation }
 import ./samples { ash, birch }
 import ./setup { Setup, Tuning }
 import ./simulation { Crash, Faults, Simulation }
+import ./team { Share }
 
 // Returns the critical path, and when the root was solved.
 fn path_of(setup: Setup, faults: Faults) -> (List<Leg>, Tick) {
@@ -106,4 +108,32 @@ test "the crash of a workstation that had no part in the run isn't blamed" {
   crash = Crash { station: samples.cedar, at: 0, downtime: each(none, 1) }
   (legs, _) = path_of(setup, Faults { seed: each(0..10), loss: 30, crashes: [crash] })
   expect legs.all(leg => leg.ticks[:outage] == 0)
+}
+
+test "a silence is blamed for the wait to take a piece over, and while it's dropped again" {
+  workstation = Workstation { name: "ash", memory: 1 }
+  setup = Setup(Job(Draft {
+    workstations: [workstation, Workstation { ..workstation, name: "birch" }],
+    pieces: [DraftPiece { name: "top", rows: 1, row_memory: 1, work: 40, summary: 1 }],
+  }))
+
+  top = setup.job.root()
+  ticket = Ticket { owner: birch, piece: top, opened: 600 }
+  story: List<(Tick, Fact)> = [
+    (200, :lost_touch(ash)),
+    (200, :took_on(top)),
+    (200, :ready(top)),
+    (205, :dropped(top)),
+    (598, :took_on(top)),
+    (598, :ready(top)),
+    (600, :recruiting(ticket, [Share { helper: birch, first: 0, end: 1 }])),
+    (600, :started(ticket)),
+    (640, :computed(ticket, 600, 600)),
+    (640, :solved(ticket, birch)),
+  ]
+
+  var history = History(setup.job)
+  for (at, fact) in story { history.record(Event { at, station: birch, fact }) }
+  ticks = history.critical_path(setup, birch)[0].ticks
+  expect (ticks[:outage], ticks[:queued], ticks[:computing]) == (200 + 393, 5 + 2, 40)
 }

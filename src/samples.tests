@@ -13,6 +13,15 @@ pub const elm = StationId(3)
 
 pub fn frame() -> Job { Job.parse(frame_json) }
 
+// The frame on a network so bad that workstations keep presuming each other down, and so take
+// pieces over and drop them again.
+pub fn frame_in_doubt(seed: Int) -> (Setup, Faults) {
+  (
+    Setup(frame(), Tuning { report_every: 4, max_delay: 2, missed_reports: 5 }),
+    Faults { seed, loss: 45 },
+  )
+}
+
 // Ash solves `a` and the root, and birch solves `b`. A leaf needs both of them if it has over 100
 // rows.
 pub fn fork(rows: Amount) -> Job {

@@ -64,3 +64,14 @@ test "a reply to an old attempt doesn't disturb the new one, and an old grant is
   station.receive(edit turn, ash, :reply(earlier, :granted))
   expect turn.events.is_empty() and turn.outbox.map(sent => sent.message) == [:release(earlier)]
 }
+
+test "a summary that arrives while its piece is being calculated frees the team" {
+  setup = Setup(samples.frame())
+  root = setup.job.root()
+  var turn = Turn { setup, me: birch, now: 50 }
+  var station = Station(edit turn, Set.of(turn.piece(root).inputs), 1)
+  station.wake(edit turn)
+  station.receive(edit turn, ash, :summary(root))
+  expect station.calculations.is_empty() and station.memory.reserved == 0
+  expect turn.outbox.count(sent => sent.message is :release(_)) == 3
+}
