@@ -217,9 +217,9 @@ fn check_stall(setup: Setup, faults: Faults, run: Run) {
   for reason in reasons { expect (losses + shortages + troubles).has(reason) }
 
   // While they can hear each other, only a lack of memory may stop them.
-  if faults.loss <= 40 and not survivors.is_empty() {
-    expect reasons.any(reason => shortages.has(reason))
-  }
+  lacks_memory = reasons.any(reason => shortages.has(reason))
+  if faults.loss <= 40 and not survivors.is_empty() { expect lacks_memory }
+  if lacks_memory { expect not reasons.any(reason => troubles.has(reason)) }
 }
 
 fn check_risky_run(seed: Int) {
@@ -235,5 +235,7 @@ test "a hopeless run ends in time, and every reason that it gives is true" (seed
 }
 
 test "a piece that was taken over just before the end isn't blamed for a stall" {
-  check_risky_run(each(10_698, 15_749))
+  check_risky_run(each(10_698, 15_749, 64_312))
 }
+
+test "where memory is lacking, a bad network isn't blamed as well" { check_risky_run(66) }
