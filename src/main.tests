@@ -1,6 +1,8 @@
 // These tests run the real main on a simulated machine.
 import server/scenarios { CommandResult, run_command }
 import ./samples { frame_json }
+import ./setup { Tuning }
+import ./simulation { Crash, Faults }
 
 const frame_report: Str = embed "../examples/frame.report"
 
@@ -43,6 +45,25 @@ test "an option that's wrong is refused" with scenarios {
 test "the report on the frame" with scenarios {
   with_tool(() => {
     expect run_command("frame.json") == CommandResult { stdout: frame_report }
+  })
+}
+
+test "every option reaches the run" with scenarios {
+  tuning = Tuning { report_every: 7, max_delay: 3, missed_reports: 9, rows_per_helper: 25 }
+  crashes: List<Crash> = [
+    Crash { station: samples.elm, at: 60, downtime: none },
+    Crash { station: samples.ash, at: 150, downtime: 30 },
+  ]
+
+  setup = Setup(samples.frame(), tuning)
+  var simulation = Simulation(setup, Faults { seed: 4, loss: 15, crashes })
+  var report = Report(setup.job)
+  ending = simulation.run(event => report.record(event))
+  expected = report.render(simulation, ending)
+  with_tool(() => {
+    timing = "--report-every 7 --max-delay 3 --missed-reports 9 --rows-per-helper 25"
+    faults = "--seed 4 --loss 15 --crash elm@60 --crash ash@150+30"
+    expect run_command("frame.json {timing} {faults}") == CommandResult { stdout: expected }
   })
 }
 
