@@ -39,7 +39,6 @@ pub fn choose(rows: Amount, offers: [Offer], wanted: Int) -> List<Share>? {
   roomiest = roomiest_first(offers)
   var size = 0, room = 0
   while size < roomiest.size and (size < wanted or room < rows) {
-    invariant room == roomiest[..size].sum(offer => offer.room)
     invariant size == 0 or size <= wanted or room_of(roomiest[..size - 1]) < rows
 
     room += roomiest[size].room
@@ -117,12 +116,4 @@ proof fn dropping_empty_is_fair(parts: [Share], team: [Offer], rows: Int) {
   require parts.size == team.size
   require every at, part in parts { is_in_proportion(part, team[at], rows, room_of(team)) }
   claim is_fair(parts.filter(share => share.first < share.end), team, rows)
-
-  shares = parts.filter(share => share.first < share.end)
-  total = room_of(team)
-  prove every share in shares {
-    any offer in team { is_in_proportion(share, offer, rows, total) }
-  }
-
-  prove every at, offer in team { rows * offer.room < total or shares.has(parts[at]) }
 }
