@@ -7,6 +7,11 @@
   pieces of one that stays silent.
 - **What if waiting summaries fill the memory that a calculation needs?** Here they're spilled to
   disk, and reading them back costs time. The other choice would be to fail the job.
+- **Is a wait for a crashed workstation's memory an outage, or a lack of room?** Here, once the
+  workstation is presumed down, the report calls it waiting for room.
+- **How bad a network has to be survived?** A shared piece is done again whenever a helper seems
+  silent, so heavy loss can keep a long one from ever finishing. Here the run stalls and says so.
+  A larger `--missed-reports` helps.
 
 ## Rules that must always hold
 1. No calculation starts before all its inputs exist and every helper has reserved memory for it.
@@ -18,7 +23,8 @@
 5. The root gets solved despite refusals, crashes and lost messages, as long as the workstations
    that remain have the memory for it and can hear each other.
 6. The report is honest: its peaks are the real peaks, and what held up the root adds up to the time
-   that the root took.
+   that the root took, with each tick under its real cause.
+7. A hopeless run ends, and the reasons that it gives are true.
 
 ## Other rules
 - A piece is a joint if the work in and below it is more than half of one workstation's even share,
@@ -39,6 +45,8 @@
   reservation ended. Reading one back adds its size to the piece's work.
 - A message takes from 1 to `--max-delay` ticks, whatever its size.
 - A job is refused if some piece's rows don't fit in all the workstations together.
+- Crashes that overlap or touch are one outage, and nothing restarts a workstation that has crashed
+  for good.
 - A run stalls if no restart is still to come, and either everyone is down, or nothing has been
   solved, crashed or restarted for as long as the slowest workstation would take over the whole job,
   plus 100 timeouts.

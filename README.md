@@ -75,20 +75,38 @@ A workstation's rules see nothing but the job, the time and their own messages.
 ## What's proved, and what's only tested
 
 Proved, about one workstation's decisions:
-- A team's row ranges cover every row exactly once, and none is larger than the room that its helper
-  was believed to have. A team is found whenever that room adds up to enough. The division among a
-  team's members is less than a row from exact proportion to their room.
-- A workstation's reservations and summaries never add up to more than its memory, and its peak
-  since it last started is the most that they've added up to.
-- The code that sends an owner's requests only says to start once every helper counts as having
-  granted memory, and a helper only comes to count so by its own grant.
-- An attempt is abandoned if a helper that hasn't finished refuses, or if it's checked after its
-  deadline with a grant missing. A release is then sent to every helper.
+- **Teams.** A team's row ranges cover every row exactly once, and none is larger than the room that
+  its helper was believed to have. A team is found whenever that room adds up to enough. It's the
+  roomiest of the candidates, as many as are wanted or needed, and each share is less than a row
+  from exact proportion to their room. An owner recruits just that team, for all the piece's rows,
+  and asks each helper for its own rows and their part of the work. Who the candidates are, how many
+  are wanted, and keeping the latest report from each are only tested.
+- **Memory.** A workstation's reservations and summaries never add up to more than its memory, and
+  its peak since it last started is the most that they've added up to.
+- **Helpers.** A helper answers `granted` only while it holds the reservation. It grants a new
+  request that fits, at the size of its rows. A release frees that reservation and no other. Every
+  reservation has a time limit, and a review frees just those whose time is up. That the limit is
+  right, and that a review comes each round, are only tested.
+- **Starting.** The code that sends an owner's requests only says to start once every helper counts
+  as having granted memory, and a helper only comes to count so by its own grant.
+- **Finishing.** An attempt is finished only when every helper has answered `done`, and the last of
+  those answers finishes it. That a helper takes the right time before it answers is only tested.
+- **Giving up.** An attempt is abandoned if a helper that hasn't finished refuses or has lost its
+  rows, or if it's checked after its deadline with a grant missing. A release is then sent to every
+  helper, as it is when the owner cancels the piece. An owner only goes from an attempt back to
+  waiting after it has sent those releases.
 
 Checked on every calculation: all its inputs are on the owner's disk.
 
-Only tested: that these parts keep the rules when they run together. src/audit.tests looks inside
-every workstation at every step of generated runs, with crashes and up to 40% loss. It checks that
-helpers really hold their memory at each start, that no reservation is left behind, that peaks are
-right across crashes, and that the root gets solved. The plan, the use of memory reports, the
-critical path and the printed report are only tested too.
+Only tested: that these parts keep the rules when they run together, and that each reply reaches the
+right attempt. So are the plan, the critical path, when a run gives up, and all that's printed.
+These tests run generated jobs, with crashes and lost messages:
+
+| In src/ | What it checks |
+|-|-|
+| audit.tests | At every step: helpers hold their memory at each start, no reservation or summary is left behind, and peaks are right across crashes. The root gets solved, at up to 40% loss |
+| audit_teams.tests | Reports are true when sent, and each team follows the reports that had reached its owner |
+| audit_shares.tests | A share takes the time that its rows and its helper's speed call for, and waits its turn |
+| causes.tests | Each leg of the critical path has the causes that a tick-by-tick model gives it |
+| history.tests | The path adds up, and a network that loses nothing is never blamed for a long wait |
+| report.tests | The printed peaks, counts and path are what an observer saw. A hopeless run ends on time, and its reasons are true |
