@@ -137,3 +137,11 @@ test "a silence is blamed for the wait to take a piece over, and while it's drop
   ticks = history.critical_path(setup, birch)[0].ticks
   expect (ticks[:outage], ticks[:queued], ticks[:computing]) == (200 + 393, 5 + 2, 40)
 }
+
+test "a wait for the memory of a workstation that's down isn't put down to a lack of room" {
+  // The root doesn't fit without cedar. With 1000 missed reports, nobody presumes that it's down.
+  setup = Setup(samples.frame(), Tuning { missed_reports: each(16, 1000) })
+  (legs, _) =
+    path_of(setup, Faults { crashes: [Crash { station: samples.cedar, at: 320, downtime: 5000 }] })
+  expect legs.sum(leg => leg.ticks[:outage]) > 4900
+}
