@@ -9,12 +9,14 @@ import ./samples
 import ./setup { Setup }
 import ./simulation { Faults, Simulation }
 
-// `absent` means that the owner is down, or doesn't take the piece to be its job.
+// `absent` means that the owner is down, or doesn't take the piece to be its job. `stranded` means
+// that no amount of waiting would help, until a workstation comes back.
 type Doing =
   | absent
   | lacking_inputs
   | waiting_its_turn
   | lacking_room
+  | stranded
   | trying(Ticket)
   | pausing(after: Ticket)
 
@@ -45,8 +47,25 @@ fn Watch.look(self, simulation: Simulation, leg: Leg) -> Doing {
   }
 }
 
+// Deals the piece's rows out to everyone that's up and that its owner would ask.
+fn has_rows_left_over(simulation: Simulation, leg: Leg) -> Bool {
+  piece = simulation.setup.job.pieces[leg.piece]
+  var rows: Int = piece.rows
+  for id, machine in simulation.machines {
+    if machine.is_down or simulation.machines[leg.station].station.peers.silent.has(id) { continue }
+    rows -= machine.station.memory.capacity / piece.row_memory
+  }
+
+  rows > 0
+}
+
 fn Watch.update(edit self, simulation: Simulation, leg: Leg) {
-  (now, doing) = (simulation.now, @look(simulation, leg))
+  now = simulation.now
+  var doing = @look(simulation, leg)
+  if doing is :waiting_its_turn | :lacking_room and has_rows_left_over(simulation, leg) {
+    doing = :stranded
+  }
+
   @by_tick.grow_to(now, @doing)
   if @first_ready is none and doing != :absent {
     if @doing == :absent { @joined = now }
@@ -189,7 +208,7 @@ fn Run.judge(self, at: Int, tick: Tick) -> Cause {
   watch = @watches[at]
   if watch.first_ready is some(ready) and tick < ready { return @judge_wait(at, tick) }
   match watch.by_tick[tick] {
-    :absent => :outage
+    :absent | :stranded => :outage
     :lacking_inputs => panic("a summary that's on disk stays there")
     :waiting_its_turn => :queued
     :lacking_room => :room

@@ -13,7 +13,7 @@ import ./turn { Turn }
 pub type Station {
   pub readonly memory: Memory,
   pub readonly agenda: Agenda,
-  peers: Peers,
+  pub readonly peers: Peers,
   helper: Helper = Helper(),
   // At most one joint and one piece of a subtree, so that a joint's wait doesn't stop other work.
   pub readonly calculations: List<Calculation> = [],
