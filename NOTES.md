@@ -7,8 +7,9 @@
   pieces of one that stays silent.
 - **What if waiting summaries fill the memory that a calculation needs?** Here they're spilled to
   disk, and reading them back costs time. The other choice would be to fail the job.
-- **Is a wait for a crashed workstation's memory an outage, or a lack of room?** Here, once the
-  workstation is presumed down, the report calls it waiting for room.
+- **How far back should the report trace a wait?** Here a piece that the remaining workstations
+  could hold is said to wait for room or behind other work, even if a crash is behind that: the room
+  may be reserved for a dead owner, or be expected from a dead helper that isn't yet presumed down.
 - **How bad a network has to be survived?** A shared piece is done again whenever a helper seems
   silent, so heavy loss can keep a long one from ever finishing. Here the run stalls and says so.
   A larger `--missed-reports` helps.
@@ -54,6 +55,8 @@
   rest. If there's no such piece, it's put down to those that have failed to get helpers.
 - In the report, a failed attempt and the pause after it are put down to what made it fail. One
   that succeeds is timed by the helper that was heard from last.
+- A piece's wait for room or for its turn is put down to outages while the workstations that are up,
+  and in touch with its owner, couldn't hold it even if they were empty.
 - A wait for helpers or for an input is put down to outages until everyone that it needs is back, or
   has been given up on. Only the rest is put down to messages.
 - The wait for the path's leaf to be asked for is put down to outages if an owner on the path had

@@ -69,7 +69,7 @@ A workstation's rules see nothing but the job, the time and their own messages.
 | agenda, calculation, attempt, team | As an owner: what's ready, when to try, recruiting, and dividing rows |
 | helper, memory, peers | As a helper: reserving and computing. What it believes about the others |
 | simulation, network | The clock, crashes, delays and losses |
-| history, report, narration | The critical path, the report and the trace |
+| history, absences, report, narration | The critical path, the report and the trace |
 | main, options | The command |
 
 ## What's proved, and what's only tested

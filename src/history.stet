@@ -1,5 +1,6 @@
 // Works out what held up the root. It follows the input that came last, from the root down to a
 // leaf, and gives a cause for every tick along that critical path.
+import ./absences { Absences }
 import ./event { Event, Setback }
 import ./job { Job, PieceId, StationId }
 import ./protocol { Tick, Ticket }
@@ -18,8 +19,12 @@ pub table Cause | heading: Str | description: Str {
 // by cause.
 pub data Leg { piece: PieceId, station: StationId, end: Tick, ticks: Map<Cause, Int> }
 
-// A cause applies from its mark until the next.
-data Mark { at: Tick, cause: Cause }
+// A cause applies from its mark until the next. A piece is idle while it waits for its turn or for
+// room, and then any tick in which too few workstations are left to hold it goes to outages.
+data Mark { at: Tick, cause: Cause, is_idle: Bool = false }
+
+// A leg whose ticks have yet to be counted.
+data Stretch { piece: PieceId, station: StationId, until_ready: List<Mark> }
 
 type Stage =
   | off_agenda
@@ -45,6 +50,7 @@ pub type History {
   down: Set<StationId> = Set(),
   // When each workstation first crashed, or was presumed down.
   first_outages: Map<StationId, Tick> = Map(),
+  absences: List<Event> = [],
 }
 
 pub fn History.new(job: Job) -> History {
@@ -57,13 +63,14 @@ pub fn History.new(job: Job) -> History {
 
 pub fn History.record(edit self, event: Event) {
   Event { at, station, fact } = event
+  if fact is :crashed | :restarted | :lost_touch(_) | :back_in_touch(_) { @absences.push(event) }
   edit timelines = @timelines[station]
   match fact {
     :took_on(piece) => timelines.get_or_insert(piece, Timeline {}).take_on(at)
     :ready(piece) => if timelines[piece].stage == :lacks_inputs {
-      timelines[piece].enter(:ready, at, :queued)
+      timelines[piece].idle(at, :queued)
     }
-    :short_of_room(piece) => timelines[piece].mark(at, :room)
+    :short_of_room(piece) => timelines[piece].idle(at, :room)
     :recruiting(ticket, shares) =>
       timelines[ticket.piece].enter(:trying(at, shares.map(share => share.helper)), at, :messages)
     :started(ticket) => timelines[ticket.piece].start(@restarts)
@@ -100,24 +107,31 @@ pub fn History.record(edit self, event: Event) {
 
 // Returns the legs from a leaf up to the root, which `solver` has to have solved.
 pub fn History.critical_path(self, setup: Setup, solver: StationId) -> List<Leg> {
+  var absences = Absences(setup.job, @absences), legs = List<Leg>()
+  for stretch in reverse @descend(setup, solver) { legs.push(@leg(stretch, edit absences)) }
+  legs
+}
+
+// Follows the input that came last, from the root down.
+fn History.descend(self, setup: Setup, solver: StationId) -> List<Stretch> {
   job = setup.job
-  var legs = List<Leg>(), piece = job.root(), station = solver
+  var path = List<Stretch>(), piece = job.root(), station = solver
   while job.pieces[piece].inputs.max_by(each => @timelines[station][each].saved()) is some(input) {
     maker = @maker(station, input)
-    legs.push(@leg(station, piece, @wait_for_input(setup, station, piece, maker, input)))
+    until_ready = @wait_for_input(setup, station, piece, maker, input)
+    path.push(Stretch { piece, station, until_ready })
     (piece, station) = (input, maker)
   }
 
   // A leaf waits for nothing but to be asked for, which only involves the owners on its path.
   asked = @timelines[station][piece].taken_on
-  follows_outage = (legs.map(leg => leg.piece) + [piece]).any(each => {
+  follows_outage = (path.map(stretch => stretch.piece) + [piece]).any(each => {
     @first_outages.get(setup.plan[each].owner) is some(at) and at <= asked
   })
 
-  legs.push(@leg(station, piece, [
-    Mark { at: 0, cause: if follows_outage { :outage } else { :messages } },
-  ]))
-  legs.reversed()
+  cause: Cause = if follows_outage { :outage } else { :messages }
+  path.push(Stretch { piece, station, until_ready: [Mark { at: 0, cause }] })
+  path
 }
 
 fn History.maker(self, holder: StationId, piece: PieceId) -> StationId {
@@ -159,13 +173,16 @@ fn place_in_line(setup: Setup, piece: PieceId, station: StationId) -> Int {
   (Int(station) - Int(setup.plan[piece].owner)).floor_mod(setup.job.workstations.size)
 }
 
-fn History.leg(self, station: StationId, piece: PieceId, take until_ready: List<Mark>) -> Leg {
+fn History.leg(self, stretch: Stretch, edit absences: Absences) -> Leg {
+  Stretch { piece, station, until_ready } = stretch
   timeline = @timelines[station][piece]
   marks = until_ready + timeline.marks
-  var ticks = Map.of(Cause.all, cause => (cause, 0)), end = timeline.saved()
-  for mark in reverse marks {
-    ticks[mark.cause] += end - mark.at
-    end = mark.at
+  var ticks = Map.of(Cause.all, cause => (cause, 0))
+  for position, mark in marks {
+    end = marks.get(position + 1)?.at else timeline.saved()
+    stranded = if mark.is_idle { absences.ticks_stranded(station, piece, mark.at, end) } else { 0 }
+    ticks[:outage] += stranded
+    ticks[mark.cause] += end - mark.at - stranded
   }
 
   Leg { piece, station, end: timeline.saved(), ticks }
@@ -180,9 +197,14 @@ table blame(setback: Setback, was_culprit_down: Bool) -> Cause {
 }
 
 // This may go back in time, and then replaces what was thought before.
-fn Timeline.mark(edit self, since: Tick, cause: Cause) {
+fn Timeline.mark(edit self, since: Tick, cause: Cause, is_idle: Bool = false) {
   while @marks.last() is some(last) and last.at >= since { @marks.pop() }
-  @marks.push(Mark { at: since, cause })
+  @marks.push(Mark { at: since, cause, is_idle })
+}
+
+fn Timeline.idle(edit self, since: Tick, cause: Cause) {
+  @stage = :ready
+  @mark(since, cause, is_idle: true)
 }
 
 fn Timeline.enter(edit self, take stage: Stage, since: Tick, cause: Cause) {

@@ -70,6 +70,16 @@ pub fn Job.station_ids(self) -> List<StationId> {
   List.filled_by(@workstations.size, at => StationId(at))
 }
 
+// Whether the workstations that are present could hold all the piece's rows, if they were empty.
+pub fn Job.fits(self, piece: PieceId, is_present: fn(StationId) -> Bool) -> Bool {
+  var room = 0
+  for id: StationId, workstation in @workstations {
+    if is_present(id) { room += workstation.memory / @pieces[piece].row_memory }
+  }
+
+  room >= @pieces[piece].rows
+}
+
 pub fn Job.find_station(self, name: Str) -> StationId? {
   StationId(try @workstations.find_where(workstation => workstation.name == name))
 }
