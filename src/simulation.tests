@@ -110,3 +110,26 @@ test "a workstation is down exactly while one of its crashes lasts" (seed: u32) 
     }
   }
 }
+
+// Elm solves `large`, which needs all four workstations, and birch gets its summary before elm
+// crashes. While birch is down, cedar takes over `middle`, and asks ash to solve `large` again.
+test "a piece that no longer fits, and is no longer needed, doesn't block the root" {
+  workstation = Workstation { name: "ash", memory: 10, speed: 1000 }
+  others = ["birch", "cedar", "elm"].map(name => Workstation { name, memory: 10 })
+  piece = DraftPiece { name: "top", rows: 1, row_memory: 1, work: 5, summary: 1 }
+  setup = Setup(Job(Draft {
+    workstations: [workstation] + others,
+    pieces: [
+      DraftPiece { ..piece, inputs: ["heavy", "middle"] },
+      DraftPiece { ..piece, name: "heavy", work: 2000 },
+      DraftPiece { ..piece, name: "middle", work: 900, inputs: ["a", "b", "large"] },
+      DraftPiece { ..piece, name: "a", rows: 11, work: 9 },
+      DraftPiece { ..piece, name: "b", rows: 11 },
+      DraftPiece { ..piece, name: "large", rows: 36, work: 4 },
+    ],
+  }))
+
+  crashes: List<Crash> = [crash(samples.elm, 300), crash(birch, 700, 300)]
+  var simulation = Simulation(setup, Faults { crashes })
+  expect simulation.run(_ => {}) == :solved(ash)
+}
