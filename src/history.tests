@@ -145,3 +145,12 @@ test "a wait for the memory of a workstation that's down isn't put down to a lac
     path_of(setup, Faults { crashes: [Crash { station: samples.cedar, at: 320, downtime: 5000 }] })
   expect legs.sum(leg => leg.ticks[:outage]) > 4900
 }
+
+test "however long an outage lasts, no other cause is blamed for it" (seed: u32) {
+  var rng = random.new(seed)
+  stations = rng.between(2, 4)
+  setup = Setup(samples.random_job(edit rng, stations, stations))
+  crash = Crash { station: StationId(rng.below(stations)), at: rng.below(600), downtime: 40_000 }
+  (legs, end) = path_of(setup, Faults { crashes: [crash] })
+  expect end - legs.sum(leg => leg.ticks[:outage]) < 20_000
+}

@@ -133,3 +133,21 @@ test "a piece that no longer fits, and is no longer needed, doesn't block the ro
   var simulation = Simulation(setup, Faults { crashes })
   expect simulation.run(_ => {}) == :solved(ash)
 }
+
+// Nobody can tell which pieces are still needed, so any that's left undone may be one.
+test "with no loss, a run only gives up once all that could be solved has been" (seed: u32) {
+  var rng = random.new(seed)
+  (setup, faults) = samples.random_risky_run(edit rng)
+  var simulation = Simulation(setup, Faults { ..faults, loss: 0 })
+  if simulation.run(_ => {}) != :stalled { return }
+
+  survivors = simulation.machines.items.filter(machine => machine.is_up())
+  for machine in survivors {
+    agenda = machine.station.agenda
+    for id: PieceId, piece in setup.job.pieces {
+      if agenda.has(id) and piece.inputs.all(input => agenda.on_disk.has(input)) {
+        expect survivors.sum(each => each.station.memory.capacity / piece.row_memory) < piece.rows
+      }
+    }
+  }
+}
