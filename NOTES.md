@@ -35,6 +35,7 @@
   like a subtree's piece, unless it's too large for the owner's memory.
 - An owner works on at most one joint and one subtree piece at a time. A workstation computes one
   share at a time, in the order that they were started.
+- A piece that wouldn't fit in all the workstations that are in touch makes way for any that would.
 - After a refusal or a missing answer, the owner pauses for a random time before it tries again. If
   a helper is lost, the whole piece is done again.
 - A helper can crash after it grants and before the start, which no owner can know. It then computes

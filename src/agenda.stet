@@ -9,6 +9,11 @@ import ./turn { Turn }
 // A piece may have thousands of inputs, so they take turns to be asked for again.
 const reminders_per_round = 32
 
+// Stranded pieces come last. The rest are in depth-first order, which keeps few summaries waiting.
+data Ready { is_stranded: Bool, piece: PieceId }
+
+fn goes_before(a: Ready, b: Ready) -> Bool { (a.is_stranded, a.piece) < (b.is_stranded, b.piece) }
+
 pub type Agenda {
   pub readonly on_disk: Set<PieceId>,
   // Each piece that has been taken on, and how many of its inputs aren't on disk.
@@ -17,8 +22,8 @@ pub type Agenda {
   askers: Map<PieceId, StationId> = Map(),
   // These three may still list pieces that have since reached the disk.
   awaited: Deque<PieceId> = Deque(),
-  ready_joints: Heap<PieceId> = Heap(),
-  ready_in_subtrees: Heap<PieceId> = Heap(),
+  ready_joints: Heap<Ready> = Heap(),
+  ready_in_subtrees: Heap<Ready> = Heap(),
 }
 
 pub fn Agenda.new(edit turn: Turn, peers: Peers, take on_disk: Set<PieceId>) -> Agenda {
@@ -62,7 +67,7 @@ pub fn Agenda.remind(edit self, edit turn: Turn, peers: Peers) {
   for piece in due { @ask(edit turn, peers, piece) }
 }
 
-pub fn Agenda.save(edit self, edit turn: Turn, piece: PieceId) {
+pub fn Agenda.save(edit self, edit turn: Turn, peers: Peers, piece: PieceId) {
   require not @on_disk.has(piece)
 
   @on_disk.add(piece)
@@ -71,7 +76,7 @@ pub fn Agenda.save(edit self, edit turn: Turn, piece: PieceId) {
   parent = turn.piece(piece).parent else return
   edit count = @missing.get(parent) else return
   count -= 1
-  if count == 0 { @make_ready(edit turn, parent) }
+  if count == 0 { @make_ready(edit turn, peers, parent) }
 }
 
 pub fn Agenda.has(self, piece: PieceId) -> Bool { @missing.has(piece) }
@@ -81,13 +86,13 @@ pub fn Agenda.has_use_for(self, turn: Turn, summary: PieceId) -> Bool {
   turn.piece(summary).parent is some(parent) and @missing.has(parent)
 }
 
-// Returns the first piece that has all its inputs. Depth-first order keeps few summaries waiting.
+// Returns the first piece that has all its inputs.
 pub fn Agenda.first_ready(edit self, is_joint: Bool) -> PieceId? {
   edit ready = if is_joint { @ready_joints } else { @ready_in_subtrees }
   loop {
-    piece = try ready.peek()
+    piece = try ready.peek()?.piece
     if not @on_disk.has(piece) { return piece }
-    ready.pop((a, b) => a < b)
+    ready.pop(goes_before)
   }
 }
 
@@ -103,7 +108,7 @@ fn Agenda.obtain(edit self, edit turn: Turn, peers: Peers, goal: PieceId) {
     turn.note(:took_on(piece))
     inputs = turn.piece(piece).inputs.filter(input => not @on_disk.has(input))
     @missing[piece] = inputs.size
-    if inputs.is_empty() { @make_ready(edit turn, piece) }
+    if inputs.is_empty() { @make_ready(edit turn, peers, piece) }
     stack.extend(inputs)
   }
 }
@@ -113,8 +118,8 @@ fn Agenda.ask(edit self, edit turn: Turn, peers: Peers, piece: PieceId) {
   @awaited.push_back(piece)
 }
 
-fn Agenda.make_ready(edit self, edit turn: Turn, piece: PieceId) {
+fn Agenda.make_ready(edit self, edit turn: Turn, peers: Peers, piece: PieceId) {
   turn.note(:ready(piece))
   edit ready = if turn.setup.plan[piece].is_joint { @ready_joints } else { @ready_in_subtrees }
-  ready.push(piece, (a, b) => a < b)
+  ready.push(Ready { is_stranded: peers.is_stranded(turn, piece), piece }, goes_before)
 }

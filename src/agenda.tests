@@ -19,16 +19,16 @@ fn with_request(on_disk: [PieceId], scene: fn(edit Agenda, edit Turn, edit Peers
 }
 
 test "a piece is ready once all its inputs are saved, and its summary goes to whoever asked" {
-  with_request([], (agenda, turn, _) => {
+  with_request([], (agenda, turn, peers) => {
     for piece in [foot, post, leg] {
       expect agenda.first_ready(false) == piece
-      agenda.save(edit turn, piece)
+      agenda.save(edit turn, peers, piece)
     }
 
     expect agenda.first_ready(false) is none and agenda.first_ready(true) is none
-    agenda.save(edit turn, beam)
+    agenda.save(edit turn, peers, beam)
     expect agenda.first_ready(true) == left
-    agenda.save(edit turn, left)
+    agenda.save(edit turn, peers, left)
     expect turn.outbox.last() == Envelope { from: ash, to: birch, message: :summary(left) }
   })
 }
@@ -36,7 +36,7 @@ test "a piece is ready once all its inputs are saved, and its summary goes to wh
 test "an input is asked for until it comes" {
   with_request([], (agenda, turn, peers) => {
     agenda.remind(edit turn, peers)
-    agenda.save(edit turn, beam)
+    agenda.save(edit turn, peers, beam)
     agenda.remind(edit turn, peers)
     expect turn.outbox == List.filled(2, Envelope { from: ash, to: cedar, message: :want(beam) })
   })

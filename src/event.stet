@@ -16,6 +16,7 @@ pub type Fact =
   | dropped(PieceId)
   | ready(PieceId)
   | short_of_room(PieceId)
+  | set_aside(PieceId)
   | recruiting(Ticket, List<Share>)
   | started(Ticket)
   | abandoned(Ticket, Setback, culprit: StationId)

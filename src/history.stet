@@ -71,6 +71,7 @@ pub fn History.record(edit self, event: Event) {
       timelines[piece].idle(at, :queued)
     }
     :short_of_room(piece) => timelines[piece].idle(at, :room)
+    :set_aside(piece) => timelines[piece].idle(at, :queued)
     :recruiting(ticket, shares) =>
       timelines[ticket.piece].enter(:trying(at, shares.map(share => share.helper)), at, :messages)
     :started(ticket) => timelines[ticket.piece].start(@restarts)

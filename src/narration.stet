@@ -17,6 +17,7 @@ fn describe(job: Job, fact: Fact) -> Text {
     :dropped(piece) => "drops {piece.name}"
     :ready(piece) => "is ready for {piece.name}"
     :short_of_room(piece) => "waits for room for {piece.name}"
+    :set_aside(piece) => "sets {piece.name} aside, until more workstations are in touch"
     :recruiting(ticket, shares) => {
       ranges = shares.map(share => "{share.helper.name} {share.first + 1}-{share.end}")
       "recruits for {label(job, ticket)}: {ranges.join(", ")}"

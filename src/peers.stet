@@ -46,6 +46,11 @@ pub fn Peers.in_touch(self, turn: Turn) -> List<StationId> {
   turn.setup.job.station_ids().filter(id => not @silent.has(id))
 }
 
+// A piece is stranded if it wouldn't fit in all the workstations that are in touch.
+pub fn Peers.is_stranded(self, turn: Turn, piece: PieceId) -> Bool {
+  not turn.setup.job.fits(piece, id => not @silent.has(id))
+}
+
 pub fn Peers.report(self, id: StationId) -> MemoryReport { @all[id].report }
 
 // A silent workstation's pieces pass to the next one in the job's list. If it was only cut off, two

@@ -132,13 +132,14 @@ fn Station.save(edit self, edit turn: Turn, piece: PieceId) {
     turn.note(:spilled(piece))
   }
 
-  @agenda.save(edit turn, piece)
+  @agenda.save(edit turn, @peers, piece)
 }
 
 // Does all that can be done without waiting. A joint gets the first chance at any room.
 fn Station.settle(edit self, edit turn: Turn) {
   @read_own_mail(edit turn)
   for is_joint in [true, false] {
+    @make_way(edit turn, is_joint)
     at = @find_or_begin(turn, is_joint) else continue
     @peers.hear(turn.now, turn.me, @report(turn.now))
     @calculations[at].advance(edit turn, @peers, @memory)
@@ -154,10 +155,25 @@ fn Station.read_own_mail(edit self, edit turn: Turn) {
   }
 }
 
+// A stranded piece may never fit again, and may no longer be wanted, so it mustn't block one that
+// does fit. It stays on the agenda.
+fn Station.make_way(edit self, edit turn: Turn, is_joint: Bool) {
+  at = @find(turn, is_joint) else return
+  piece = @calculations[at].piece
+  if not @calculations[at].is_starved() or not @peers.is_stranded(turn, piece) { return }
+  if @agenda.first_ready(is_joint) is some(next) and not @peers.is_stranded(turn, next) {
+    @calculations.remove(at).cancel(edit turn)
+    turn.note(:set_aside(piece))
+  }
+}
+
+fn Station.find(self, turn: Turn, is_joint: Bool) -> Int? {
+  @calculations.find_where(each => turn.setup.plan[each.piece].is_joint == is_joint)
+}
+
 // Returns the position of the calculation of that kind, or none if there's nothing to calculate.
 fn Station.find_or_begin(edit self, turn: Turn, is_joint: Bool) -> Int? {
-  found = @calculations.find_where(each => turn.setup.plan[each.piece].is_joint == is_joint)
-  if found is some(at) { return at }
+  if @find(turn, is_joint) is some(at) { return at }
   piece = try @agenda.first_ready(is_joint)
   @calculations.push(Calculation(turn, piece, @agenda.on_disk, @earliest_start))
   @calculations.size - 1
