@@ -1,0 +1,36 @@
+#!/bin/sh
+# Checks when the built program gives up, on runs that are too large for the other tests.
+set -eu
+
+# Usage: star WORKSTATIONS LEAVES ROWS. Each workstation has the memory for one row.
+star() {
+  awk -v stations="$1" -v leaves="$2" -v rows="$3" 'BEGIN {
+    printf "{\"workstations\": ["
+    for (i = 1; i <= stations; i++) {
+      printf "%s{\"name\": \"w%d\", \"memory\": 1, \"speed\": 1000}", (i > 1 ? "," : ""), i
+    }
+    sizes = "\"row_memory\": 1, \"work\": 1, \"summary\": 2"
+    printf "], \"pieces\": [{\"name\": \"top\", \"rows\": 1, %s, \"inputs\": [", sizes
+    for (i = 1; i <= leaves; i++) printf "%s\"p%d\"", (i > 1 ? "," : ""), i
+    print "]}"
+    for (i = 1; i <= leaves; i++) printf ",{\"name\": \"p%d\", \"rows\": %d, %s}\n", i, rows, sizes
+    print "]}"
+  }' > job.json
+}
+
+# Usage: expect_ending WORDS OPTION...
+expect_ending() {
+  words=$1
+  shift
+  "$PROGRAM" job.json "$@" > out || true
+  grep -qF -- "$words" out || { echo "$*: expected '$words', but got: $(head -1 out)"; exit 1; }
+}
+
+# Every owner needs everyone's memory at once, so they refuse each other for a long time.
+star 64 64 64
+expect_ending 'Solved top' --max-delay 50 --missed-reports 5
+
+# Two short crashes lose 20,000 summaries and the requests for them, which are asked for again.
+star 2 40000 1
+expect_ending 'Solved top' --report-every 10000 --missed-reports 5 \
+  --crash w1@6+30000 --crash w2@30000+20
