@@ -113,3 +113,33 @@ pub fn random_long_run(edit rng: random.Rng) -> (Setup, Faults) {
   tuning = Tuning { report_every: 4, max_delay: 1, missed_reports: 5, rows_per_helper: 7 }
   (Setup(Job(Draft { workstations, pieces: [root] }), tuning), Faults { crashes })
 }
+
+// Quick leaves under one root, on workstations that each have the memory for one row.
+fn star(stations: Size, leaves: Size, rows: Amount) -> Job {
+  workstations =
+    List.filled_by(stations, at => Workstation { name: "w{at}", memory: 1, speed: 1_000_000 })
+  leaf = DraftPiece { name: "top", rows, row_memory: 1, work: 1, summary: 2 }
+  pieces = List.filled_by(leaves, at => DraftPiece { ..leaf, name: "p{at}" })
+  root = DraftPiece { ..leaf, rows: 1, inputs: pieces.map(piece => piece.name) }
+  Job(Draft { workstations, pieces: pieces + [root] })
+}
+
+// A run with no faults, in which every owner needs most of the memory at once.
+pub fn random_crowded_run(edit rng: random.Rng) -> (Setup, Faults) {
+  stations = rng.between(2, 16)
+  job = star(stations, stations, rng.between(stations / 2 + 1, stations))
+  (Setup(job, random_tuning(edit rng)), Faults { seed: rng.below(1_000_000) })
+}
+
+// A run whose root has thousands of inputs. Its two workstations take turns to be down, too briefly
+// to be presumed so, and lose the summaries and requests that were on their way.
+pub fn random_wide_run(edit rng: random.Rng) -> (Setup, Faults) {
+  (leaves, downtime) = (rng.between(1000, 4000), rng.between(1000, 3000))
+  crashes: List<Crash> = [
+    Crash { station: StationId(0), at: 6, downtime },
+    Crash { station: StationId(1), at: downtime, downtime: 20 },
+  ]
+
+  tuning = Tuning { report_every: 1000, missed_reports: rng.between(5, 8) }
+  (Setup(star(2, leaves, 1), tuning), Faults { seed: rng.below(1_000_000), crashes })
+}

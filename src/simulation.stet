@@ -44,11 +44,19 @@ pub type Simulation {
   patience: Int,
 }
 
-pub fn Simulation.new(setup: Setup, faults: Faults) -> Simulation {
+// The larger `patience` is, the longer it carries on with a run that's getting nowhere.
+pub fn Simulation.new(setup: Setup, faults: Faults, patience: Size = 100) -> Simulation {
   var rng = random.new(faults.seed)
   network = Network(faults.loss, setup.tuning.max_delay, rng.next())
   switches = schedule(faults.crashes)
-  var simulation = Simulation { setup, network, switches, rng, patience: patience(setup) }
+  var simulation = Simulation {
+    setup,
+    network,
+    switches,
+    rng,
+    patience: allowance(setup, patience),
+  }
+
   for id in setup.job.station_ids() {
     station = simulation.boot(id, Set())
     simulation.machines.push(Machine { station })
@@ -106,11 +114,11 @@ fn schedule(crashes: [Crash]) -> List<Switch> {
 }
 
 // How long a run may go without a change: long enough for the slowest workstation to do the whole
-// job from disk, and for a hundred timeouts.
-fn patience(setup: Setup) -> Int {
+// job from disk, and for that many timeouts.
+fn allowance(setup: Setup, timeouts: Size) -> Int {
   slowest = setup.job.workstations.min_by(each => each.speed) else panic("a job has workstations")
   work = setup.job.pieces.sum(piece => piece.work + piece.summary)
-  work.ceil_div(slowest.speed) + 100 * setup.tuning.silence()
+  work.ceil_div(slowest.speed) + timeouts * setup.tuning.silence()
 }
 
 fn Simulation.move_clock(edit self) {

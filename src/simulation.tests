@@ -151,3 +151,17 @@ test "with no loss, a run only gives up once all that could be solved has been" 
     }
   }
 }
+
+// A small run with little patience stands in for one that would be too large to draw.
+test "with no loss, a run that can be solved is, even with little patience" (seed: u32) {
+  var rng = random.new(seed)
+  (setup, faults) = match each(0..4) {
+    0 => samples.random_crowded_run(edit rng)
+    1 => samples.random_wide_run(edit rng)
+    2 => samples.random_long_run(edit rng)
+    else => samples.random_run(edit rng)
+  }
+
+  var simulation = Simulation(setup, Faults { ..faults, loss: 0 }, patience: 4)
+  expect simulation.run(_ => {}) is :solved(_)
+}
