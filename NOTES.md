@@ -50,8 +50,9 @@
 - Crashes that overlap or touch are one outage, and nothing restarts a workstation that has crashed
   for good.
 - A run stalls if no restart is still to come, and either everyone is down, or nothing has been
-  solved, crashed or restarted for as long as the slowest workstation would take over the whole job,
-  plus 100 timeouts.
+  solved, delivered, crashed or restarted for 100 timeouts and one more for each workstation. Each
+  refused attempt in that time adds another, up to the square of the number of workstations. So does
+  as long as the slowest workstation would take over the whole job.
 - A stall is put down to the workstations that are down, and to the pieces that don't fit in the
   rest. If there's no such piece, it's put down to those that have failed to get helpers.
 - In the report, a failed attempt and the pause after it are put down to what made it fail. One

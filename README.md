@@ -68,7 +68,7 @@ A workstation's rules see nothing but the job, the time and their own messages.
 | station | One workstation, made of the next two rows |
 | agenda, calculation, attempt, team | As an owner: what's ready, when to try, recruiting, and dividing rows |
 | helper, memory, peers | As a helper: reserving and computing. What it believes about the others |
-| simulation, network | The clock, crashes, delays and losses |
+| simulation, network, watchdog | The clock, crashes, delays and losses, and when to give up |
 | history, absences, report, narration | The critical path, the report and the trace |
 | main, options | The command |
 

@@ -163,16 +163,23 @@ fn Run.has_lacked_team(self, id: StationId, piece: PieceId) -> Bool {
 
 fn check_patience(setup: Setup, run: Run, survivors: [StationId]) {
   Setup { job, tuning, .. } = setup
-  changes = run.events.filter(event => event.fact is :solved(_, _) | :crashed | :restarted)
-  quiet = run.end - (changes.last()?.at else 0)
+  change = run.events.find_last_where(event => {
+    event.fact is :solved(_, _) | :received(_, _) | :crashed | :restarted
+  })
+
+  since = if change is some(position) { run.events[position].at } else { 0 }
+  quiet = run.end - since
   if survivors.is_empty() {
     expect quiet <= tuning.max_delay
     return
   }
 
+  refusals = run.events[(change else 0)..].count(event => event.fact is :abandoned(_, :refused, _))
+  timeouts = 100 + job.workstations.size + min(refusals, job.workstations.size.pow(2))
   slowest = job.workstations.map(each => each.speed).min() else 1
   timeout = tuning.missed_reports * tuning.report_every + 2 * tuning.max_delay
-  patience = job.pieces.sum(piece => piece.work + piece.summary).ceil_div(slowest) + 100 * timeout
+  patience =
+    job.pieces.sum(piece => piece.work + piece.summary).ceil_div(slowest) + timeouts * timeout
   expect patience < quiet <= patience + tuning.report_every
 }
 

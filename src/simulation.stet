@@ -7,6 +7,7 @@ import ./protocol { Tick }
 import ./setup { Setup }
 import ./station { Station }
 import ./turn { Turn }
+import ./watchdog { Watchdog }
 
 // With no downtime, the workstation never comes back.
 pub data Crash { station: StationId, at: Size, downtime: Amount? }
@@ -39,9 +40,7 @@ pub type Simulation {
   switches: List<Switch>,
   rng: random.Rng,
   events: List<Event> = [],
-  // When a piece was last solved, or a workstation crashed or restarted.
-  last_change: Tick = 0,
-  patience: Int,
+  watchdog: Watchdog,
 }
 
 // The larger `patience` is, the longer it carries on with a run that's getting nowhere.
@@ -49,14 +48,8 @@ pub fn Simulation.new(setup: Setup, faults: Faults, patience: Size = 100) -> Sim
   var rng = random.new(faults.seed)
   network = Network(faults.loss, setup.tuning.max_delay, rng.next())
   switches = schedule(faults.crashes)
-  var simulation = Simulation {
-    setup,
-    network,
-    switches,
-    rng,
-    patience: allowance(setup, patience),
-  }
-
+  watchdog = Watchdog(setup, patience)
+  var simulation = Simulation { setup, network, switches, rng, watchdog }
   for id in setup.job.station_ids() {
     station = simulation.boot(id, Set())
     simulation.machines.push(Machine { station })
@@ -88,6 +81,7 @@ pub fn Simulation.step(edit self) -> List<Event> {
     @move_clock()
   }
 
+  for event in @events { @watchdog.observe(event) }
   replace(edit @events, [])
 }
 
@@ -113,21 +107,16 @@ fn schedule(crashes: [Crash]) -> List<Switch> {
   changes.reversed()
 }
 
-// How long a run may go without a change: long enough for the slowest workstation to do the whole
-// job from disk, and for that many timeouts.
-fn allowance(setup: Setup, timeouts: Size) -> Int {
-  slowest = setup.job.workstations.min_by(each => each.speed) else panic("a job has workstations")
-  work = setup.job.pieces.sum(piece => piece.work + piece.summary)
-  work.ceil_div(slowest.speed) + timeouts * setup.tuning.silence()
-}
-
 fn Simulation.move_clock(edit self) {
   var times = @machines.items.filter_map(machine => machine.alarm())
   if @network.next_arrival() is some(arrival) { times.push(arrival) }
   if @switches.last() is some(switch) { times.push(switch.at) }
-  if times.min() is some(next) { @now = next }
+  if times.min() is some(next) {
+    @watchdog.wait(next - @now)
+    @now = next
+  }
 
-  is_stuck = times.is_empty() or @now - @last_change > @patience
+  is_stuck = times.is_empty() or @watchdog.has_lost_hope()
   if is_stuck and @ending is none and not @switches.any(switch => switch.is_on) {
     @ending = :stalled
   }
@@ -136,14 +125,12 @@ fn Simulation.move_clock(edit self) {
 fn Simulation.crash(edit self, id: StationId) {
   @events.push(Event { at: @now, station: id, fact: :crashed })
   @machines[id].is_down = true
-  @last_change = @now
 }
 
 fn Simulation.restart(edit self, id: StationId) {
   @events.push(Event { at: @now, station: id, fact: :restarted })
   station = @boot(id, @machines[id].station.agenda.on_disk)
   @machines[id] = Machine { station, earlier_peak: @machines[id].peak() }
-  @last_change = @now
 }
 
 fn Simulation.boot(edit self, id: StationId, take on_disk: Set<PieceId>) -> Station {
@@ -164,7 +151,6 @@ fn Simulation.carry_out(edit self, turn: Turn) {
   for event in turn.events {
     @events.push(event)
     :solved(ticket, _) = event.fact else continue
-    @last_change = @now
     if ticket.piece == @setup.job.root() and @ending is none { @ending = :solved(turn.me) }
   }
 
