@@ -165,3 +165,18 @@ test "with no loss, a run that can be solved is, even with little patience" (see
   var simulation = Simulation(setup, Faults { ..faults, loss: 0 }, patience: 4)
   expect simulation.run(_ => {}) is :solved(_)
 }
+
+// When a run gives up whose only piece needs a workstation that crashes for good.
+fn hopeless_end(work: Amount, summary: Amount) -> Tick {
+  workstations = List.filled_by(2, at => Workstation { name: "w{at}", memory: 1 })
+  root = DraftPiece { name: "top", rows: 2, row_memory: 1, work, summary }
+  setup = Setup(Job(Draft { workstations, pieces: [root] }))
+  var simulation = Simulation(setup, Faults { crashes: [crash(birch, 0)] })
+  expect simulation.run(_ => {}) == :stalled
+  simulation.now
+}
+
+test "a hopeless run doesn't wait out a summary that's never made, or work that's never begun" {
+  expect hopeless_end(1, 1_000_000) == hopeless_end(1, 1)
+  expect hopeless_end(1_000_000, 1) == hopeless_end(1, 1)
+}
