@@ -180,3 +180,26 @@ test "a hopeless run doesn't wait out a summary that's never made, or work that'
   expect hopeless_end(1, 1_000_000) == hopeless_end(1, 1)
   expect hopeless_end(1_000_000, 1) == hopeless_end(1, 1)
 }
+
+test "a run never sits idle for longer than its timeouts allow" (seed: u32) {
+  var rng = random.new(seed)
+  (setup, faults) = samples.random_risky_run(edit rng)
+  for_good = faults.crashes.filter(each => each.downtime is none)
+  var simulation = Simulation(setup, Faults { ..faults, crashes: for_good }, patience: 4)
+  stations = setup.job.workstations.size
+  longest =
+    (4 + stations + stations * stations) * setup.tuning.silence() + setup.tuning.report_every
+  var last_busy = 0
+  while simulation.ending is none {
+    has_news = simulation.step().any(event => {
+      event.fact is :crashed | :received(_, _) | :solved(_, _) | :abandoned(_, _, _)
+    })
+
+    is_trying = simulation.machines.items.any(machine => {
+      machine.is_up() and machine.station.calculations.any(each => each.is_under_way())
+    })
+
+    if has_news or is_trying { last_busy = simulation.now }
+    expect simulation.now - last_busy <= longest
+  }
+}
