@@ -51,8 +51,8 @@
   for good.
 - A run stalls if no restart is still to come, and either everyone is down, or nothing has been
   solved, delivered, crashed or restarted for 100 timeouts and one more for each workstation. Each
-  refused attempt in that time adds another, up to the square of the number of workstations. So does
-  as long as the slowest workstation would take over the whole job.
+  refused attempt in that time adds another, up to the square of the number of workstations. Time in
+  which a calculation is running doesn't count, until its owner has started it 100 times in vain.
 - A stall is put down to the workstations that are down, and to the pieces that don't fit in the
   rest. If there's no such piece, it's put down to those that have failed to get helpers.
 - In the report, a failed attempt and the pause after it are put down to what made it fail. One

@@ -2,6 +2,7 @@
 import random
 import ./history { History }
 import ./job { PieceId }
+import ./protocol { Tick, Ticket }
 import ./samples
 import ./setup { Setup }
 import ./simulation { Faults }
@@ -161,6 +162,31 @@ fn Run.has_lacked_team(self, id: StationId, piece: PieceId) -> Bool {
   )
 }
 
+// How many ticks had a calculation running after the last change, which is the event at that
+// position and tick. Only an owner's first 100 starts of each piece count.
+fn Run.ticks_calculating(self, change: Int, since: Tick) -> Int {
+  var starts = Map<Ticket, Tick>(), ends = Map<Ticket, Tick>()
+  for position, event in @events {
+    match event.fact {
+      :started(ticket) => starts[ticket] = max(event.at, since)
+      :solved(ticket, _) | :abandoned(ticket, _, _) if position <= change =>
+        starts.retain((each, _) => each != ticket)
+      :abandoned(ticket, _, _) => ends[ticket] = event.at
+      :crashed => starts.retain((each, _) => each.owner != event.station)
+      else => {}
+    }
+  }
+
+  var counts = Map<(StationId, PieceId), Int>(), busy = Set<Tick>()
+  for ticket, start in starts {
+    counts.increment((ticket.owner, ticket.piece))
+    if counts[(ticket.owner, ticket.piece)] > 100 { continue }
+    for tick in start..(ends.get(ticket) else @end) { busy.add(tick) }
+  }
+
+  busy.size
+}
+
 fn check_patience(setup: Setup, run: Run, survivors: [StationId]) {
   Setup { job, tuning, .. } = setup
   change = run.events.find_last_where(event => {
@@ -176,11 +202,9 @@ fn check_patience(setup: Setup, run: Run, survivors: [StationId]) {
 
   refusals = run.events[(change else 0)..].count(event => event.fact is :abandoned(_, :refused, _))
   timeouts = 100 + job.workstations.size + min(refusals, job.workstations.size.pow(2))
-  slowest = job.workstations.map(each => each.speed).min() else 1
   timeout = tuning.missed_reports * tuning.report_every + 2 * tuning.max_delay
-  patience =
-    job.pieces.sum(piece => piece.work + piece.summary).ceil_div(slowest) + timeouts * timeout
-  expect patience < quiet <= patience + tuning.report_every
+  idle = quiet - run.ticks_calculating(change else 0, since)
+  expect timeouts * timeout < idle <= timeouts * timeout + tuning.report_every
 }
 
 fn check_stall(setup: Setup, faults: Faults, run: Run) {

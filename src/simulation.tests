@@ -203,3 +203,13 @@ test "a run never sits idle for longer than its timeouts allow" (seed: u32) {
     expect simulation.now - last_busy <= longest
   }
 }
+
+test "a run ends even if its calculations keep starting, and never finish" {
+  workstations = List.filled_by(8, at => Workstation { name: "w{at}", memory: 2 })
+  root = DraftPiece { name: "top", rows: 3, row_memory: 1, work: 1_000_000_000, summary: 1 }
+  tuning = Tuning { report_every: 1, max_delay: 1, missed_reports: 5 }
+  setup = Setup(Job(Draft { workstations, pieces: [root] }), tuning)
+  var simulation = Simulation(setup, Faults { loss: 60 }, patience: 4), starts = 0
+  ending = simulation.run(event => if event.fact is :started(_) { starts += 1 })
+  expect ending == :stalled and starts > 4
+}
