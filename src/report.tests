@@ -265,8 +265,18 @@ test "a hopeless run ends in time, and every reason that it gives is true" (seed
   check_risky_run(seed)
 }
 
-test "a piece that was taken over just before the end isn't blamed for a stall" {
+test "a stall gives true reasons where pieces keep changing hands" {
   check_risky_run(each(10_698, 15_749, 64_312))
+}
+
+test "a piece that's going well isn't blamed for a stall" {
+  // The leaves are being calculated alone at the first of these ticks, and the root by a team at
+  // the second.
+  (setup, tick) = (Setup(samples.frame()), each(20, 400))
+  var simulation = Simulation(setup, Faults {})
+  while simulation.now < tick { _ = simulation.step() }
+  expect simulation.machines.items.any(machine => not machine.station.calculations.is_empty())
+  expect not explain_stall(simulation).contains("can't finish")
 }
 
 test "where memory is lacking, a bad network isn't blamed as well" { check_risky_run(66) }
