@@ -34,3 +34,14 @@ expect_ending 'Solved top' --max-delay 50 --missed-reports 5
 star 2 40000 1
 expect_ending 'Solved top' --report-every 10000 --missed-reports 5 \
   --crash w1@6+30000 --crash w2@30000+20
+
+# With the longest delays and heavy loss, a long chain takes more ticks than can be counted.
+awk 'BEGIN {
+  printf "{\"workstations\": [{\"name\": \"a\", \"memory\": 1}, {\"name\": \"b\", \"memory\": 1}],"
+  sizes = "\"rows\": 2, \"row_memory\": 1, \"work\": 1, \"summary\": 1"
+  printf "\"pieces\": [{\"name\": \"p0\", %s}\n", sizes
+  for (i = 1; i < 20000; i++) printf ",{\"name\": \"p%d\", %s, \"inputs\": [\"p%d\"]}\n", i, sizes, i - 1
+  print "]}"
+}' > job.json
+expect_ending 'The clock stops' --loss 97 --missed-reports 1000 \
+  --report-every 1000000000000 --max-delay 1000000000000
