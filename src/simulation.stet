@@ -9,6 +9,9 @@ import ./station { Station }
 import ./turn { Turn }
 import ./watchdog { Watchdog }
 
+// This leaves the workstations room to add any timeout, pause or calculation to the time.
+pub const last_tick = 1_000_000_000_000_000_000
+
 // With no downtime, the workstation never comes back.
 pub data Crash { station: StationId, at: Size, downtime: Amount? }
 pub data Faults { seed: Int = 1, loss: Percent = 0, crashes: List<Crash> = [] }
@@ -42,6 +45,7 @@ pub type Simulation {
   events: List<Event> = [],
   watchdog: Watchdog,
 }
+  claim @now <= last_tick
 
 // The larger `patience` is, the longer it carries on with a run that's getting nowhere.
 pub fn Simulation.new(setup: Setup, faults: Faults, patience: Size = 100) -> Simulation {
