@@ -53,6 +53,7 @@
   solved, delivered, crashed or restarted for 100 timeouts and one more for each workstation. Each
   refused attempt in that time adds another, up to the square of the number of workstations. Time in
   which a calculation is running doesn't count, until its owner has started it 100 times in vain.
+- A run that would pass tick 10^18 is given up on.
 - A stall is put down to the workstations that are down, and to the pieces that don't fit in the
   rest. If there's no such piece, it's put down to those that have failed to get helpers.
 - In the report, a failed attempt and the pause after it are put down to what made it fail. One

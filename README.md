@@ -35,7 +35,7 @@ To add faults, or to watch each reservation, refusal and release:
 
 In the first, a tenth of the messages are lost, elm crashes for good at tick 100, and ash is down
 for 30 ticks. `--help` lists the other options. The exit code is 0 if the root was solved, 1 if the
-run stalled, and 2 if the job or an option is wrong.
+run was given up on, and 2 if the job or an option is wrong.
 
 ## A job
 

@@ -26,5 +26,5 @@ fn main() -> u8 {
   })
 
   Console.print(report.render(simulation, ending).trim_end())
-  if ending == :stalled { 1 } else { 0 }
+  if ending is :solved(_) { 0 } else { 1 }
 }

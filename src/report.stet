@@ -3,7 +3,7 @@ import unicode
 import ./event { Event }
 import ./history { Cause, History, Leg }
 import ./job { Job, Piece, StationId }
-import ./simulation { Ending, Simulation }
+import ./simulation { Ending, Simulation, last_tick }
 
 // Of a longer critical path, only the slowest pieces are listed.
 const most_legs_listed = 20
@@ -40,6 +40,7 @@ pub fn Report.render(self, simulation: Simulation, ending: Ending) -> Text {
   holdups = match ending {
     :solved(by) => explain_path(job, @history.critical_path(simulation.setup, by))
     :stalled => explain_stall(simulation)
+    :out_of_time => "The clock stops at tick {last_tick}. Give the times in larger units.\n"
   }
 
   "{headline(simulation, ending)}\n{@workstation_table(simulation)}\n{holdups}"
@@ -50,7 +51,7 @@ fn headline(simulation: Simulation, ending: Ending) -> Text {
   root = job.pieces[job.root()].name
   outcome = match ending {
     :solved(by) => "Solved {root} at tick {simulation.now}, on {job.workstations[by].name}."
-    :stalled => "Gave up on {root} at tick {simulation.now}."
+    :stalled | :out_of_time => "Gave up on {root} at tick {simulation.now}."
   }
 
   "{outcome}\nMessages: {simulation.network.sent} sent, {simulation.network.lost} lost.\n"

@@ -16,7 +16,7 @@ pub const last_tick = 1_000_000_000_000_000_000
 pub data Crash { station: StationId, at: Size, downtime: Amount? }
 pub data Faults { seed: Int = 1, loss: Percent = 0, crashes: List<Crash> = [] }
 
-pub type Ending = solved(by: StationId) | stalled
+pub type Ending = solved(by: StationId) | stalled | out_of_time
 
 // While it's down, `station` is only kept for its disk and its peak.
 pub data Machine { station: Station, is_down: Bool = false, earlier_peak: Int = 0 }
@@ -116,6 +116,11 @@ fn Simulation.move_clock(edit self) {
   if @network.next_arrival() is some(arrival) { times.push(arrival) }
   if @switches.last() is some(switch) { times.push(switch.at) }
   if times.min() is some(next) {
+    if next > last_tick {
+      if @ending is none { @ending = :out_of_time }
+      return
+    }
+
     @watchdog.wait(next - @now)
     @now = next
   }

@@ -18,21 +18,24 @@ star() {
   }' > job.json
 }
 
-# Usage: expect_ending WORDS OPTION...
+# Usage: expect_ending EXIT_CODE WORDS OPTION...
 expect_ending() {
-  words=$1
-  shift
-  "$PROGRAM" job.json "$@" > out || true
-  grep -qF -- "$words" out || { echo "$*: expected '$words', but got: $(head -1 out)"; exit 1; }
+  expected_code=$1 words=$2 code=0
+  shift 2
+  "$PROGRAM" job.json "$@" > out || code=$?
+  if [ "$code" != "$expected_code" ] || ! grep -qF -- "$words" out; then
+    echo "$*: expected '$words', but got exit code $code: $(head -1 out)"
+    exit 1
+  fi
 }
 
 # Every owner needs everyone's memory at once, so they refuse each other for a long time.
 star 64 64 64
-expect_ending 'Solved top' --max-delay 50 --missed-reports 5
+expect_ending 0 'Solved top' --max-delay 50 --missed-reports 5
 
 # Two short crashes lose 20,000 summaries and the requests for them, which are asked for again.
 star 2 40000 1
-expect_ending 'Solved top' --report-every 10000 --missed-reports 5 \
+expect_ending 0 'Solved top' --report-every 10000 --missed-reports 5 \
   --crash w1@6+30000 --crash w2@30000+20
 
 # With the longest delays and heavy loss, a long chain takes more ticks than can be counted.
@@ -43,5 +46,5 @@ awk 'BEGIN {
   for (i = 1; i < 20000; i++) printf ",{\"name\": \"p%d\", %s, \"inputs\": [\"p%d\"]}\n", i, sizes, i - 1
   print "]}"
 }' > job.json
-expect_ending 'The clock stops' --loss 97 --missed-reports 1000 \
+expect_ending 1 'The clock stops' --loss 97 --missed-reports 1000 \
   --report-every 1000000000000 --max-delay 1000000000000
