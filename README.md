@@ -79,8 +79,9 @@ Proved, about one workstation's decisions:
   its helper was believed to have. A team is found whenever that room adds up to enough. It's the
   roomiest of the candidates, as many as are wanted or needed, and each share is less than a row
   from exact proportion to their room. An owner recruits just that team, for all the piece's rows,
-  and asks each helper for its own rows and their part of the work. Who the candidates are, how many
-  are wanted, and keeping the latest report from each are only tested.
+  as soon as any pause is over, and asks every helper for its own rows and their part of the work.
+  Who the candidates are, how many are wanted, keeping the latest report from each, and the work
+  that's added for reading inputs back from disk are only tested.
 - **Memory.** A workstation's reservations and summaries never add up to more than its memory, and
   its peak since it last started is the most that they've added up to.
 - **Helpers.** A helper answers `granted` only while it holds the reservation. It grants a new
@@ -88,13 +89,16 @@ Proved, about one workstation's decisions:
   reservation has a time limit, and a review frees just those whose time is up. That the limit is
   right, and that a review comes each round, are only tested.
 - **Starting.** The code that sends an owner's requests only says to start once every helper counts
-  as having granted memory, and a helper only comes to count so by its own grant.
+  as having granted memory, and then says so to each that hasn't finished. A helper only comes to
+  count so by its own grant. That a helper still has the memory by then is only tested.
 - **Finishing.** An attempt is finished only when every helper has answered `done`, and the last of
   those answers finishes it. That a helper takes the right time before it answers is only tested.
 - **Giving up.** An attempt is abandoned if a helper that hasn't finished refuses or has lost its
   rows, or if it's checked after its deadline with a grant missing. A release is then sent to every
   helper, as it is when the owner cancels the piece. An owner only goes from an attempt back to
   waiting after it has sent those releases.
+
+Also proved: the clock never passes tick 10^18. That the times added to it fit is checked as it runs.
 
 Checked on every calculation: all its inputs are on the owner's disk.
 
@@ -104,9 +108,10 @@ These tests run generated jobs, with crashes and lost messages:
 
 | In src/ | What it checks |
 |-|-|
-| audit.tests | At every step: helpers hold their memory at each start, no reservation or summary is left behind, and peaks are right across crashes. The root gets solved, at up to 40% loss |
+| audit.tests | At every step: helpers hold their memory at each start, no reservation or summary is left behind, and peaks are right across crashes. The root gets solved, at up to 40% loss if its pieces are short |
 | audit_teams.tests | Reports are true when sent, and each team follows the reports that had reached its owner |
 | audit_shares.tests | A share takes the time that its rows and its helper's speed call for, and waits its turn |
 | causes.tests | Each leg of the critical path has the causes that a tick-by-tick model gives it |
-| history.tests | The path adds up, and a network that loses nothing is never blamed for a long wait |
+| history.tests | The path adds up. A long outage isn't blamed on anything else, and in a small job a network that loses nothing is never blamed for a long wait |
+| simulation.tests | With no loss, a run that can be solved is, even if it's crowded or wide, and one that gives up has solved all that it could. No run sits idle for long |
 | report.tests | The printed peaks, counts and path are what an observer saw. A hopeless run ends on time, and its reasons are true |

@@ -31,6 +31,7 @@ pub fn Attempt.open(
 ) -> Attempt {
   claim result.granted.is_empty() and result.done.is_empty()
   claim result.shares == old shares and result.work == work and result.ticket.piece == piece
+  claim every share in result.shares { result.asks_for_room(turn.outbox, share) }
 
   ticket = Ticket { owner: turn.me, piece, opened: turn.now }
   attempt = Attempt { ticket, shares, work, deadline }
@@ -127,6 +128,18 @@ fn Attempt.prompt(self, edit turn: Turn) {
     }
   }
 
+  // Nobody is left out.
+  claim every share in @shares {
+    @granted.has(share.helper) or @asks_for_room(turn.outbox, share)
+  }
+
+  claim if (every share in @shares { @granted.has(share.helper) }) {
+    every share in @shares {
+      @done.has(share.helper)
+        or any sent in turn.outbox { sent.to == share.helper and sent.message is :start(_, _) }
+    }
+  }
+
   is_running = @is_running()
   for share in @shares {
     if not @granted.has(share.helper) {
@@ -144,6 +157,15 @@ pub spec fn Attempt.is_done(self) -> Bool {
 
 pub spec fn Attempt.is_released(self, outbox: [Envelope]) -> Bool {
   every share in @shares { releases(outbox, share.helper, @ticket) }
+}
+
+spec fn Attempt.asks_for_room(self, outbox: [Envelope], share: Share) -> Bool {
+  any sent in outbox {
+    sent.to == share.helper
+      and sent.message is :reserve(ticket, rows)
+      and ticket == @ticket
+      and rows == share.end - share.first
+  }
 }
 
 spec fn releases(outbox: [Envelope], helper: StationId, ticket: Ticket) -> Bool {

@@ -56,9 +56,18 @@ pub fn Calculation.advance(edit self, edit turn: Turn, peers: Peers, memory: Mem
     }
   }
 
-  claim before Attempt.open(_, id, shares, _, _) {
-    id == old @piece and last team.choose returned some(chosen) and chosen == shares
+  claim before Attempt.open(_, id, shares, work, _) {
+    id == old @piece
+      and work >= sizes.work
+      and last team.choose returned some(chosen)
+      and chosen == shares
   }
+
+  // Once any pause is over, it looks for a team, and recruits the one that it finds.
+  spec is_due =
+    old @stage is :short_of_room(_) or (old @stage is :paused(until) and until <= old turn.now)
+  claim if is_due { team.choose called }
+  claim if team.choose returned some(_) { @stage is :trying(_) }
 
   if @is_under_way() or (@stage is :paused(until) and turn.now < until) { return }
   piece = turn.setup.job.pieces[@piece]
@@ -91,6 +100,9 @@ pub fn Calculation.hear(
   reply: Reply,
 ) -> Bool {
   claim if result { @stage is :trying(attempt) and attempt.is_done() }
+  claim result == (Attempt.hear returned :finished)
+  claim Attempt.hear.calls.size == 1
+  claim (@stage is :paused(_)) == (Attempt.hear returned :abandoned)
   claim @continues_or_releases(old self, turn.outbox)
 
   progress = match edit @stage {
@@ -103,6 +115,10 @@ pub fn Calculation.hear(
 }
 
 pub fn Calculation.chase(edit self, edit turn: Turn, edit rng: random.Rng, peers: Peers) {
+  claim if old @stage is :trying(_) {
+    (@stage is :trying(_)) == (Attempt.chase returned :under_way)
+  }
+
   claim @continues_or_releases(old self, turn.outbox)
 
   if @stage is :trying(attempt) and attempt.chase(edit turn, peers.silent) == :abandoned {

@@ -17,6 +17,9 @@ pub fn Tuning.silence(self) -> Int { @missed_reports * @report_every + 2 * @max_
 // How long an owner waits for all its helpers to answer. At first that's enough to ask three times.
 // It grows, since on a bad network a large team would never all answer so soon.
 pub fn Tuning.answer_time(self, setbacks: Int) -> Int {
+  // There's time for a request and its answer, however slow they are.
+  claim if setbacks >= 0 { result > 2 * @max_delay }
+
   // A reservation outlasts the recruiting, even if the owner is a round late in giving up.
   claim result + @report_every < @silence()
 

@@ -23,9 +23,12 @@ pub type Station {
   rng: random.Rng,
 }
   claim @helper.matches(@memory)
+  claim every method { @memory.capacity == old @memory.capacity }
 
 // Starts a workstation. After a crash, the summaries on its disk are all that it has.
 pub fn Station.new(edit turn: Turn, take on_disk: Set<PieceId>, seed: u64) -> Station {
+  claim result.memory.capacity == (old turn).setup.job.workstations[old turn.me].memory
+
   peers = Peers(turn)
   agenda = Agenda(edit turn, peers, on_disk)
   memory = Memory(turn.setup.job.workstations[turn.me].memory)
