@@ -78,10 +78,10 @@ Proved, about one workstation's decisions:
 - **Teams.** A team's row ranges cover every row exactly once, and none is larger than the room that
   its helper was believed to have. A team is found whenever that room adds up to enough. It's the
   roomiest of the candidates, as many as are wanted or needed, and each share is less than a row
-  from exact proportion to their room. An owner recruits just that team, for all the piece's rows,
-  as soon as any pause is over, and asks every helper for its own rows and their part of the work.
-  Who the candidates are, how many are wanted, keeping the latest report from each, and the work
-  that's added for reading inputs back from disk are only tested.
+  from exact proportion to their room. A waiting piece that's checked after its pause recruits just
+  that team, for all its rows, and asks every helper for its own rows and their part of the work.
+  Who the candidates are, how many are wanted, keeping the latest report from each, when a piece is
+  checked, and the work that's added for reading inputs back from disk are only tested.
 - **Memory.** A workstation's reservations and summaries never add up to more than its memory, and
   its peak since it last started is the most that they've added up to.
 - **Helpers.** A helper answers `granted` only while it holds the reservation. It grants a new
@@ -90,7 +90,8 @@ Proved, about one workstation's decisions:
   right, and that a review comes each round, are only tested.
 - **Starting.** The code that sends an owner's requests only says to start once every helper counts
   as having granted memory, and then says so to each that hasn't finished. A helper only comes to
-  count so by its own grant. That a helper still has the memory by then is only tested.
+  count so by its own grant. That it still has the memory by then, unless it has crashed, is only
+  tested.
 - **Finishing.** An attempt is finished only when every helper has answered `done`, and the last of
   those answers finishes it. That a helper takes the right time before it answers is only tested.
 - **Giving up.** An attempt is abandoned if a helper that hasn't finished refuses or has lost its

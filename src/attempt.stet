@@ -128,7 +128,7 @@ fn Attempt.prompt(self, edit turn: Turn) {
     }
   }
 
-  // Nobody is left out.
+  // Nobody is left out, either of the requests for room or of the start.
   claim every share in @shares {
     @granted.has(share.helper) or @asks_for_room(turn.outbox, share)
   }

@@ -43,7 +43,9 @@ awk 'BEGIN {
   printf "{\"workstations\": [{\"name\": \"a\", \"memory\": 1}, {\"name\": \"b\", \"memory\": 1}],"
   sizes = "\"rows\": 2, \"row_memory\": 1, \"work\": 1, \"summary\": 1"
   printf "\"pieces\": [{\"name\": \"p0\", %s}\n", sizes
-  for (i = 1; i < 20000; i++) printf ",{\"name\": \"p%d\", %s, \"inputs\": [\"p%d\"]}\n", i, sizes, i - 1
+  for (i = 1; i < 20000; i++) {
+    printf ",{\"name\": \"p%d\", %s, \"inputs\": [\"p%d\"]}\n", i, sizes, i - 1
+  }
   print "]}"
 }' > job.json
 expect_ending 1 'The clock stops' --loss 97 --missed-reports 1000 \
