@@ -1,5 +1,7 @@
 // These tests run the real main on a simulated machine.
+import json
 import server/scenarios { CommandResult, run_command }
+import ./job { Amount, Draft, DraftPiece, Name, Workstation }
 import ./samples { frame_json }
 import ./setup { Tuning }
 import ./simulation { Crash, Faults }
@@ -99,4 +101,34 @@ test "a trace comes before the report, and doesn't change the run" with scenario
 
     expect troubled.contains(" sent, {troubled.count(" loses a message ")} lost.")
   })
+}
+
+fn station(name: Name, memory: Amount) -> Workstation { Workstation { name, memory } }
+
+fn expect_report(draft: Draft, options: Str, report: Str) {
+  with_tool(() => {
+    expect run_command("- {options}".trim(), input: json.encode(draft))
+      == CommandResult { stdout: "{report}\n" }
+  })
+}
+
+test "reading spilled summaries back isn't reported as computing" with scenarios {
+  leg = DraftPiece { name: "leg", rows: 10, row_memory: 4, work: 7, summary: 1500 }
+  top = DraftPiece { ..leg, name: "top", inputs: ["leg", "beam"], rows: 20, summary: 1 }
+  pieces: List<DraftPiece> = [top, leg, DraftPiece { ..leg, name: "beam" }]
+  report = """
+    Solved top at tick 3021, on ash.
+    Messages: 0 sent, 0 lost.
+
+    Workstation  Peak memory  Solved  Helped  Refused  Spilled  Crashes
+    ash            80 of 109       3       0        0        2        0
+
+    Critical path  Owner  Solved at  Computing  Queued  Disk
+    beam           ash           14          7       7     0
+    top            ash         3021          7       0  3000
+    Total                                   14       7  3000
+
+    The root was held up most by reading summaries back from disk, above all at top.
+    """
+  expect_report(Draft { workstations: [station("ash", 109)], pieces }, "", report)
 }
