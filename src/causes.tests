@@ -144,6 +144,17 @@ fn Run.awaits_helper(self, ticket: Ticket, tick: Tick) -> Bool {
   })
 }
 
+// Whether a helper that had nothing to read back would still be busy after that many ticks.
+fn Run.has_own_work_left(self, ticket: Ticket, helper: StationId, ticks: Int) -> Bool {
+  piece = @setup.job.pieces[ticket.piece]
+  work_done = ticks * @setup.job.workstations[helper].speed
+  @events.any(event => {
+    event.fact is :recruiting(each, shares) and each == ticket and shares.any(share => {
+      share.helper == helper and work_done * piece.rows < piece.work * (share.end - share.first)
+    })
+  })
+}
+
 // The audit checks the times in a `computed` event.
 fn Run.judge_success(self, ticket: Ticket, last_helper: StationId, tick: Tick) -> Cause {
   solved = @arrival(ticket.owner, ticket.piece).at
@@ -155,7 +166,10 @@ fn Run.judge_success(self, ticket: Ticket, last_helper: StationId, tick: Tick) -
   }) else panic("the helper never finished")
 
   :computed(_, queued, began) = report.fact else panic("that's what was looked for")
-  if began <= tick < report.at { return :computing }
+  if began <= tick < report.at {
+    return if @has_own_work_left(ticket, last_helper, tick - began) { :computing } else { :disk }
+  }
+
   if queued <= tick < began { return :queued }
   if @awaits_helper(ticket, tick) { :outage } else { :messages }
 }

@@ -10,6 +10,7 @@ pub table Cause | heading: Str | description: Str {
   computing     | "Computing"  | "computing"
   queued        | "Queued"     | "waiting behind other work"
   room          | "No room"    | "waiting for room"
+  disk          | "Disk"       | "reading summaries back from disk"
   refused       | "Refused"    | "refused reservations"
   messages      | "Messages"   | "slow or lost messages"
   outage        | "Outages"    | "workstations that were down or silent"

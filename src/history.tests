@@ -31,6 +31,19 @@ test "the path climbs from a leaf to the root, and accounts for every tick" (see
   expect elapsed == solved
 }
 
+test "a piece isn't said to compute or read for longer than its sizes could take" (seed: u32) {
+  var rng = random.new(seed)
+  (setup, faults) = samples.random_run(edit rng)
+  job = setup.job
+  slowest = job.workstations.map(each => each.speed).min() else panic("a job has workstations")
+  for leg in path_of(setup, faults).0 {
+    piece = job.pieces[leg.piece]
+    summaries = piece.inputs.sum(input => job.pieces[input].summary)
+    expect leg.ticks[:computing] <= piece.work.ceil_div(slowest)
+    expect leg.ticks[:disk] <= summaries.ceil_div(slowest)
+  }
+}
+
 // With no loss, a leg has six messages to wait for: want, summary, reserve, granted, start and
 // done. A workstation that has just come back may be a round late in being asked. A leaf is asked
 // for by each piece above it in turn.
