@@ -14,8 +14,6 @@
   silent, so heavy loss can keep a long one from ever finishing. Here the run stalls and says so.
   A piece of 10,000 rounds on two workstations survives 50% loss by default, but not 30% with
   `--missed-reports 5`.
-- **Is reading a spilled summary back computing, or a cost of too little room?** Here it's
-  computing, so a run that mostly reads from disk can say that nothing held it up but computing.
 - **How fast should lost requests be repeated?** Here an owner asks again for 32 inputs a round. If
   a piece has thousands, that pace can be most of the run, and the report puts it down to messages.
 - **Should a summary be fetched from whoever has a copy?** Here only its piece's current owner is

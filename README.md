@@ -28,6 +28,13 @@ The root was held up most by waiting for room, above all at left.
 ```
 
 The critical path follows the input that came last, and gives a cause for every tick of the run.
+A cause with no ticks has no column. The last line names the largest cause other than computing,
+and the earlier column wins a tie.
+
+Of the share that times a piece, Computing is the ticks that it would have taken with nothing to
+read back, and Disk is the rest. It makes no difference whether a spill or a crash left a summary
+only on disk.
+
 To add faults, or to watch each reservation, refusal and release:
 
     tmp/main examples/frame.json --loss 10 --crash elm@100 --crash ash@150+30

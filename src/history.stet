@@ -5,6 +5,7 @@ import ./event { Event, Setback }
 import ./job { Job, PieceId, StationId }
 import ./protocol { Tick, Ticket }
 import ./setup { Setup }
+import ./team { Share }
 
 pub table Cause | heading: Str | description: Str {
   computing     | "Computing"  | "computing"
@@ -31,7 +32,7 @@ type Stage =
   | off_agenda
   | lacks_inputs
   | ready
-  | trying(opened: Tick, team: List<StationId>)
+  | trying(opened: Tick, team: List<Share>)
   | solved(Tick)
   | received(Tick, from: StationId)
 
@@ -44,6 +45,7 @@ data Silence { at: Tick, peer: StationId }
 data ShareTimes { queued: Tick, began: Tick, ended: Tick }
 
 pub type History {
+  job: read Job,
   timelines: SideTable<StationId, Map<PieceId, Timeline>>,
   restarts: SideTable<StationId, List<Tick>>,
   silences: SideTable<StationId, List<Silence>>,
@@ -56,6 +58,7 @@ pub type History {
 
 pub fn History.new(job: Job) -> History {
   History {
+    job,
     timelines: SideTable.filled(job.workstations, Map<PieceId, Timeline>()),
     restarts: SideTable.filled(job.workstations, List<Tick>()),
     silences: SideTable.filled(job.workstations, List<Silence>()),
@@ -73,8 +76,7 @@ pub fn History.record(edit self, event: Event) {
     }
     :short_of_room(piece) => timelines[piece].idle(at, :room)
     :set_aside(piece) => timelines[piece].idle(at, :queued)
-    :recruiting(ticket, shares) =>
-      timelines[ticket.piece].enter(:trying(at, shares.map(share => share.helper)), at, :messages)
+    :recruiting(ticket, shares) => timelines[ticket.piece].enter(:trying(at, shares), at, :messages)
     :started(ticket) => timelines[ticket.piece].start(@restarts)
     :abandoned(ticket, :unneeded, _) => timelines[ticket.piece].interrupt(at)
     :abandoned(ticket, setback, culprit) => {
@@ -86,7 +88,11 @@ pub fn History.record(edit self, event: Event) {
       began,
       ended: at,
     }
-    :solved(ticket, helper) => timelines[ticket.piece].solve(at, @shares[(ticket, helper)])
+    :solved(ticket, helper) => {
+      edit timeline = timelines[ticket.piece]
+      computing = ticks_to_compute(@job, ticket.piece, timeline.share_of(helper))
+      timeline.solve(at, @shares[(ticket, helper)], computing)
+    }
     :received(piece, from) =>
       timelines.get_or_insert(piece, Timeline {}).stage = :received(at, from)
     :dropped(piece) => timelines[piece].interrupt(at)
@@ -198,6 +204,14 @@ table blame(setback: Setback, was_culprit_down: Bool) -> Cause {
   :helper_lost or :unneeded | _     => :outage
 }
 
+// How long the share would take with nothing to read back.
+fn ticks_to_compute(job: Job, id: PieceId, share: Share) -> Int {
+  piece = job.pieces[id]
+  work =
+    piece.work.mul_div(share.rows(), piece.rows, :ceiling) else panic("a fraction of an Int fits")
+  work.ceil_div(job.workstations[share.helper].speed)
+}
+
 // This may go back in time, and then replaces what was thought before.
 fn Timeline.mark(edit self, since: Tick, cause: Cause, is_idle: Bool = false) {
   while @marks.last() is some(last) and last.at >= since { @marks.pop() }
@@ -233,15 +247,22 @@ fn Timeline.interrupt(edit self, at: Tick) {
 // Waiting for a helper to come back isn't the network's fault.
 fn Timeline.start(edit self, restarts: SideTable<StationId, List<Tick>>) {
   :trying(opened, team) = @stage else panic("only an attempt starts")
-  if team.filter_map(helper => restarts[helper].last()).max() is some(all_up) and all_up > opened {
+  last_restart = team.filter_map(share => restarts[share.helper].last()).max()
+  if last_restart is some(all_up) and all_up > opened {
     @mark(opened, :outage)
     @mark(all_up, :messages)
   }
 }
 
-fn Timeline.solve(edit self, at: Tick, last_share: ShareTimes) {
+fn Timeline.share_of(self, helper: StationId) -> Share {
+  :trying(_, team) = @stage else panic("only an attempt has a team")
+  team.first_where(share => share.helper == helper) else panic("only the team is heard from")
+}
+
+fn Timeline.solve(edit self, at: Tick, last_share: ShareTimes, computing: Int) {
   @mark(last_share.queued, :queued)
-  @mark(last_share.began, :computing)
+  @mark(last_share.began, :disk)
+  @mark(last_share.ended - computing, :computing)
   @enter(:solved(at), last_share.ended, :messages)
 }
 

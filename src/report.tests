@@ -91,21 +91,25 @@ fn check_path(setup: Setup, run: Run) {
   expect fair_verdicts(job, legs).has(run.paragraph(3).join("\n"))
 }
 
-// There are several if there's a tie.
+// The earlier column wins a tie between causes. There are several verdicts if pieces tie.
 fn fair_verdicts(job: Job, legs: [Leg]) -> List<Text> {
   delays = Cause.all.filter(cause => cause != :computing)
   most = delays.map(cause => legs.sum(leg => leg.ticks[cause])).max() else 0
   if most == 0 { return ["Nothing held up the root but computing."] }
 
-  var verdicts = List<Text>()
-  for cause in delays.filter(each => legs.sum(leg => leg.ticks[each]) == most) {
-    for leg in legs.filter(each => legs.all(other => other.ticks[cause] <= each.ticks[cause])) {
-      place = job.pieces[leg.piece].name
-      verdicts.push("The root was held up most by {cause.description}, above all at {place}.")
-    }
-  }
+  cause = delays.filter(each => legs.sum(leg => leg.ticks[each]) == most)[0]
+  worst = legs.filter(each => legs.all(other => other.ticks[cause] <= each.ticks[cause]))
+  worst.map(leg => {
+    "The root was held up most by {cause.description}, above all at {job.pieces[leg.piece].name}."
+  })
+}
 
-  verdicts
+test "the disk loses a tie with a lack of room, and wins one with refusals" {
+  job = samples.frame()
+  (rival, words) = each((Cause.room, "waiting for room"), (Cause.refused, "back from disk"))
+  ticks = Map.of(Cause.all, cause => (cause, if cause == :disk or cause == rival { 5 } else { 0 }))
+  expect verdict(job, [Leg { piece: job.root(), station: samples.ash, end: 10, ticks }])
+    .ends_with("{words}, above all at frame.\n")
 }
 
 test "the report prints the real peaks and counts, and the whole critical path" (seed: u32) {
