@@ -132,3 +132,115 @@ test "reading spilled summaries back isn't reported as computing" with scenarios
     """
   expect_report(Draft { workstations: [station("ash", 109)], pieces }, "", report)
 }
+
+fn expect_frame_report(options: Str, report: Str) {
+  expect_report(json.decode_strict<Draft>(frame_json), options, report)
+}
+
+test "a wait for a dead helper's memory isn't reported as a lack of room" with scenarios {
+  report = """
+    Solved frame at tick 656, on birch.
+    Messages: 940 sent, 0 lost.
+
+    Workstation   Peak memory  Solved  Helped  Refused  Spilled  Crashes
+    ash          1196 of 1200       4       2        0        0        0
+    birch          868 of 900       5       0        1        2        0
+    cedar          786 of 800       3       3        0        0        0
+    elm            588 of 600       3       1        0        0        1
+
+    Critical path  Owner  Solved at  Computing  Queued  No room  Disk  Refused  Messages  Outages
+    left-rafter    cedar         74         40      30        0     0        0         4        0
+    left-beam      cedar        124         50       0        0     0        0         0        0
+    left           ash          324        105       0       57     0       25        13        0
+    frame          birch        656        149       0        0    13        0        17      153
+    Total                                  344      30       57    13       25        34      153
+
+    The root was held up most by workstations that were down or silent, above all at frame.
+    """
+  expect_frame_report("--crash elm@300", report)
+}
+
+test "nor is it when nobody presumes that the helper is down" with scenarios {
+  report = """
+    Solved frame at tick 5463, on birch.
+    Messages: 5339 sent, 0 lost.
+
+    Workstation   Peak memory  Solved  Helped  Refused  Spilled  Crashes
+    ash          1196 of 1200       4       2        0        0        0
+    birch          866 of 900       5       0        1        0        0
+    cedar          786 of 800       3       3        0        0        0
+    elm            588 of 600       3       2        0        0        1
+
+    Critical path  Owner  Solved at  Computing  Queued  No room  Refused  Messages  Outages
+    left-rafter    cedar         74         40      30        0        0         4        0
+    left-beam      cedar        124         50       0        0        0         0        0
+    left           ash          324        105       0       57       25        13        0
+    frame          birch       5463        135       0       10        0        21     4973
+    Total                                  330      30       67       25        38     4973
+
+    The root was held up most by workstations that were down or silent, above all at frame.
+    """
+  expect_frame_report("--missed-reports 1000 --crash elm@300+5000", report)
+}
+
+fn piece(name: Name, rows: Amount, work: Amount, inputs: List<Name> = []) -> DraftPiece {
+  DraftPiece { name, inputs, rows, row_memory: 1, work, summary: 1 }
+}
+
+test "room held for a crashed owner is an outage, even after it restarts" with scenarios {
+  draft = Draft {
+    workstations: [station("ash", 200), station("birch", 100)],
+    pieces: [
+      piece("top", 10, 100, ["leg", "beam"]),
+      piece("leg", 200, 600, ["foot"]),
+      piece("beam", 200, 300),
+      piece("foot", 10, 10),
+    ],
+  }
+
+  report = """
+    Solved top at tick 782, on ash.
+    Messages: 305 sent, 0 lost.
+
+    Workstation  Peak memory  Solved  Helped  Refused  Spilled  Crashes
+    ash           143 of 200       3       1        2        0        0
+    birch          67 of 100       1       1        2        0        1
+
+    Critical path  Owner  Solved at  Computing  No room  Refused  Messages  Outages
+    foot           ash           10         10        0        0         0        0
+    leg            ash          682        399      201       58         2       12
+    top            ash          782        100        0        0         0        0
+    Total                                  509      201       58         2       12
+
+    The root was held up most by waiting for room, above all at leg.
+    """
+  expect_report(draft, "--max-delay 1 --crash birch@20+10", report)
+}
+
+test "a piece that isn't shared can't blame a crash of another workstation" with scenarios {
+  draft = Draft {
+    workstations: [station("ash", 200), station("birch", 200)],
+    pieces: [
+      piece("top", 50, 100, ["leg", "beam"]),
+      piece("leg", 150, 10),
+      piece("beam", 100, 100),
+    ],
+  }
+
+  report = """
+    Solved top at tick 210, on ash.
+    Messages: 23 sent, 0 lost.
+
+    Workstation  Peak memory  Solved  Helped  Refused  Spilled  Crashes
+    ash           151 of 200       3       0        0        0        0
+    birch           0 of 200       0       0        0        0        1
+
+    Critical path  Owner  Solved at  Computing  No room
+    leg            ash          110         10      100
+    top            ash          210        100        0
+    Total                                  110      100
+
+    The root was held up most by waiting for room, above all at leg.
+    """
+  expect_report(draft, "--max-delay 1 --crash birch@20", report)
+}
