@@ -10,13 +10,15 @@ import ./setup { Setup }
 import ./simulation { Faults, Simulation }
 
 // `absent` means that the owner is down, or doesn't take the piece to be its job. `stranded` means
-// that no amount of waiting would help, until a workstation comes back.
+// that no amount of waiting would help, until a workstation comes back. `crowded_out_by_crash`
+// means that the room it lacks is down, or is held for an owner that has crashed.
 type Doing =
   | absent
   | lacking_inputs
   | waiting_its_turn
   | lacking_room
   | stranded
+  | crowded_out_by_crash
   | trying(Ticket)
   | pausing(after: Ticket)
 
@@ -59,11 +61,39 @@ fn has_rows_left_over(simulation: Simulation, leg: Leg) -> Bool {
   rows > 0
 }
 
-fn Watch.update(edit self, simulation: Simulation, leg: Leg) {
+// Deals the piece's rows out twice: as things stand, and with what the crashes have taken put back.
+fn would_fit_but_for(crashes: [Event], simulation: Simulation, leg: Leg) -> Bool {
+  piece = simulation.setup.job.pieces[leg.piece]
+  is_shared = simulation.machines[leg.station].station.calculations.any(
+    each => each.piece == leg.piece and each.is_shared
+  )
+  var left_over: Int = piece.rows, would_be_left_over: Int = piece.rows
+  for id, machine in simulation.machines {
+    if id != leg.station and not is_shared { continue }
+    memory = machine.station.memory
+    var room: Int = memory.capacity
+    if machine.is_up() {
+      left_over -= memory.room() / piece.row_memory
+      room -= memory.summaries.values().sum()
+      for ticket, size in memory.reservations {
+        since_asking = crashes.filter(crash => ticket.opened < crash.at <= simulation.now)
+        if since_asking.all(crash => crash.station != ticket.owner) { room -= size }
+      }
+    }
+
+    would_be_left_over -= room / piece.row_memory
+  }
+
+  left_over > 0 and would_be_left_over <= 0
+}
+
+fn Watch.update(edit self, simulation: Simulation, leg: Leg, crashes: [Event]) {
   now = simulation.now
   var doing = @look(simulation, leg)
   if doing is :waiting_its_turn | :lacking_room and has_rows_left_over(simulation, leg) {
     doing = :stranded
+  } else if doing == :lacking_room and would_fit_but_for(crashes, simulation, leg) {
+    doing = :crowded_out_by_crash
   }
 
   @by_tick.grow_to(now, @doing)
@@ -81,9 +111,10 @@ fn Run.new(setup: Setup, faults: Faults) -> Run {
   for event in events { history.record(event) }
   legs = history.critical_path(setup, solver)
 
+  crashes = events.filter(event => event.fact == :crashed)
   var again = Simulation(setup, faults), watches = List.filled(legs.size, Watch {})
   loop {
-    for at, leg in legs { watches[at].update(again, leg) }
+    for at, leg in legs { watches[at].update(again, leg, crashes) }
     if again.ending is not none { return Run { setup, legs, events, watches } }
     _ = again.step()
   }
@@ -222,7 +253,7 @@ fn Run.judge(self, at: Int, tick: Tick) -> Cause {
   watch = @watches[at]
   if watch.first_ready is some(ready) and tick < ready { return @judge_wait(at, tick) }
   match watch.by_tick[tick] {
-    :absent | :stranded => :outage
+    :absent | :stranded | :crowded_out_by_crash => :outage
     :lacking_inputs => panic("a summary that's on disk stays there")
     :waiting_its_turn => :queued
     :lacking_room => :room
@@ -285,4 +316,22 @@ test "the causes are right whichever tick a crash comes in" {
 test "the causes are right when workstations keep losing touch" {
   (setup, faults) = samples.frame_in_doubt(each(0..40))
   check_causes(setup, faults)
+}
+
+// Drawn crashes are spread too thinly to leave many reservations behind.
+test "the causes are right when workstations crash in the thick of a run" (seed: u32) {
+  var rng = random.new(seed)
+  (setup, faults) = samples.random_run(edit rng)
+  var calm = Simulation(setup, Faults { ..faults, crashes: [] }), starts = List<Event>()
+  _ = calm.run(event => if event.fact is :recruiting(_, shares) and shares.size > 1 {
+    starts.push(event)
+  })
+
+  start = rng.choice(starts) else return
+  crashes = List.filled_by(rng.between(1, 3), at => {
+    station = if at == 0 { start.station } else { StationId(rng.below(calm.machines.items.size)) }
+    simulation.Crash { station, at: start.at + rng.between(1, 40), downtime: rng.between(1, 100) }
+  })
+
+  check_causes(setup, Faults { ..faults, crashes })
 }

@@ -108,7 +108,7 @@ test "asking a dead workstation for an input isn't put down to the network" {
 test "the crash of a workstation that had no part in the run isn't blamed" {
   workstation = Workstation { name: "ash", memory: 100 }
   idle = Workstation { name: "cedar", memory: 1 }
-  leaf = DraftPiece { name: "a", rows: 10, row_memory: 2, work: 40, summary: 1 }
+  leaf = DraftPiece { name: "a", rows: each(10, 80), row_memory: 2, work: 40, summary: 1 }
   setup = Setup(Job(Draft {
     workstations: [workstation, Workstation { ..workstation, name: "birch" }, idle],
     pieces: [
@@ -157,6 +157,13 @@ test "a wait for the memory of a workstation that's down isn't put down to a lac
   (legs, _) =
     path_of(setup, Faults { crashes: [Crash { station: samples.cedar, at: 320, downtime: 5000 }] })
   expect legs.sum(leg => leg.ticks[:outage]) > 4900
+}
+
+test "an outage that nobody notices never makes the frame look short of memory" {
+  // With no crash, the whole run takes 485 ticks.
+  setup = Setup(samples.frame(), Tuning { missed_reports: 1000 })
+  crash = Crash { station: StationId(each(0..4)), at: 20 * each(0..24), downtime: 5000 }
+  expect path_of(setup, Faults { crashes: [crash] }).0.sum(leg => leg.ticks[:room]) < 485
 }
 
 test "however long an outage lasts, no other cause is blamed for it" (seed: u32) {
