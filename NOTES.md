@@ -7,9 +7,6 @@
   pieces of one that stays silent.
 - **What if waiting summaries fill the memory that a calculation needs?** Here they're spilled to
   disk, and reading them back costs time. The other choice would be to fail the job.
-- **How far back should the report trace a wait?** Here a piece that the remaining workstations
-  could hold is said to wait for room or behind other work, even if a crash is behind that: the room
-  may be reserved for a dead owner, or be expected from a dead helper that isn't yet presumed down.
 - **How bad a network has to be survived?** A shared piece is done again whenever a helper seems
   silent, so heavy loss can keep a long one from ever finishing. Here the run stalls and says so.
   A piece of 10,000 rounds on two workstations survives 50% loss by default, but not 30% with

@@ -35,6 +35,18 @@ Of the share that times a piece, Computing is the ticks that it would have taken
 read back, and Disk is the rest. It makes no difference whether a spill or a crash left a summary
 only on disk.
 
+A tick of waiting for room goes to Outages if, as things really stand at the end of that tick, both
+of these are true:
+- The piece's rows don't fit in the free room of the workstations that it may use and that are up.
+  A shared piece may use every workstation, and any other only its owner.
+- They would fit if those of them that are down were up and empty, and every reservation were freed
+  whose owner has crashed since asking for it, restarted or not.
+
+That rule has a limit: nobody can know what would have happened without the crash, so it looks at
+one tick and no further. Outages may get a wait that would have come anyway, since a workstation
+that's down might have been full. No room may keep one that a crash led to, as when the room is
+taken by work that's being done again, or is free but not yet reported.
+
 To add faults, or to watch each reservation, refusal and release:
 
     tmp/main examples/frame.json --loss 10 --crash elm@100 --crash ash@150+30

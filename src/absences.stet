@@ -1,28 +1,35 @@
-// Plays back the crashes and silences of a run, to find when a piece had too few workstations left
-// to hold it.
-import ./event { Event }
-import ./job { Job, PieceId, StationId }
+// Plays back the crashes and silences of a run, to find when they were why a piece had to wait.
+import ./event { Event, Room }
+import ./job { PieceId, StationId }
 import ./protocol { Tick }
+import ./setup { Setup }
 
 pub type Absences {
-  job: read Job,
-  // The crashes, restarts and silences that are still to be played back, in order.
+  setup: read Setup,
+  // The crashes, restarts, silences and changes of room that are still to be played back, in order.
   events: [Event],
   down: Set<StationId> = Set(),
   // Whom each workstation presumes to be down.
   silent: SideTable<StationId, Set<StationId>>,
+  rooms: SideTable<StationId, Room>,
 }
 
-pub fn Absences.new(job: Job, events: [Event]) -> Absences {
-  Absences { job, events, silent: SideTable.filled(job.workstations, Set<StationId>()) }
+pub fn Absences.new(setup: Setup, events: [Event]) -> Absences {
+  Absences {
+    setup,
+    events,
+    silent: SideTable.filled(setup.job.workstations, Set<StationId>()),
+    rooms: SideTable.filled(setup.job.workstations, Room {}),
+  }
 }
 
-// Counts the ticks of `start..end` in which the piece wouldn't fit in all the workstations that
-// were up and in touch with its owner. Each call has to ask about later ticks than the last.
-pub fn Absences.ticks_stranded(
+// Counts the ticks of `start..end` that go to outages, while a piece waits for room or else for its
+// turn. Each call has to ask about later ticks than the last.
+pub fn Absences.outage_ticks(
   edit self,
   owner: StationId,
   piece: PieceId,
+  lacks_room: Bool,
   start: Tick,
   end: Tick,
 ) -> Int {
@@ -30,7 +37,7 @@ pub fn Absences.ticks_stranded(
   while now < end {
     @play_through(now)
     next = min(@events.first()?.at else end, end)
-    if not @job.fits(piece, id => not @down.has(id) and not @silent[owner].has(id)) {
+    if @is_stranded(owner, piece) or (lacks_room and @would_fit_but_for_crashes(owner, piece)) {
       ticks += next - now
     }
 
@@ -38,6 +45,24 @@ pub fn Absences.ticks_stranded(
   }
 
   ticks
+}
+
+// Whether the piece wouldn't fit in all the workstations that are up and in touch with its owner.
+fn Absences.is_stranded(self, owner: StationId, piece: PieceId) -> Bool {
+  not @setup.job.fits(piece, id => not @down.has(id) and not @silent[owner].has(id))
+}
+
+fn Absences.would_fit_but_for_crashes(self, owner: StationId, id: PieceId) -> Bool {
+  piece = @setup.job.pieces[id]
+  is_shared = @setup.is_shared(id, owner)
+  var rows_that_fit = 0, rows_that_would = 0
+  for station, room in @rooms {
+    if station != owner and not is_shared { continue }
+    rows_that_fit += room.free / piece.row_memory
+    rows_that_would += (room.free + room.lost_to_crashes) / piece.row_memory
+  }
+
+  rows_that_fit < piece.rows <= rows_that_would
 }
 
 fn Absences.play_through(edit self, tick: Tick) {
@@ -50,6 +75,7 @@ fn Absences.play_through(edit self, tick: Tick) {
       :restarted => @down.swap_remove(event.station)
       :lost_touch(peer) => @silent[event.station].add(peer)
       :back_in_touch(peer) => @silent[event.station].swap_remove(peer)
+      :room_changed(room) => @rooms[event.station] = room
       else => panic("only absences are played back")
     }
 

@@ -22,10 +22,7 @@ pub type Calculation {
 pub fn Calculation.new(turn: Turn, id: PieceId, on_disk: Set<PieceId>, start: Tick) -> Calculation {
   require turn.piece(id).inputs.all(input => on_disk.has(input))
 
-  piece = turn.piece(id)
-  is_big_joint = turn.setup.plan[id].is_joint and piece.rows > turn.setup.tuning.rows_per_helper
-  is_too_large = piece.memory() > turn.setup.job.workstations[turn.me].memory
-  Calculation { piece: id, is_shared: is_big_joint or is_too_large, stage: :paused(start) }
+  Calculation { piece: id, is_shared: turn.setup.is_shared(id, turn.me), stage: :paused(start) }
 }
 
 pub fn Calculation.is_starved(self) -> Bool { @stage is :short_of_room(true) }

@@ -30,5 +30,10 @@ pub type Fact =
   | crashed
   | restarted
   | message_lost(Message, to: StationId)
+  | room_changed(Room)  // Only from the run's first crash on.
+
+// A workstation's memory as it really stands. All of it is lost while the workstation is down, and
+// so is any reservation whose owner has crashed since asking for it.
+pub data Room { free: Int = 0, lost_to_crashes: Int = 0 }
 
 pub type Setback = refused | unanswered | helper_lost | unneeded

@@ -22,7 +22,7 @@ pub table Cause | heading: Str | description: Str {
 pub data Leg { piece: PieceId, station: StationId, end: Tick, ticks: Map<Cause, Int> }
 
 // A cause applies from its mark until the next. A piece is idle while it waits for its turn or for
-// room, and then any tick in which too few workstations are left to hold it goes to outages.
+// room, and then Absences says which of those ticks go to outages instead.
 data Mark { at: Tick, cause: Cause, is_idle: Bool = false }
 
 // A leg whose ticks have yet to be counted.
@@ -67,7 +67,10 @@ pub fn History.new(job: Job) -> History {
 
 pub fn History.record(edit self, event: Event) {
   Event { at, station, fact } = event
-  if fact is :crashed | :restarted | :lost_touch(_) | :back_in_touch(_) { @absences.push(event) }
+  if fact is :crashed | :restarted | :lost_touch(_) | :back_in_touch(_) | :room_changed(_) {
+    @absences.push(event)
+  }
+
   edit timelines = @timelines[station]
   match fact {
     :took_on(piece) => timelines.get_or_insert(piece, Timeline {}).take_on(at)
@@ -115,7 +118,7 @@ pub fn History.record(edit self, event: Event) {
 
 // Returns the legs from a leaf up to the root, which `solver` has to have solved.
 pub fn History.critical_path(self, setup: Setup, solver: StationId) -> List<Leg> {
-  var absences = Absences(setup.job, @absences), legs = List<Leg>()
+  var absences = Absences(setup, @absences), legs = List<Leg>()
   for stretch in reverse @descend(setup, solver) { legs.push(@leg(stretch, edit absences)) }
   legs
 }
@@ -188,9 +191,15 @@ fn History.leg(self, stretch: Stretch, edit absences: Absences) -> Leg {
   var ticks = Map.of(Cause.all, cause => (cause, 0))
   for position, mark in marks {
     end = marks.get(position + 1)?.at else timeline.saved()
-    stranded = if mark.is_idle { absences.ticks_stranded(station, piece, mark.at, end) } else { 0 }
-    ticks[:outage] += stranded
-    ticks[mark.cause] += end - mark.at - stranded
+    lacks_room = mark.cause == :room
+    outages = if mark.is_idle {
+      absences.outage_ticks(station, piece, lacks_room, mark.at, end)
+    } else {
+      0
+    }
+
+    ticks[:outage] += outages
+    ticks[mark.cause] += end - mark.at - outages
   }
 
   Leg { piece, station, end: timeline.saved(), ticks }

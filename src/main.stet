@@ -21,7 +21,7 @@ fn main() -> u8 {
 
   var simulation = Simulation(setup, faults), report = Report(setup.job)
   ending = simulation.run(event => {
-    if options.trace { Console.print(narration.line(setup.job, event)) }
+    if options.trace and narration.line(setup.job, event) is some(line) { Console.print(line) }
     report.record(event)
   })
 

@@ -3,11 +3,13 @@ import ./event { Event, Fact }
 import ./job { Job }
 import ./protocol { Message, Ticket }
 
-pub fn line(job: Job, event: Event) -> Text {
-  "{"{event.at}".pad_start(6)}  {event.station.name} {describe(job, event.fact)}"
+// Returns none for an event that's only for the report.
+pub fn line(job: Job, event: Event) -> Text? {
+  words = try describe(job, event.fact)
+  "{"{event.at}".pad_start(6)}  {event.station.name} {words}"
 }
 
-fn describe(job: Job, fact: Fact) -> Text {
+fn describe(job: Job, fact: Fact) -> Text? {
   match fact {
     :reserved(ticket, size) => "reserves {size} for {label(job, ticket)}"
     :refused(ticket, size, room) => "refuses {size} for {label(job, ticket)}, with room for {room}"
@@ -41,6 +43,7 @@ fn describe(job: Job, fact: Fact) -> Text {
     :crashed => "crashes"
     :restarted => "restarts"
     :message_lost(message, to) => "loses a message to {to.name}: {quote(job, message)}"
+    :room_changed(_) => none
   }
 }
 

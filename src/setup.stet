@@ -1,5 +1,5 @@
 // What every workstation knows from the start, and still knows after a crash.
-import ./job { Amount, Job }
+import ./job { Amount, Job, PieceId, StationId }
 import ./plan { Plan, place }
 
 pub data Tuning {
@@ -31,4 +31,11 @@ pub type Setup { pub readonly job: Job, pub readonly plan: Plan, pub readonly tu
 
 pub fn Setup.new(take job: Job, tuning: Tuning = Tuning {}) -> Setup {
   Setup { plan: place(job), job, tuning }
+}
+
+// A shared piece may use every workstation, and any other only its owner.
+pub fn Setup.is_shared(self, id: PieceId, owner: StationId) -> Bool {
+  piece = @job.pieces[id]
+  is_big_joint = @plan[id].is_joint and piece.rows > @tuning.rows_per_helper
+  is_big_joint or piece.memory() > @job.workstations[owner].memory
 }

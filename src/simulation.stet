@@ -1,6 +1,6 @@
 // Runs the workstations on a simulated network and clock. The same seed gives the same run.
 import random
-import ./event { Event }
+import ./event { Event, Room }
 import ./job { Amount, PieceId, StationId }
 import ./network { Network, Percent }
 import ./protocol { Tick }
@@ -44,6 +44,9 @@ pub type Simulation {
   rng: random.Rng,
   events: List<Event> = [],
   watchdog: Watchdog,
+  last_crashes: Map<StationId, Tick> = Map(),
+  // What observers were last told.
+  rooms: SideTable<StationId, Room>,
 }
   claim @now <= last_tick
 
@@ -53,7 +56,8 @@ pub fn Simulation.new(setup: Setup, faults: Faults, patience: Size = 100) -> Sim
   network = Network(faults.loss, setup.tuning.max_delay, rng.next())
   switches = schedule(faults.crashes)
   watchdog = Watchdog(setup, patience)
-  var simulation = Simulation { setup, network, switches, rng, watchdog }
+  rooms = SideTable<StationId, Room>.filled(setup.job.workstations, Room {})
+  var simulation = Simulation { setup, network, switches, rng, watchdog, rooms }
   for id in setup.job.station_ids() {
     station = simulation.boot(id, Set())
     simulation.machines.push(Machine { station })
@@ -134,12 +138,15 @@ fn Simulation.move_clock(edit self) {
 fn Simulation.crash(edit self, id: StationId) {
   @events.push(Event { at: @now, station: id, fact: :crashed })
   @machines[id].is_down = true
+  @last_crashes[id] = @now
+  for each in @setup.job.station_ids() { @measure_room(each) }
 }
 
 fn Simulation.restart(edit self, id: StationId) {
   @events.push(Event { at: @now, station: id, fact: :restarted })
   station = @boot(id, @machines[id].station.agenda.on_disk)
   @machines[id] = Machine { station, earlier_peak: @machines[id].peak() }
+  @measure_room(id)
 }
 
 fn Simulation.boot(edit self, id: StationId, take on_disk: Set<PieceId>) -> Station {
@@ -154,6 +161,7 @@ fn Simulation.act(edit self, id: StationId, action: fn(edit Station, edit Turn))
   var turn = Turn { setup: @setup, me: id, now: @now }
   action(edit @machines[id].station, edit turn)
   @carry_out(turn)
+  @measure_room(id)
 }
 
 fn Simulation.carry_out(edit self, turn: Turn) {
@@ -171,4 +179,26 @@ fn Simulation.carry_out(edit self, turn: Turn) {
       fact: :message_lost(envelope.message, envelope.to),
     })
   }
+}
+
+// Until someone crashes, no room can be lost, so there's no need to keep track of it.
+fn Simulation.measure_room(edit self, id: StationId) {
+  if @last_crashes.is_empty() { return }
+  room = @room_of(@machines[id])
+  if replace(edit @rooms[id], room) != room {
+    @events.push(Event { at: @now, station: id, fact: :room_changed(room) })
+  }
+}
+
+fn Simulation.room_of(self, machine: Machine) -> Room {
+  memory = machine.station.memory
+  if machine.is_down { return Room { lost_to_crashes: memory.capacity } }
+  var room = Room { free: memory.room() }
+  for ticket, size in memory.reservations {
+    if @last_crashes.get(ticket.owner) is some(crash) and crash > ticket.opened {
+      room.lost_to_crashes += size
+    }
+  }
+
+  room
 }
