@@ -33,6 +33,24 @@ test "a job that's missing or wrong is refused with the reason" with scenarios {
   })
 }
 
+test "a misspelt input is named" with scenarios {
+  pieces: List<DraftPiece> = [
+    piece("top", 10, 10, ["lge", "beam"]),
+    piece("beam", 10, 10, ["fot"]),
+    piece("leg", 10, 10),
+    piece("foot", 10, 10),
+  ]
+
+  with_tool(() => {
+    expect run_command("-", input: frame_json.replace(`["left", `, `["lfet", `))
+      == refusal("the input lfet isn't a piece")
+    expect run_command("-", input: json.encode(Draft {
+      workstations: [station("ash", 100)],
+      pieces,
+    })) == refusal("the input lge isn't a piece")
+  })
+}
+
 test "an option that's wrong is refused" with scenarios {
   with_tool(() => {
     expect run_command("frame.json --crash oak@5") == refusal("--crash: oak isn't a workstation")
