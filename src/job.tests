@@ -29,6 +29,23 @@ test "anything but a single tree is refused" {
   expect job_of([piece("a", ["b"]), piece("b", ["a"]), piece("top")]) fails :cycle("a")
 }
 
+type Number = Int where 0 <= it <= 7
+
+// With so few names, most of these also have several roots, a cycle or an input that's used twice.
+test "the first input that names no piece is reported, however tangled the rest" (
+  inputs: List<List<Number>>,
+) {
+  pieces = List.filled_by(inputs.size, at => piece("p{at}", inputs[at].map(n => "p{n}")))
+  if inputs.flat_map(each => each).first_where(n => n >= inputs.size) is some(unknown) {
+    expect job_of(pieces) fails :unknown_input(name) and name == "p{unknown}"
+  } else {
+    _ = job_of(pieces) catch e {
+      expect e is not :unknown_input(_)
+      return
+    }
+  }
+}
+
 test "there have to be workstations, with different names" {
   expect job_of([piece("a")], []) fails :no_workstations
   expect job_of([piece("a")], ["ash", "ash"]) fails :repeated_name("ash")
