@@ -49,6 +49,8 @@
   reservation ended. Reading one back adds its size to the piece's work.
 - A message takes from 1 to `--max-delay` ticks, whatever its size.
 - A job is refused if some piece's rows don't fit in all the workstations together.
+- An input that names no piece is reported ahead of any complaint about roots, cycles or an input
+  that's used twice. Of several, the first in the file is named.
 - Crashes that overlap or touch are one outage, and nothing restarts a workstation that has crashed
   for good.
 - A run stalls if no restart is still to come, and either everyone is down, or nothing has been

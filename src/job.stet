@@ -96,6 +96,8 @@ pub fn Job.new(draft: Draft) -> Job {
     if piece.rows > rows_that_fit { fail Problem.too_large(piece.name) }
   }
 
+  // A misspelt input also leaves a second root, so it's looked for before the tree's shape is.
+  check_inputs_exist(draft.pieces)
   Job { workstations: draft.workstations, pieces: link(inputs_first(draft.pieces)) }
 }
 
@@ -108,6 +110,15 @@ fn check_distinct(names: [Name]) {
   for name in names {
     if seen.has(name) { fail Problem.repeated_name(name) }
     seen.add(name)
+  }
+}
+
+fn check_inputs_exist(drafts: [DraftPiece]) {
+  names = Set.of(drafts.map(draft => draft.name))
+  for draft in drafts {
+    for input in draft.inputs {
+      if not names.has(input) { fail Problem.unknown_input(input) }
+    }
   }
 }
 
@@ -134,7 +145,7 @@ fn inputs_first(drafts: [DraftPiece]) -> List<DraftPiece> {
   var unvisited = Map.of(drafts, draft => (draft.name, draft))
   var order = List<DraftPiece>(), stack: List<Name> = [find_root(drafts)]
   while stack.pop() is some(name) {
-    draft = unvisited.swap_remove(name) else fail Problem.unknown_input(name)
+    draft = unvisited.swap_remove(name) else panic("each input is a piece, and is used once")
     stack.extend(draft.inputs)
     order.push(draft)
   }
