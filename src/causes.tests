@@ -3,7 +3,7 @@
 import random
 import ./event { Event }
 import ./history { Cause, History, Leg }
-import ./job { PieceId, StationId }
+import ./job { Job, PieceId, StationId }
 import ./protocol { Tick, Ticket }
 import ./samples
 import ./setup { Setup }
@@ -311,6 +311,15 @@ test "the causes are right whichever tick a crash comes in" {
   for at in 0..100 {
     check_causes(setup, Faults { crashes: [simulation.Crash { station, at, downtime }] })
   }
+}
+
+test "the causes are right when a piece on the path is set aside" {
+  setup = Setup(Job(samples.lopsided_fork()))
+  crash = simulation.Crash { station: samples.ash, at: 5, downtime: 200 + 13 * each(0..20) }
+  faults = Faults { seed: each(0..3), crashes: [crash] }
+  run = Run(setup, faults)
+  expect run.events.any(event => event.fact == :set_aside(run.legs[0].piece))
+  check_causes(setup, faults)
 }
 
 test "the causes are right when workstations keep losing touch" {

@@ -262,3 +262,22 @@ test "a piece that isn't shared can't blame a crash of another workstation" with
     """
   expect_report(draft, "--max-delay 1 --crash birch@20", report)
 }
+
+test "a piece that has been set aside waits as queued" with scenarios {
+  report = """
+    Solved top at tick 1076, on ash.
+    Messages: 236 sent, 0 lost.
+
+    Workstation  Peak memory  Solved  Helped  Refused  Spilled  Crashes
+    ash           100 of 100       2       1        1        1        1
+    birch         100 of 100       1       0        0        0        0
+
+    Critical path  Owner  Solved at  Computing  Queued  No room  Disk  Refused  Messages  Outages
+    leg            birch        774         50       1      309     0        8         5      401
+    top            ash         1076        300       0        0     1        0         1        0
+    Total                                  350       1      309     1        8         6      401
+
+    The root was held up most by workstations that were down or silent, above all at leg.
+    """
+  expect_report(samples.lopsided_fork(), "--max-delay 1 --crash ash@5+400", report)
+}

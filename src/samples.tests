@@ -34,6 +34,21 @@ pub fn fork(rows: Amount) -> Job {
   })
 }
 
+// Birch owns `leg`, which needs both workstations. If ash is down for long, birch takes over
+// `beam`, and sets `leg` aside for it.
+pub fn lopsided_fork() -> Draft {
+  workstation = Workstation { name: "ash", memory: 100 }
+  beam = DraftPiece { name: "beam", rows: 50, row_memory: 1, work: 300, summary: 1 }
+  Draft {
+    workstations: [workstation, Workstation { ..workstation, name: "birch" }],
+    pieces: [
+      DraftPiece { ..beam, name: "top", rows: 10, inputs: ["beam", "leg"] },
+      beam,
+      DraftPiece { ..beam, name: "leg", rows: 200, work: 100 },
+    ],
+  }
+}
+
 // A tree of any shape on uneven workstations. Some pieces need all the memory that the
 // `survivors` from w0 up have, and some summaries are too large for any one of them.
 pub fn random_job(edit rng: random.Rng, stations: Size, survivors: Size) -> Job {
