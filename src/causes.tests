@@ -3,7 +3,7 @@
 import random
 import ./event { Event }
 import ./history { Cause, History, Leg }
-import ./job { Job, PieceId, StationId }
+import ./job { Draft, DraftPiece, Job, PieceId, StationId, Workstation }
 import ./protocol { Tick, Ticket }
 import ./samples
 import ./setup { Setup }
@@ -320,6 +320,29 @@ test "the causes are right when a piece on the path is set aside" {
   run = Run(setup, faults)
   expect run.events.any(event => event.fact == :set_aside(run.legs[0].piece))
   check_causes(setup, faults)
+}
+
+// Birch crashes while ash holds rows of `beam` for it, and `leg` needs every row that there's room
+// for.
+test "the causes are right when a row would straddle free room and room that's lost" {
+  (row_memory, summary) = (each(2..8), each(1..4))
+  rows = (200 - summary) / row_memory + 100 / row_memory
+  foot = DraftPiece { name: "foot", rows: 10, row_memory: 1, work: 10, summary }
+  setup = Setup(Job(Draft {
+    workstations: [
+      Workstation { name: "ash", memory: 200 },
+      Workstation { name: "birch", memory: 100 },
+    ],
+    pieces: [
+      DraftPiece { ..foot, name: "top", inputs: ["leg", "beam"] },
+      DraftPiece { ..foot, name: "leg", inputs: ["foot"], rows, row_memory, work: 600 },
+      DraftPiece { ..foot, name: "beam", rows: 200, work: 300 },
+      foot,
+    ],
+  }))
+
+  crash = simulation.Crash { station: samples.birch, at: 20, downtime: 10 }
+  check_causes(setup, Faults { seed: each(0..3), crashes: [crash] })
 }
 
 test "the causes are right when workstations keep losing touch" {
