@@ -1,20 +1,7 @@
 # Notes
 
 ## Open questions
-- **What survives a crash?** The spec doesn't say. Here every finished summary is also saved to the
-  workstation's disk, which survives. Reservations and calculations under way don't.
-- **Does a crashed workstation come back?** Either can be simulated, and others take over the
-  pieces of one that stays silent.
-- **What if waiting summaries fill the memory that a calculation needs?** Here they're spilled to
-  disk, and reading them back costs time. The other choice would be to fail the job.
-- **How bad a network has to be survived?** A shared piece is done again whenever a helper seems
-  silent, so heavy loss can keep a long one from ever finishing. Here the run stalls and says so.
-  A piece of 10,000 rounds on two workstations survives 50% loss by default, but not 30% with
-  `--missed-reports 5`.
-- **How fast should lost requests be repeated?** Here an owner asks again for 32 inputs a round. If
-  a piece has thousands, that pace can be most of the run, and the report puts it down to messages.
-- **Should a summary be fetched from whoever has a copy?** Here only its piece's current owner is
-  asked, and solves it again if need be. If it no longer fits, the run stalls despite the copy.
+None.
 
 ## Rules that must always hold
 1. No calculation starts before all its inputs exist and every helper has reserved memory for it.
@@ -26,7 +13,8 @@
 5. The root gets solved despite refusals, crashes and lost messages, as long as the workstations
    that remain have the memory for it and can hear each other.
 6. The report is honest: its peaks are the real peaks, and what held up the root adds up to the time
-   that the root took, with each tick under its real cause.
+   that the root took, with each tick under exactly one cause, its real one by the rules here and in
+   README.md.
 7. A hopeless run ends, and the reasons that it gives are true.
 
 ## Other rules
@@ -38,15 +26,24 @@
 - An owner works on at most one joint and one subtree piece at a time. A workstation computes one
   share at a time, in the order that they were started.
 - A piece that wouldn't fit in all the workstations that are in touch makes way for any that would.
+  While it's set aside, it waits as Queued in any tick that doesn't go to Outages.
 - After a refusal or a missing answer, the owner pauses for a random time before it tries again. If
   a helper is lost, the whole piece is done again.
+- Heavy loss can keep a long shared piece from ever finishing, since it's done again whenever a
+  helper seems silent. The run then stalls, and says so.
+- Every finished summary is also saved to the workstation's disk, which survives a crash.
+  Reservations and calculations under way don't.
+- Only a piece's current owner is asked for its summary, and solves it again if need be. If it no
+  longer fits, the run stalls even if another workstation has a copy.
+- An owner asks again for up to 32 missing inputs a round. The report puts that wait down to
+  messages.
 - A helper can crash after it grants and before the start, which no owner can know. It then computes
   nothing, and the attempt is abandoned.
-- A workstation is presumed down after `--missed-reports` rounds and a round trip of silence. Its
-  pieces go to the next one in the job's list until it's heard again. A reservation that isn't
-  renewed lapses after the same time.
-- Summaries are spilled if there's no room to keep one, or if a piece wouldn't fit even after every
-  reservation ended. Reading one back adds its size to the piece's work.
+- A crashed workstation may come back or not. It's presumed down after `--missed-reports` rounds and
+  a round trip of silence, and its pieces go to the next one in the job's list until it's heard
+  again. A reservation that isn't renewed lapses after the same time.
+- Summaries are spilled to disk if there's no room to keep one, or if a piece wouldn't fit even
+  after every reservation ended. Reading one back adds its size to the piece's work.
 - A message takes from 1 to `--max-delay` ticks, whatever its size.
 - A job is refused if some piece's rows don't fit in all the workstations together.
 - An input that names no piece is reported ahead of any complaint about roots, cycles or an input
@@ -62,8 +59,8 @@
   rest. If there's no such piece, it's put down to those that have failed to get helpers.
 - In the report, a failed attempt and the pause after it are put down to what made it fail. One
   that succeeds is timed by the helper that was heard from last.
-- A piece's wait for room or for its turn is put down to outages while the workstations that are up,
-  and in touch with its owner, couldn't hold it even if they were empty.
+- Besides README.md's rule, a piece's wait for room or for its turn is put down to outages while the
+  workstations that are up, and in touch with its owner, couldn't hold it even if they were empty.
 - A wait for helpers or for an input is put down to outages until everyone that it needs is back, or
   has been given up on. Only the rest is put down to messages.
 - The wait for the path's leaf to be asked for is put down to outages if an owner on the path had

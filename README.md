@@ -123,8 +123,8 @@ Also proved: the clock never passes tick 10^18. That the times added to it fit i
 Checked on every calculation: all its inputs are on the owner's disk.
 
 Only tested: that these parts keep the rules when they run together, and that each reply reaches the
-right attempt. So are the plan, the critical path, when a run gives up, and all that's printed.
-These tests run generated jobs, with crashes and lost messages:
+right attempt. So are the checks on a job, the plan, the critical path and its causes, when a run
+gives up, and all that's printed. These tests run generated jobs, with crashes and lost messages:
 
 | In src/ | What it checks |
 |-|-|
@@ -132,6 +132,6 @@ These tests run generated jobs, with crashes and lost messages:
 | audit_teams.tests | Reports are true when sent, and each team follows the reports that had reached its owner |
 | audit_shares.tests | A share takes the time that its rows and its helper's speed call for, and waits its turn |
 | causes.tests | Each leg of the critical path has the causes that a tick-by-tick model gives it |
-| history.tests | The path adds up. A long outage isn't blamed on anything else, and in a small job a network that loses nothing is never blamed for a long wait |
+| history.tests | The path adds up, and no piece computes or reads for longer than its sizes could take. A long outage isn't blamed on anything else, and in a small job a network that loses nothing is never blamed for a long wait |
 | simulation.tests | With no loss, a run that can be solved is, even if it's crowded or wide, and one that gives up has solved all that it could. No run sits idle for long |
 | report.tests | The printed peaks, counts and path are what an observer saw. A hopeless run ends on time, and its reasons are true |
