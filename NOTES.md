@@ -16,6 +16,11 @@ None.
    that the root took, with each tick under exactly one cause, its real one by the rules here and in
    README.md.
 7. A hopeless run ends, and the reasons that it gives are true.
+8. With `--usage`, every tick of every workstation is in exactly one of the six columns, its real
+   one. Paced adds up to the critical path's Computing, Disk and Queued.
+9. What `--usage` gives for a peak was really held all at once, and adds up to that peak.
+10. Looking changes nothing: the trace, the report and the exit code are the same with `--usage` as
+    without.
 
 ## Other rules
 - A piece is a joint if the work in and below it is more than half of one workstation's even share,
@@ -66,4 +71,13 @@ None.
 - The wait for the path's leaf to be asked for is put down to outages if an owner on the path had
   crashed or been presumed down by then.
 - A critical path of over 20 pieces lists its 20 slowest, and adds up the rest in one row.
+- In `--usage`, a workstation has to solve a piece from when it takes it on until it has the
+  summary, drops the piece or crashes. A leaf that it hasn't been asked for yet leaves it Idle.
+- Of two attempts that solve a piece in the same tick, the last is the later one in the trace.
+- Wasted goes by the attempt. If a helper restarts and computes its share again for the attempt that
+  is the last to solve the piece, both times count as Helping.
+- Paced takes a piece's owner to be the one in the critical path's Owner column.
+- Each reservation is an item of its own in a peak, even if two are for the same piece.
+- A run of few events stays quick with `--usage`, however many ticks it lasts, and a run without it
+  doesn't pay for it.
 - Names are ASCII letters, digits, `-`, `_` and `.`.
