@@ -130,7 +130,7 @@ fn Audit.inspect_summaries(self, simulation: Simulation, id: StationId) {
 }
 
 // The message that's about to be delivered. If a crash or a restart comes first, it's seen again.
-fn arriving(simulation: Simulation) -> Envelope? {
+pub fn arriving(simulation: Simulation) -> Envelope? {
   if simulation.network.next_arrival() != simulation.now { return none }
   var network = copy simulation.network
   envelope = try network.deliver(simulation.now)

@@ -17,6 +17,11 @@ pub type ShareAudit {
 
 pub fn ShareAudit.new() -> ShareAudit { ShareAudit {} }
 
+// The share whose turn it is on that helper.
+pub fn ShareAudit.computing(self, helper: StationId) -> Ticket? {
+  (try @queues.get(helper)).first()
+}
+
 pub fn ShareAudit.deliver(edit self, simulation: Simulation, envelope: Envelope) {
   if envelope.message is :start(ticket, _) and holds(simulation, envelope.to, ticket) {
     @tell(envelope.to, ticket, simulation.now)

@@ -31,6 +31,12 @@ pub type Fact =
   | restarted
   | message_lost(Message, to: StationId)
   | room_changed(Room)  // Only from the run's first crash on.
+  // Only in a detailed run.
+  | activity_changed(Activity)
+
+// What a workstation is really doing. It's waiting if it isn't computing, but holds a reservation
+// or has all the inputs of a piece that it has to solve.
+pub type Activity = down | computing(Ticket) | waiting | idle
 
 // A workstation's memory as it really stands. All of it is lost while the workstation is down, and
 // so is any reservation whose owner has crashed since asking for it.

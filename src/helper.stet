@@ -108,6 +108,8 @@ pub fn Helper.release(edit self, turn: Turn, edit memory: Memory, ticket: Ticket
   memory.release(ticket)
 }
 
+pub fn Helper.busy_with(self) -> Ticket? { @chores.first()?.ticket }
+
 pub fn Helper.busy_until(self) -> Tick? { @since + (try @chores.first()).duration }
 
 // The finished rows stay in memory until the owner has them, and releases them.

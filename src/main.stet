@@ -8,6 +8,7 @@ import ./options { Options }
 import ./report { Report }
 import ./setup { Setup }
 import ./simulation { Simulation }
+import ./usage { Usage }
 
 fn read_job(file: cli.FileOrDash) -> Job { Job.parse(io.reader_or_stdin(file.path()).read_all()) }
 
@@ -19,12 +20,15 @@ fn main() -> u8 {
   faults = options.faults(job) catch e { return refuse("--crash: {e.name} isn't a workstation") }
   setup = Setup(job, options.tuning())
 
-  var simulation = Simulation(setup, faults), report = Report(setup.job)
+  var simulation = Simulation(setup, faults, is_detailed: options.usage)
+  var report = Report(setup.job), usage = Usage(setup.job)
   ending = simulation.run(event => {
     if options.trace and narration.line(setup.job, event) is some(line) { Console.print(line) }
     report.record(event)
+    if options.usage { usage.record(event) }
   })
 
   Console.print(report.render(simulation, ending).trim_end())
+  if options.usage { Console.print("\n{usage.render(simulation.now).trim_end()}") }
   if ending is :solved(_) { 0 } else { 1 }
 }

@@ -281,3 +281,14 @@ test "a piece that has been set aside waits as queued" with scenarios {
     """
   expect_report(samples.lopsided_fork(), "--max-delay 1 --crash ash@5+400", report)
 }
+
+test "--usage only adds to the end of what's printed" with scenarios {
+  with_tool(() => {
+    for faults in ["--seed 2", "--loss 20 --crash ash@150+300", "--crash ash@9"] {
+      plain = run_command("frame.json --trace {faults}")
+      detailed = run_command("frame.json --trace {faults} --usage")
+      expect detailed.stdout.starts_with("{plain.stdout}\nTime of ")
+      expect CommandResult { ..detailed, stdout: plain.stdout } == plain
+    }
+  })
+}

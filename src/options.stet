@@ -12,6 +12,7 @@ const defaults = Tuning {}
 pub data Options {
   job: cli.FileOrDash,
   trace: Bool,  // print each event as it happens
+  usage: Bool,  // show where each workstation's time and memory went
   seed: Int = 1,  // the same seed gives the same run
   loss: Percent = 0,  // how many messages in 100 are lost
   crash: List<CrashOption>,  // ash@50 crashes ash at tick 50, and ash@50+20 restarts it 20 later

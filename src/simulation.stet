@@ -1,6 +1,6 @@
 // Runs the workstations on a simulated network and clock. The same seed gives the same run.
 import random
-import ./event { Event, Room }
+import ./event { Activity, Event, Room }
 import ./job { Amount, PieceId, StationId }
 import ./network { Network, Percent }
 import ./protocol { Tick }
@@ -45,19 +45,38 @@ pub type Simulation {
   events: List<Event> = [],
   watchdog: Watchdog,
   last_crashes: Map<StationId, Tick> = Map(),
+  is_detailed: Bool,
   // What observers were last told.
   rooms: SideTable<StationId, Room>,
+  activities: SideTable<StationId, Activity>,
 }
   claim @now <= last_tick
 
-// The larger `patience` is, the longer it carries on with a run that's getting nowhere.
-pub fn Simulation.new(setup: Setup, faults: Faults, patience: Size = 100) -> Simulation {
+// The larger `patience` is, the longer it carries on with a run that's getting nowhere. A detailed
+// run is the same run, but slower, since its observers are told more.
+pub fn Simulation.new(
+  setup: Setup,
+  faults: Faults,
+  patience: Size = 100,
+  is_detailed: Bool = false,
+) -> Simulation {
   var rng = random.new(faults.seed)
   network = Network(faults.loss, setup.tuning.max_delay, rng.next())
   switches = schedule(faults.crashes)
   watchdog = Watchdog(setup, patience)
   rooms = SideTable<StationId, Room>.filled(setup.job.workstations, Room {})
-  var simulation = Simulation { setup, network, switches, rng, watchdog, rooms }
+  activities = SideTable<StationId, Activity>.filled(setup.job.workstations, :idle)
+  var simulation = Simulation {
+    setup,
+    network,
+    switches,
+    rng,
+    watchdog,
+    is_detailed,
+    rooms,
+    activities,
+  }
+
   for id in setup.job.station_ids() {
     station = simulation.boot(id, Set())
     simulation.machines.push(Machine { station })
@@ -140,6 +159,7 @@ fn Simulation.crash(edit self, id: StationId) {
   @machines[id].is_down = true
   @last_crashes[id] = @now
   for each in @setup.job.station_ids() { @measure_room(each) }
+  @watch_activity(id)
 }
 
 fn Simulation.restart(edit self, id: StationId) {
@@ -147,6 +167,7 @@ fn Simulation.restart(edit self, id: StationId) {
   station = @boot(id, @machines[id].station.agenda.on_disk)
   @machines[id] = Machine { station, earlier_peak: @machines[id].peak() }
   @measure_room(id)
+  @watch_activity(id)
 }
 
 fn Simulation.boot(edit self, id: StationId, take on_disk: Set<PieceId>) -> Station {
@@ -162,6 +183,7 @@ fn Simulation.act(edit self, id: StationId, action: fn(edit Station, edit Turn))
   action(edit @machines[id].station, edit turn)
   @carry_out(turn)
   @measure_room(id)
+  @watch_activity(id)
 }
 
 fn Simulation.carry_out(edit self, turn: Turn) {
@@ -178,6 +200,14 @@ fn Simulation.carry_out(edit self, turn: Turn) {
       station: turn.me,
       fact: :message_lost(envelope.message, envelope.to),
     })
+  }
+}
+
+fn Simulation.watch_activity(edit self, id: StationId) {
+  if not @is_detailed { return }
+  activity: Activity = if @machines[id].is_down { :down } else { @machines[id].station.activity() }
+  if replace(edit @activities[id], activity) != activity {
+    @events.push(Event { at: @now, station: id, fact: :activity_changed(activity) })
   }
 }
 

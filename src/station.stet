@@ -3,6 +3,7 @@
 import random
 import ./agenda { Agenda }
 import ./calculation { Calculation }
+import ./event { Activity }
 import ./helper { Helper }
 import ./job { PieceId, StationId }
 import ./memory { Memory }
@@ -51,6 +52,12 @@ pub fn Station.alarm(self) -> Tick {
   }
 
   alarm
+}
+
+// By the end of a tick, a workstation that has any piece ready has begun a calculation.
+pub fn Station.activity(self) -> Activity {
+  if @helper.busy_with() is some(ticket) { return :computing(ticket) }
+  if @memory.reservations.is_empty() and @calculations.is_empty() { :idle } else { :waiting }
 }
 
 // A round gets a turn of its own, so the alarm may ring twice in one tick.

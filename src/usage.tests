@@ -1,0 +1,154 @@
+// A slow model of --usage. Where Usage only reads events, this looks inside every workstation, and
+// judges every tick by itself. It learns whose turn it is to be computed from the audit of shares.
+import random
+import ./audit
+import ./audit_shares { ShareAudit }
+import ./job { PieceId }
+import ./narration
+import ./protocol { Ticket }
+import ./report { Report }
+import ./samples
+import ./setup { Setup }
+import ./simulation { Crash, Faults, Simulation }
+
+// How a workstation stood at the end of a tick.
+data Sight { is_down: Bool, computing: Ticket?, has_reservation: Bool, has_piece_ready: Bool }
+
+data Run {
+  job: read Job,
+  printed: Text = "",
+  events: List<Event> = [],
+  by_tick: SideTable<StationId, List<Sight>>,
+}
+
+fn look(simulation: Simulation, shares: ShareAudit, id: StationId) -> Sight {
+  machine = simulation.machines[id]
+  agenda = machine.station.agenda
+  var has_piece_ready = false
+  for piece_id: PieceId, piece in simulation.setup.job.pieces {
+    if agenda.has(piece_id) and piece.inputs.all(input => agenda.on_disk.has(input)) {
+      has_piece_ready = true
+    }
+  }
+
+  Sight {
+    is_down: machine.is_down,
+    computing: shares.computing(id),
+    has_reservation: machine.station.memory.reservations.size > 0,
+    has_piece_ready,
+  }
+}
+
+// With little patience, a hopeless run has few enough ticks to judge each one.
+const patience = 4
+
+fn Run.new(setup: Setup, faults: Faults) -> Run {
+  job = setup.job
+  var simulation = Simulation(setup, faults, patience, is_detailed: true), usage = Usage(job)
+  var shares = ShareAudit()
+  var run = Run { job, by_tick: SideTable.filled(job.workstations, List<Sight>()) }
+  while simulation.ending is none {
+    if audit.arriving(simulation) is some(envelope) { shares.deliver(simulation, envelope) }
+    events = simulation.step()
+    shares.observe(simulation, events)
+    for event in events { usage.record(event) }
+    run.events += events
+
+    // A step that moves the clock does nothing else.
+    for id in job.station_ids() {
+      if run.by_tick[id].size == simulation.now { continue }
+      run.by_tick[id].grow_to(simulation.now, look(simulation, shares, id))
+    }
+  }
+
+  run.printed = usage.render(simulation.now)
+  run
+}
+
+// The lines of one of the paragraphs, without the padding between columns.
+fn Run.paragraph(self, number: Int) -> List<Text> {
+  text = @printed.split_text("\n\n").get(number) else panic("too little was printed")
+  text.lines().map(line => line.words().list().join(" "))
+}
+
+// The attempts that solved a piece which no later one did.
+fn Run.last_solutions(self) -> List<Ticket> {
+  var tickets = List<Ticket>()
+  for event in reverse @events {
+    :solved(ticket, _) = event.fact else continue
+    if tickets.all(later => later.piece != ticket.piece) { tickets.push(ticket) }
+  }
+
+  tickets
+}
+
+fn judge(sight: Sight, id: StationId, last_solutions: [Ticket]) -> Str {
+  if sight.is_down { return "Down" }
+  if sight.computing is some(ticket) {
+    if not last_solutions.has(ticket) { return "Wasted" }
+    return if ticket.owner == id { "Own" } else { "Helping" }
+  }
+
+  if sight.has_reservation or sight.has_piece_ready { "Waiting" } else { "Idle" }
+}
+
+fn Run.check_time(self) {
+  headings = ["Own", "Helping", "Wasted", "Waiting", "Idle", "Down"]
+  last_solutions = @last_solutions()
+  var expected: List<Text> = ["Time of {headings.join(" ")}"]
+  for id: StationId, workstation in @job.workstations {
+    verdicts = @by_tick[id].map(sight => judge(sight, id, last_solutions))
+    counts = headings.map(heading => "{verdicts.count(verdict => verdict == heading)}")
+    expected.push("{workstation.name} {counts.join(" ")}")
+  }
+
+  expect @paragraph(0) == expected
+}
+
+fn check_usage(setup: Setup, faults: Faults) { Run(setup, faults).check_time() }
+
+// A run that ought to finish, or one that may well not.
+fn draw_run(seed: Int, is_risky: Bool) -> (Setup, Faults) {
+  var rng = random.new(seed)
+  if is_risky { samples.random_risky_run(edit rng) } else { samples.random_run(edit rng) }
+}
+
+test "the usage is the model's, whether a run is solved or given up on" (seed: u32) {
+  (setup, faults) = draw_run(seed, each(false, true))
+  check_usage(setup, faults)
+}
+
+test "the usage is right when pieces are dropped, and solved twice" {
+  (setup, faults) = samples.frame_in_doubt(each(0..20))
+  check_usage(setup, faults)
+}
+
+test "the usage is right whichever tick a crash comes in" {
+  setup = Setup(samples.fork(each(10, 160)))
+  (station, downtime) = (StationId(each(0, 1)), each(1, 12, 250))
+  for at in 0..100 {
+    check_usage(setup, Faults { crashes: [Crash { station, at, downtime }] })
+  }
+}
+
+test "the usage is right when a piece is set aside" {
+  crash = Crash { station: samples.ash, at: 5, downtime: each(400, none) }
+  check_usage(Setup(Job(samples.lopsided_fork())), Faults { crashes: [crash] })
+}
+
+// The trace and the report.
+fn printout(setup: Setup, faults: Faults, is_detailed: Bool) -> List<Text> {
+  var simulation = Simulation(setup, faults, patience, is_detailed), report = Report(setup.job)
+  var lines = List<Text>()
+  ending = simulation.run(event => {
+    if narration.line(setup.job, event) is some(line) { lines.push(line) }
+    report.record(event)
+  })
+
+  lines + [report.render(simulation, ending)]
+}
+
+test "a detailed run has the same trace and report" (seed: u32) {
+  (setup, faults) = draw_run(seed, each(false, true))
+  expect printout(setup, faults, true) == printout(setup, faults, false)
+}
