@@ -19,7 +19,11 @@ pub table Cause | heading: Str | description: Str {
 
 // A piece on the critical path. It has the ticks from when its last input was solved until `end`,
 // by cause.
-pub data Leg { piece: PieceId, station: StationId, end: Tick, ticks: Map<Cause, Int> }
+pub data Leg { piece: PieceId, station: StationId, end: Tick, ticks: Map<Cause, Int>, pacer: Pacer }
+
+// The helper whose share times a piece, and how many of the piece's Queued ticks that share spent
+// waiting its turn there.
+pub data Pacer { station: StationId, queued: Int }
 
 // A cause applies from its mark until the next. A piece is idle while it waits for its turn or for
 // room, and then Absences says which of those ticks go to outages instead.
@@ -33,7 +37,7 @@ type Stage =
   | lacks_inputs
   | ready
   | trying(opened: Tick, team: List<Share>)
-  | solved(Tick)
+  | solved(Tick, Pacer)
   | received(Tick, from: StationId)
 
 // One workstation's dealings with one piece. The marks begin when the piece is first ready.
@@ -94,7 +98,7 @@ pub fn History.record(edit self, event: Event) {
     :solved(ticket, helper) => {
       edit timeline = timelines[ticket.piece]
       computing = ticks_to_compute(@job, ticket.piece, timeline.share_of(helper))
-      timeline.solve(at, @shares[(ticket, helper)], computing)
+      timeline.solve(at, helper, @shares[(ticket, helper)], computing)
     }
     :received(piece, from) =>
       timelines.get_or_insert(piece, Timeline {}).stage = :received(at, from)
@@ -202,7 +206,8 @@ fn History.leg(self, stretch: Stretch, edit absences: Absences) -> Leg {
     ticks[mark.cause] += end - mark.at - outages
   }
 
-  Leg { piece, station, end: timeline.saved(), ticks }
+  :solved(end, pacer) = timeline.stage else panic("a leg belongs to whoever solved its piece")
+  Leg { piece, station, end, ticks, pacer }
 }
 
 // A failed attempt, and the pause after it, are put down to whatever made it fail.
@@ -249,7 +254,7 @@ fn Timeline.interrupt(edit self, at: Tick) {
     :lacks_inputs => @stage = :off_agenda
     :ready => @enter(:off_agenda, at, :outage)
     :trying(opened, _) => @enter(:off_agenda, opened, :outage)
-    :off_agenda | :solved(_) | :received(_, _) => {}
+    :off_agenda | :solved(_, _) | :received(_, _) => {}
   }
 }
 
@@ -268,16 +273,17 @@ fn Timeline.share_of(self, helper: StationId) -> Share {
   team.first_where(share => share.helper == helper) else panic("only the team is heard from")
 }
 
-fn Timeline.solve(edit self, at: Tick, last_share: ShareTimes, computing: Int) {
+fn Timeline.solve(edit self, at: Tick, helper: StationId, last_share: ShareTimes, computing: Int) {
   @mark(last_share.queued, :queued)
   @mark(last_share.began, :disk)
   @mark(last_share.ended - computing, :computing)
-  @enter(:solved(at), last_share.ended, :messages)
+  pacer = Pacer { station: helper, queued: last_share.began - last_share.queued }
+  @enter(:solved(at, pacer), last_share.ended, :messages)
 }
 
 fn Timeline.saved(self) -> Tick {
   match @stage {
-    :solved(at) | :received(at, _) => at
+    :solved(at, _) | :received(at, _) => at
     else => panic("whoever solved a piece has its summary, and those of its inputs")
   }
 }

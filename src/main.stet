@@ -29,6 +29,10 @@ fn main() -> u8 {
   })
 
   Console.print(report.render(simulation, ending).trim_end())
-  if options.usage { Console.print("\n{usage.render(simulation.now).trim_end()}") }
+  if options.usage {
+    path = report.critical_path(setup, ending)
+    Console.print("\n{usage.render(simulation.now, path).trim_end()}")
+  }
+
   if ending is :solved(_) { 0 } else { 1 }
 }

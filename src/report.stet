@@ -3,6 +3,7 @@ import unicode
 import ./event { Event }
 import ./history { Cause, History, Leg }
 import ./job { Job, Piece, StationId }
+import ./setup { Setup }
 import ./simulation { Ending, Simulation, last_tick }
 
 // Of a longer critical path, only the slowest pieces are listed.
@@ -33,6 +34,11 @@ pub fn Report.record(edit self, event: Event) {
     :crashed => tally.crashes += 1
     else => {}
   }
+}
+
+// A run that was given up on has none.
+pub fn Report.critical_path(self, setup: Setup, ending: Ending) -> List<Leg>? {
+  if ending is :solved(by) { @history.critical_path(setup, by) } else { none }
 }
 
 pub fn Report.render(self, simulation: Simulation, ending: Ending) -> Text {

@@ -1,6 +1,6 @@
 // Checks what the report prints against what an observer saw during the run.
 import random
-import ./history { History }
+import ./history { History, Pacer }
 import ./job { PieceId }
 import ./protocol { Tick, Ticket }
 import ./samples
@@ -108,7 +108,8 @@ test "the disk loses a tie with a lack of room, and wins one with refusals" {
   job = samples.frame()
   (rival, words) = each((Cause.room, "waiting for room"), (Cause.refused, "back from disk"))
   ticks = Map.of(Cause.all, cause => (cause, if cause == :disk or cause == rival { 5 } else { 0 }))
-  expect verdict(job, [Leg { piece: job.root(), station: samples.ash, end: 10, ticks }])
+  pacer = Pacer { station: samples.ash, queued: 0 }
+  expect verdict(job, [Leg { piece: job.root(), station: samples.ash, end: 10, ticks, pacer }])
     .ends_with("{words}, above all at frame.\n")
 }
 

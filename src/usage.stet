@@ -1,9 +1,12 @@
 // Where each workstation's time and memory went, for --usage. It needs a detailed run's events.
 import unicode
 import ./event { Event }
+import ./history { Leg }
 import ./job { Job, StationId }
 import ./protocol { Tick }
 import ./timesheet { Column, Solutions, Timesheet }
+
+type Paced = SideTable<StationId, Int>
 
 pub type Usage {
   job: read Job,
@@ -24,17 +27,32 @@ pub fn Usage.record(edit self, event: Event) {
   }
 }
 
-pub fn Usage.render(self, end: Tick) -> Text { @time_table(end) }
+pub fn Usage.render(self, end: Tick, path: List<Leg>?) -> Text {
+  @time_table(end, path.map(legs => deal_out(legs, @job)))
+}
 
-fn Usage.time_table(self, end: Tick) -> Text {
+// Gives the path's Computing, Disk and Queued ticks to the workstations that set its pace.
+fn deal_out(legs: [Leg], job: Job) -> Paced {
+  var paced = Paced.filled(job.workstations, 0)
+  for leg in legs {
+    paced[leg.pacer.station] += leg.ticks[:computing] + leg.ticks[:disk] + leg.pacer.queued
+    paced[leg.station] += leg.ticks[:queued] - leg.pacer.queued
+  }
+
+  paced
+}
+
+fn Usage.time_table(self, end: Tick, paced: Paced?) -> Text {
   var rows: List<List<Text>> = [["Time of"]]
   rows[0] += Column.all.map(column => "{column.heading}")
+  if paced is not none { rows[0].push("Paced") }
   for id: StationId, workstation in @job.workstations {
     var row: List<Text> = [workstation.name]
     for column in Column.all {
       row.push("{@timesheets[id].ticks(column, id, @solutions, end)}")
     }
 
+    if paced is some(ticks) { row.push("{ticks[id]}") }
     rows.push(row)
   }
 

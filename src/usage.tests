@@ -17,6 +17,7 @@ data Sight { is_down: Bool, computing: Ticket?, has_reservation: Bool, has_piece
 data Run {
   job: read Job,
   printed: Text = "",
+  path: List<Leg>? = none,
   events: List<Event> = [],
   by_tick: SideTable<StationId, List<Sight>>,
 }
@@ -45,13 +46,17 @@ const patience = 4
 fn Run.new(setup: Setup, faults: Faults) -> Run {
   job = setup.job
   var simulation = Simulation(setup, faults, patience, is_detailed: true), usage = Usage(job)
-  var shares = ShareAudit()
+  var shares = ShareAudit(), report = Report(job)
   var run = Run { job, by_tick: SideTable.filled(job.workstations, List<Sight>()) }
-  while simulation.ending is none {
+  loop {
     if audit.arriving(simulation) is some(envelope) { shares.deliver(simulation, envelope) }
     events = simulation.step()
     shares.observe(simulation, events)
-    for event in events { usage.record(event) }
+    for event in events {
+      usage.record(event)
+      report.record(event)
+    }
+
     run.events += events
 
     // A step that moves the clock does nothing else.
@@ -59,10 +64,12 @@ fn Run.new(setup: Setup, faults: Faults) -> Run {
       if run.by_tick[id].size == simulation.now { continue }
       run.by_tick[id].grow_to(simulation.now, look(simulation, shares, id))
     }
-  }
 
-  run.printed = usage.render(simulation.now)
-  run
+    ending = simulation.ending else continue
+    run.path = report.critical_path(setup, ending)
+    run.printed = usage.render(simulation.now, run.path)
+    return run
+  }
 }
 
 // The lines of one of the paragraphs, without the padding between columns.
@@ -92,6 +99,41 @@ fn judge(sight: Sight, id: StationId, last_solutions: [Ticket]) -> Str {
   if sight.has_reservation or sight.has_piece_ready { "Waiting" } else { "Idle" }
 }
 
+// The event in which the share that times a leg was finished. The audit checks the times in it.
+fn Run.timing_share(self, leg: Leg) -> Event {
+  for position, event in @events {
+    :solved(ticket, helper) = event.fact else continue
+    if ticket.piece != leg.piece or event.station != leg.station { continue }
+    return @events[..position].last_where(earlier => {
+      earlier.station == helper and earlier.fact is :computed(each, _, _) and each == ticket
+    }) else panic("the helper never finished")
+  }
+
+  panic("the leg's piece was never solved")
+}
+
+// A workstation paces every tick from when a timing share is started there until it's finished.
+// The legs' causes have a model of their own.
+fn Run.paced(self, legs: [Leg]) -> SideTable<StationId, Int> {
+  var paced = SideTable<StationId, Int>.filled(@job.workstations, 0)
+  for leg in legs {
+    share = @timing_share(leg)
+    :computed(ticket, started, _) = share.fact else panic("that's what was looked for")
+    var queued = leg.ticks[:queued]
+    for tick in started..share.at {
+      paced[share.station] += 1
+      if @by_tick[share.station][tick].computing != ticket { queued -= 1 }
+    }
+
+    expect queued >= 0
+    paced[leg.station] += queued
+  }
+
+  expect paced.items.sum()
+    == legs.sum(leg => leg.ticks[:computing] + leg.ticks[:disk] + leg.ticks[:queued])
+  paced
+}
+
 fn Run.check_time(self) {
   headings = ["Own", "Helping", "Wasted", "Waiting", "Idle", "Down"]
   last_solutions = @last_solutions()
@@ -100,6 +142,11 @@ fn Run.check_time(self) {
     verdicts = @by_tick[id].map(sight => judge(sight, id, last_solutions))
     counts = headings.map(heading => "{verdicts.count(verdict => verdict == heading)}")
     expected.push("{workstation.name} {counts.join(" ")}")
+  }
+
+  if @path is some(legs) {
+    expected[0] += " Paced"
+    for at, ticks in @paced(legs).items { expected[at + 1] += " {ticks}" }
   }
 
   expect @paragraph(0) == expected
