@@ -33,6 +33,11 @@ pub type Fact =
   | room_changed(Room)  // Only from the run's first crash on.
   // Only in a detailed run.
   | activity_changed(Activity)
+  | kept_in_memory(PieceId)
+  | freed(Item)  // A crash frees everything, without this.
+
+// Something that takes up a workstation's memory.
+pub type Item = rows(Ticket) | summary(PieceId)
 
 // What a workstation is really doing. It's waiting if it isn't computing, but holds a reservation
 // or has all the inputs of a piece that it has to solve.

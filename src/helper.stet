@@ -94,7 +94,7 @@ pub fn Helper.start(edit self, edit turn: Turn, ticket: Ticket, work: Int) {
   }
 }
 
-pub fn Helper.release(edit self, turn: Turn, edit memory: Memory, ticket: Ticket) {
+pub fn Helper.release(edit self, edit turn: Turn, edit memory: Memory, ticket: Ticket) {
   proved require @matches(memory)
   claim @matches(memory) and memory.differs_only_at(ticket, old memory)
   claim not memory.reservations.has(ticket) and @closed.has(ticket)
@@ -103,7 +103,7 @@ pub fn Helper.release(edit self, turn: Turn, edit memory: Memory, ticket: Ticket
 
   if @chores.first()?.ticket == ticket { @since = turn.now }
   @chores.retain(chore => chore.ticket != ticket)
-  @leases.swap_remove(ticket)
+  if @leases.swap_remove(ticket) is not none { turn.note_detail(:freed(:rows(ticket))) }
   @closed[ticket] = expiry(turn)
   memory.release(ticket)
 }
@@ -172,7 +172,7 @@ pub fn Helper.review(edit self, edit turn: Turn, edit memory: Memory) {
       turn.send(ticket.owner, :reply(ticket, if lease.stage == :done { :done } else { :granted }))
     } else {
       turn.note(:lapsed(ticket))
-      @release(turn, edit memory, ticket)
+      @release(edit turn, edit memory, ticket)
     }
   }
 }

@@ -51,7 +51,7 @@ test "rows are computed once, however often the owner says to start" {
 
 test "a release that overtakes its request leaves nothing to reserve or start" {
   with_helper((helper, turn, memory, first) => {
-    helper.release(turn, edit memory, first)
+    helper.release(edit turn, edit memory, first)
     helper.reserve(edit turn, edit memory, first, 10)
     helper.start(edit turn, first, 45)
     expect replies(turn) == [:refused, :forgotten]
@@ -68,7 +68,7 @@ test "a release stops its share, and the next one begins" {
     }
 
     turn.now = 3
-    helper.release(turn, edit memory, first)
+    helper.release(edit turn, edit memory, first)
     expect helper.busy_until() == 13 and memory.reserved == 35
   })
 }

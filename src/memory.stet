@@ -56,8 +56,11 @@ pub fn Memory.keep_summary(edit self, piece: PieceId, size: Amount) -> Bool {
   true
 }
 
-pub fn Memory.drop_summary(edit self, piece: PieceId) {
-  if @summaries.swap_remove(piece) is some(size) { @in_summaries -= size }
+// Returns false if it wasn't in memory.
+pub fn Memory.drop_summary(edit self, piece: PieceId) -> ignorable Bool {
+  size = @summaries.swap_remove(piece) else return false
+  @in_summaries -= size
+  true
 }
 
 // No other reservation has changed, and nor has any summary.

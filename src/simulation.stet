@@ -171,7 +171,7 @@ fn Simulation.restart(edit self, id: StationId) {
 }
 
 fn Simulation.boot(edit self, id: StationId, take on_disk: Set<PieceId>) -> Station {
-  var turn = Turn { setup: @setup, me: id, now: @now }
+  var turn = Turn { setup: @setup, me: id, now: @now, is_detailed: @is_detailed }
   station = Station(edit turn, on_disk, @rng.next())
   @carry_out(turn)
   station
@@ -179,7 +179,7 @@ fn Simulation.boot(edit self, id: StationId, take on_disk: Set<PieceId>) -> Stat
 
 fn Simulation.act(edit self, id: StationId, action: fn(edit Station, edit Turn)) {
   if not @machines[id].is_up() { return }
-  var turn = Turn { setup: @setup, me: id, now: @now }
+  var turn = Turn { setup: @setup, me: id, now: @now, is_detailed: @is_detailed }
   action(edit @machines[id].station, edit turn)
   @carry_out(turn)
   @measure_room(id)

@@ -89,7 +89,7 @@ fn Station.replan(edit self, edit turn: Turn) {
   }
 
   for piece in @memory.summaries.keys() {
-    if not @agenda.has_use_for(turn, piece) { @memory.drop_summary(piece) }
+    if not @agenda.has_use_for(turn, piece) { @drop_summary(edit turn, piece) }
   }
 }
 
@@ -106,7 +106,7 @@ fn Station.handle(edit self, edit turn: Turn, from: StationId, message: Message)
   match message {
     :reserve(ticket, rows) => @helper.reserve(edit turn, edit @memory, ticket, rows)
     :start(ticket, work) => @helper.start(edit turn, ticket, work)
-    :release(ticket) => @helper.release(turn, edit @memory, ticket)
+    :release(ticket) => @helper.release(edit turn, edit @memory, ticket)
     :reply(ticket, reply) => @hear(edit turn, ticket, from, reply)
     :report(report) => @peers.hear(turn.now, from, report)
     :want(piece) => @agenda.answer(edit turn, @peers, from, piece)
@@ -130,19 +130,26 @@ fn Station.hear(edit self, edit turn: Turn, ticket: Ticket, helper: StationId, r
   turn.note(:solved(ticket, helper))
 
   // The owner's own rows go first, so that the summary can have their room.
-  @helper.release(turn, edit @memory, ticket)
+  @helper.release(edit turn, edit @memory, ticket)
   @save(edit turn, ticket.piece)
 }
 
 // A summary always goes to disk, and stays in memory too if it will be used here.
 fn Station.save(edit self, edit turn: Turn, piece: PieceId) {
-  for input in turn.piece(piece).inputs { @memory.drop_summary(input) }
-  if @agenda.has_use_for(turn, piece)
-      and not @memory.keep_summary(piece, turn.piece(piece).summary) {
-    turn.note(:spilled(piece))
+  for input in turn.setup.job.pieces[piece].inputs { @drop_summary(edit turn, input) }
+  if @agenda.has_use_for(turn, piece) {
+    if @memory.keep_summary(piece, turn.piece(piece).summary) {
+      turn.note_detail(:kept_in_memory(piece))
+    } else {
+      turn.note(:spilled(piece))
+    }
   }
 
   @agenda.save(edit turn, @peers, piece)
+}
+
+fn Station.drop_summary(edit self, edit turn: Turn, piece: PieceId) {
+  if @memory.drop_summary(piece) { turn.note_detail(:freed(:summary(piece))) }
 }
 
 // Does all that can be done without waiting. A joint gets the first chance at any room.
@@ -204,7 +211,7 @@ fn Station.spill(edit self, edit turn: Turn) {
   for piece in @memory.summaries.keys() {
     parent = turn.piece(piece).parent
     if @calculations.any(each => each.piece == parent and each.is_under_way()) { continue }
-    @memory.drop_summary(piece)
+    @drop_summary(edit turn, piece)
     turn.note(:spilled(piece))
   }
 }

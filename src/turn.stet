@@ -9,6 +9,7 @@ pub data Turn {
   setup: read Setup,
   me: StationId,
   now: Tick,
+  is_detailed: Bool = false,
   outbox: List<Envelope> = [],
   events: List<Event> = [],
 }
@@ -21,4 +22,8 @@ pub fn Turn.send(edit self, to: StationId, message: Message) {
 
 pub fn Turn.note(edit self, take fact: Fact) {
   @events.push(Event { at: @now, station: @me, fact })
+}
+
+pub fn Turn.note_detail(edit self, take fact: Fact) {
+  if @is_detailed { @note(fact) }
 }

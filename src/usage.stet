@@ -1,7 +1,8 @@
 // Where each workstation's time and memory went, for --usage. It needs a detailed run's events.
 import unicode
-import ./event { Event }
+import ./event { Event, Item }
 import ./history { Leg }
+import ./holdings { Holdings }
 import ./job { Job, StationId }
 import ./protocol { Tick }
 import ./timesheet { Column, Solutions, Timesheet }
@@ -11,11 +12,16 @@ type Paced = SideTable<StationId, Int>
 pub type Usage {
   job: read Job,
   timesheets: SideTable<StationId, Timesheet>,
+  holdings: SideTable<StationId, Holdings>,
   solutions: Solutions = Map(),
 }
 
 pub fn Usage.new(job: Job) -> Usage {
-  Usage { job, timesheets: SideTable.filled(job.workstations, Timesheet()) }
+  Usage {
+    job,
+    timesheets: SideTable.filled(job.workstations, Timesheet()),
+    holdings: SideTable.filled(job.workstations, Holdings()),
+  }
 }
 
 pub fn Usage.record(edit self, event: Event) {
@@ -23,12 +29,18 @@ pub fn Usage.record(edit self, event: Event) {
   match fact {
     :activity_changed(activity) => @timesheets[station].switch(at, activity)
     :solved(ticket, _) => @solutions[ticket.piece] = ticket
+    :reserved(ticket, size) => @holdings[station].hold(at, :rows(ticket), size)
+    :kept_in_memory(piece) =>
+      @holdings[station].hold(at, :summary(piece), @job.pieces[piece].summary)
+    :freed(item) => @holdings[station].free(item)
+    :crashed => @holdings[station].lose_all()
     else => {}
   }
 }
 
 pub fn Usage.render(self, end: Tick, path: List<Leg>?) -> Text {
-  @time_table(end, path.map(legs => deal_out(legs, @job)))
+  paced = path.map(legs => deal_out(legs, @job))
+  "{@time_table(end, paced)}\n{@peak_table()}"
 }
 
 // Gives the path's Computing, Disk and Queued ticks to the workstations that set its pace.
@@ -59,4 +71,34 @@ fn Usage.time_table(self, end: Tick, paced: Paced?) -> Text {
   var alignments: List<unicode.Align> = [:left]
   alignments.grow_to(rows[0].size, :right)
   unicode.format_table(rows, alignments)
+}
+
+fn Usage.peak_table(self) -> Text {
+  var rows: List<List<Text>> = [
+    ["Peak of", "Largest item", "Its size", "Reserved", "Summaries", "At tick"],
+  ]
+
+  for id: StationId, workstation in @job.workstations {
+    items = @holdings[id].at_peak.entry_list()
+    reserved = items.filter(item => item.key is :rows(_)).sum(item => item.value)
+    summaries = items.filter(item => item.key is :summary(_)).sum(item => item.value)
+
+    // "rows of" sorts before "summary of", so the labels settle a tie.
+    (label, size) = items
+        .map(item => (describe(@job, item.key), Int(item.value)))
+        .min_by(((label, size)) => (-size, label[..]))
+      else ("nothing", 0)
+    var row: List<Text> = [workstation.name, label]
+    for number in [size, reserved, summaries, @holdings[id].peak_tick] { row.push("{number}") }
+    rows.push(row)
+  }
+
+  unicode.format_table(rows, [:left, :left, :right, :right, :right, :right])
+}
+
+fn describe(job: Job, item: Item) -> Text {
+  match item {
+    :rows(ticket) => "rows of {job.pieces[ticket.piece].name}"
+    :summary(piece) => "summary of {job.pieces[piece].name}"
+  }
 }

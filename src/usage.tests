@@ -3,16 +3,20 @@
 import random
 import ./audit
 import ./audit_shares { ShareAudit }
-import ./job { PieceId }
+import ./job { Amount, PieceId }
+import ./memory { Memory }
 import ./narration
-import ./protocol { Ticket }
+import ./protocol { Tick, Ticket }
 import ./report { Report }
 import ./samples
 import ./setup { Setup }
-import ./simulation { Crash, Faults, Simulation }
+import ./simulation { Crash, Faults, Machine, Simulation }
 
 // How a workstation stood at the end of a tick.
 data Sight { is_down: Bool, computing: Ticket?, has_reservation: Bool, has_piece_ready: Bool }
+
+// A copy of a workstation's memory, from the first step that left it at its fullest.
+data Fullest { memory: Memory, at: Tick }
 
 data Run {
   job: read Job,
@@ -20,6 +24,7 @@ data Run {
   path: List<Leg>? = none,
   events: List<Event> = [],
   by_tick: SideTable<StationId, List<Sight>>,
+  fullest: Map<StationId, Fullest> = Map(),
 }
 
 fn look(simulation: Simulation, shares: ShareAudit, id: StationId) -> Sight {
@@ -40,6 +45,21 @@ fn look(simulation: Simulation, shares: ShareAudit, id: StationId) -> Sight {
   }
 }
 
+fn contents(machine: Machine) -> Map<Item, Amount> {
+  var items = Map<Item, Amount>()
+  if machine.is_down { return items }
+  for ticket, size in machine.station.memory.reservations { items[:rows(ticket)] = size }
+  for piece, size in machine.station.memory.summaries { items[:summary(piece)] = size }
+  items
+}
+
+// The machine's peak is the one that the report gives.
+fn Run.watch_memory(edit self, id: StationId, machine: Machine, now: Tick) {
+  if machine.peak() == (@fullest.get(id)?.memory.peak else 0) { return }
+  expect contents(machine).values().sum() == machine.peak()
+  @fullest[id] = Fullest { memory: machine.station.memory, at: now }
+}
+
 // With little patience, a hopeless run has few enough ticks to judge each one.
 const patience = 4
 
@@ -58,6 +78,11 @@ fn Run.new(setup: Setup, faults: Faults) -> Run {
     }
 
     run.events += events
+
+    for id, machine in simulation.machines {
+      run.watch_memory(id, machine, simulation.now)
+      expect usage.holdings[id].held == contents(machine)
+    }
 
     // A step that moves the clock does nothing else.
     for id in job.station_ids() {
@@ -152,7 +177,37 @@ fn Run.check_time(self) {
   expect @paragraph(0) == expected
 }
 
-fn check_usage(setup: Setup, faults: Faults) { Run(setup, faults).check_time() }
+fn Fullest.row(self, job: Job) -> Text {
+  (reservations, summaries) = (@memory.reservations, @memory.summaries)
+  largest = (reservations.values() + summaries.values()).max() else panic("it held something")
+  var kind = "rows"
+  var pieces = reservations.keys()
+    .filter(ticket => reservations[ticket] == largest)
+    .map(ticket => ticket.piece)
+  if pieces.is_empty() {
+    kind = "summary"
+    pieces = summaries.keys().filter(piece => summaries[piece] == largest)
+  }
+
+  name = pieces.map(piece => job.pieces[piece].name).sorted()[0]
+  "{kind} of {name} {largest} {@memory.reserved} {@memory.in_summaries} {@at}"
+}
+
+fn Run.check_peaks(self) {
+  var expected: List<Text> = ["Peak of Largest item Its size Reserved Summaries At tick"]
+  for id: StationId, workstation in @job.workstations {
+    row = if @fullest.get(id) is some(fullest) { fullest.row(@job) } else { "nothing 0 0 0 0" }
+    expected.push("{workstation.name} {row}")
+  }
+
+  expect @paragraph(1) == expected
+}
+
+fn check_usage(setup: Setup, faults: Faults) {
+  run = Run(setup, faults)
+  run.check_time()
+  run.check_peaks()
+}
 
 // A run that ought to finish, or one that may well not.
 fn draw_run(seed: Int, is_risky: Bool) -> (Setup, Faults) {
