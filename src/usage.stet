@@ -40,7 +40,7 @@ pub fn Usage.record(edit self, event: Event) {
 
 pub fn Usage.render(self, end: Tick, path: List<Leg>?) -> Text {
   paced = path.map(legs => deal_out(legs, @job))
-  "{@time_table(end, paced)}\n{@peak_table()}"
+  "{@time_table(end, paced)}\n{@peak_table()}\n{closing_lines(@job, paced)}"
 }
 
 // Gives the path's Computing, Disk and Queued ticks to the workstations that set its pace.
@@ -101,4 +101,13 @@ fn describe(job: Job, item: Item) -> Text {
     :rows(ticket) => "rows of {job.pieces[ticket.piece].name}"
     :summary(piece) => "summary of {job.pieces[piece].name}"
   }
+}
+
+fn closing_lines(job: Job, paced: Paced?) -> Text {
+  work = job.pieces.sum(piece => piece.work)
+  speed = job.workstations.sum(workstation => workstation.speed)
+  even = "Spread evenly, the work would end at tick {work.ceil_div(speed)}.\n"
+  ticks = paced else return even
+  most = job.station_ids().max_by(id => ticks[id]) else panic("a job has workstations")
+  "{even}The pace was set most by {job.workstations[most].name}.\n"
 }

@@ -203,10 +203,28 @@ fn Run.check_peaks(self) {
   expect @paragraph(1) == expected
 }
 
+fn Run.check_closing_lines(self) {
+  var work_left = @job.pieces.sum(piece => piece.work), tick = 0
+  while work_left > 0 {
+    for workstation in @job.workstations { work_left -= workstation.speed }
+    tick += 1
+  }
+
+  var expected: List<Text> = ["Spread evenly, the work would end at tick {tick}."]
+  if @path is some(legs) {
+    paced = @paced(legs)
+    leaders = @job.station_ids().filter(id => paced.items.all(ticks => ticks <= paced[id]))
+    expected.push("The pace was set most by {@job.workstations[leaders[0]].name}.")
+  }
+
+  expect @paragraph(2) == expected
+}
+
 fn check_usage(setup: Setup, faults: Faults) {
   run = Run(setup, faults)
   run.check_time()
   run.check_peaks()
+  run.check_closing_lines()
 }
 
 // A run that ought to finish, or one that may well not.
@@ -236,6 +254,10 @@ test "the usage is right whichever tick a crash comes in" {
 test "the usage is right when a piece is set aside" {
   crash = Crash { station: samples.ash, at: 5, downtime: each(400, none) }
   check_usage(Setup(Job(samples.lopsided_fork())), Faults { crashes: [crash] })
+}
+
+test "the earlier workstation wins a tie for the pace" {
+  expect closing_lines(samples.frame(), Paced { items: [1, 7, 7, 0] }).ends_with(" by birch.\n")
 }
 
 // The trace and the report.
