@@ -37,7 +37,7 @@ type Stage =
   | lacks_inputs
   | ready
   | trying(opened: Tick, team: List<Share>)
-  | solved(Tick, Pacer)
+  | solved(Tick, last_helper: StationId)
   | received(Tick, from: StationId)
 
 // One workstation's dealings with one piece. The marks begin when the piece is first ready.
@@ -191,8 +191,10 @@ fn place_in_line(setup: Setup, piece: PieceId, station: StationId) -> Int {
 fn History.leg(self, stretch: Stretch, edit absences: Absences) -> Leg {
   Stretch { piece, station, until_ready } = stretch
   timeline = @timelines[station][piece]
+  :solved(_, last_helper) = timeline.stage else panic("a leg's workstation solved its piece")
   marks = until_ready + timeline.marks
   var ticks = Map.of(Cause.all, cause => (cause, 0))
+  var pacer = Pacer { station: last_helper, queued: 0 }
   for position, mark in marks {
     end = marks.get(position + 1)?.at else timeline.saved()
     lacks_room = mark.cause == :room
@@ -204,10 +206,12 @@ fn History.leg(self, stretch: Stretch, edit absences: Absences) -> Leg {
 
     ticks[:outage] += outages
     ticks[mark.cause] += end - mark.at - outages
+
+    // A piece that's queued without being idle has been started.
+    if mark.cause == :queued and not mark.is_idle { pacer.queued += end - mark.at }
   }
 
-  :solved(end, pacer) = timeline.stage else panic("a leg belongs to whoever solved its piece")
-  Leg { piece, station, end, ticks, pacer }
+  Leg { piece, station, end: timeline.saved(), ticks, pacer }
 }
 
 // A failed attempt, and the pause after it, are put down to whatever made it fail.
@@ -277,8 +281,7 @@ fn Timeline.solve(edit self, at: Tick, helper: StationId, last_share: ShareTimes
   @mark(last_share.queued, :queued)
   @mark(last_share.began, :disk)
   @mark(last_share.ended - computing, :computing)
-  pacer = Pacer { station: helper, queued: last_share.began - last_share.queued }
-  @enter(:solved(at, pacer), last_share.ended, :messages)
+  @enter(:solved(at, helper), last_share.ended, :messages)
 }
 
 fn Timeline.saved(self) -> Tick {
