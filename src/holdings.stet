@@ -14,18 +14,35 @@ pub type Holdings {
   // take quadratic time for a piece with many inputs.
   changed: List<Item> = [],
 }
+  claim @total == @held.values().sum() and @total <= @peak
+  claim @peak == @at_peak.values().sum()
+  claim every item: Item { @changed.has(item) or @at_peak.get(item) == @held.get(item) }
 
 pub fn Holdings.new() -> Holdings { Holdings {} }
 
 pub fn Holdings.hold(edit self, at: Tick, item: Item, size: Amount) {
   require not @held.has(item)
+  claim every each: Item {
+    @held.get(each) == if each == item { size } else { (old @held).get(each) }
+  }
+
+  // Only holding more than ever before makes a new peak, which is then all that's held.
+  claim if @held.values().sum() > (old @at_peak).values().sum() {
+    @at_peak == @held and @peak_tick == at
+  } else {
+    @keeps_peak_of(old self)
+  }
 
   @held[item] = size
   @total += size
   @changed.push(item)
   if @total <= @peak { return }
 
-  for each in @changed {
+  for done, each in @changed {
+    invariant every other: Item {
+      @changed[done..].has(other) or @at_peak.get(other) == @held.get(other)
+    }
+
     if @held.get(each) is some(amount) {
       @at_peak[each] = amount
     } else {
@@ -33,17 +50,29 @@ pub fn Holdings.hold(edit self, at: Tick, item: Item, size: Amount) {
     }
   }
 
+  proof permutation_of_equal_maps(@at_peak, @held)
   @changed.clear()
   @peak = @total
   @peak_tick = at
 }
 
 pub fn Holdings.free(edit self, item: Item) {
+  claim @keeps_peak_of(old self)
+  claim every each: Item {
+    @held.get(each) == if each == item { none } else { (old @held).get(each) }
+  }
+
   size = @held.swap_remove(item) else panic("only what's held is freed")
   @total -= size
   @changed.push(item)
 }
 
 pub fn Holdings.lose_all(edit self) {
+  claim @held.is_empty() and @keeps_peak_of(old self)
+
   for item in @held.keys() { @free(item) }
+}
+
+spec fn Holdings.keeps_peak_of(self, earlier: Holdings) -> Bool {
+  identical(@at_peak, earlier.at_peak) and @peak_tick == earlier.peak_tick
 }

@@ -45,6 +45,9 @@ pub fn Usage.render(self, end: Tick, path: List<Leg>?) -> Text {
 
 // Gives the path's Computing, Disk and Queued ticks to the workstations that set its pace.
 fn deal_out(legs: [Leg], job: Job) -> Paced {
+  claim result.items.sum()
+    == legs.sum(leg => leg.ticks[:computing] + leg.ticks[:disk] + leg.ticks[:queued])
+
   var paced = Paced.filled(job.workstations, 0)
   for leg in legs {
     paced[leg.pacer.station] += leg.ticks[:computing] + leg.ticks[:disk] + leg.pacer.queued
@@ -60,9 +63,7 @@ fn Usage.time_table(self, end: Tick, paced: Paced?) -> Text {
   if paced is not none { rows[0].push("Paced") }
   for id: StationId, workstation in @job.workstations {
     var row: List<Text> = [workstation.name]
-    for column in Column.all {
-      row.push("{@timesheets[id].ticks(column, id, @solutions, end)}")
-    }
+    for ticks in @timesheets[id].totals(id, @solutions, end) { row.push("{ticks}") }
 
     if paced is some(ticks) { row.push("{ticks[id]}") }
     rows.push(row)
