@@ -64,7 +64,6 @@ fn Usage.time_table(self, end: Tick, paced: Paced?) -> Text {
   for id: StationId, workstation in @job.workstations {
     var row: List<Text> = [workstation.name]
     for ticks in @timesheets[id].totals(id, @solutions, end) { row.push("{ticks}") }
-
     if paced is some(ticks) { row.push("{ticks[id]}") }
     rows.push(row)
   }

@@ -3,13 +3,13 @@
 import random
 import ./audit
 import ./audit_shares { ShareAudit }
-import ./job { Amount, PieceId }
+import ./job { Amount, Draft, DraftPiece, PieceId, Workstation }
 import ./memory { Memory }
 import ./narration
 import ./protocol { Tick, Ticket }
 import ./report { Report }
 import ./samples
-import ./setup { Setup }
+import ./setup { Setup, Tuning }
 import ./simulation { Crash, Faults, Machine, Simulation }
 
 // How a workstation stood at the end of a tick.
@@ -220,12 +220,13 @@ fn Run.check_closing_lines(self) {
   expect @paragraph(2) == expected
 }
 
-fn check_usage(setup: Setup, faults: Faults) {
-  run = Run(setup, faults)
-  run.check_time()
-  run.check_peaks()
-  run.check_closing_lines()
+fn Run.check_all(self) {
+  @check_time()
+  @check_peaks()
+  @check_closing_lines()
 }
+
+fn check_usage(setup: Setup, faults: Faults) { Run(setup, faults).check_all() }
 
 // A run that ought to finish, or one that may well not.
 fn draw_run(seed: Int, is_risky: Bool) -> (Setup, Faults) {
@@ -254,6 +255,33 @@ test "the usage is right whichever tick a crash comes in" {
 test "the usage is right when a piece is set aside" {
   crash = Crash { station: samples.ash, at: 5, downtime: each(400, none) }
   check_usage(Setup(Job(samples.lopsided_fork())), Faults { crashes: [crash] })
+}
+
+// Requests are repeated far more often than they arrive, so some are still on their way when birch
+// has finished its share, crashed and come back.
+test "the usage is right when a helper computes its share twice for one attempt" {
+  workstation = Workstation { name: "ash", memory: 10 }
+  setup = Setup(
+    Job(Draft {
+      workstations: [workstation, Workstation { ..workstation, name: "birch" }],
+      pieces: [DraftPiece { name: "top", rows: 20, row_memory: 1, work: 4, summary: 1 }],
+    }),
+    Tuning { report_every: 1, max_delay: 40 },
+  )
+
+  var repeats = 0
+  for seed in 0..5 {
+    for at in 20..60 {
+      crash = Crash { station: samples.birch, at, downtime: 1 }
+      run = Run(setup, Faults { seed, crashes: [crash] })
+      run.check_all()
+      solution = run.last_solutions()[0]
+      shares = run.events.count(event => event.fact is :computed(each, _, _) and each == solution)
+      if shares > 2 { repeats += 1 }
+    }
+  }
+
+  expect repeats > 0
 }
 
 test "the earlier workstation wins a tie for the pace" {

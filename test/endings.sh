@@ -50,3 +50,5 @@ awk 'BEGIN {
 }' > job.json
 expect_ending 1 'The clock stops' --loss 97 --missed-reports 1000 \
   --report-every 1000000000000 --max-delay 1000000000000
+expect_ending 1 'Spread evenly, the work would end at tick 10000.' --loss 97 --missed-reports 1000 \
+  --report-every 1000000000000 --max-delay 1000000000000 --usage

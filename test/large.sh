@@ -2,12 +2,13 @@
 # Runs large jobs of awkward shapes through the built program, with lost messages and a crash.
 set -eu
 
-# Usage: solve SHAPE PIECES WORKSTATIONS. In a crowded tree, every piece needs 90% of all memory.
+# Usage: solve SHAPE PIECES WORKSTATIONS [MEMORY]. In a crowded tree, every piece needs 90% of all
+# memory.
 solve() {
-  awk -v shape="$1" -v pieces="$2" -v stations="$3" 'BEGIN {
+  awk -v shape="$1" -v pieces="$2" -v stations="$3" -v memory="${4:-1000}" 'BEGIN {
     printf "{\"workstations\": ["
     for (i = 1; i <= stations; i++) {
-      printf "%s{\"name\": \"w%d\", \"memory\": 1000, \"speed\": 10}", (i > 1 ? "," : ""), i
+      printf "%s{\"name\": \"w%d\", \"memory\": %d, \"speed\": 10}", (i > 1 ? "," : ""), i, memory
     }
     printf "], \"pieces\": ["
     for (i = 1; i <= pieces; i++) {
@@ -31,10 +32,22 @@ solve() {
     echo "$*: solved at tick '$tick', but the critical path adds up to $total"
     exit 1
   fi
+
+  "$PROGRAM" job.json --loss 20 --crash w1@300+500 --usage > usage
+  head -n "$(wc -l < out)" usage | cmp - out
+  awk -v run="$*" -v tick="$tick" -v stations="$3" '
+    !/^w[0-9]/ { table = $1 }
+    /^w[0-9]/ && table == "Workstation" { peak[$1] = $2 }
+    /^w[0-9]/ && table == "Time" && $2 + $3 + $4 + $5 + $6 + $7 == tick { right++ }
+    /^w[0-9]/ && table == "Peak" && $(NF - 2) + $(NF - 1) == peak[$1] { right++ }
+    END { if (right != 2 * stations) { print run ": the usage does not add up"; exit 1 } }
+  ' usage
 }
 
 solve tree 100000 64
 solve chain 100000 4
 grep -qF '(99980 more)' out
 solve star 100000 8
+# With room for every summary, each leaf brings a new peak.
+solve star 100000 2 10000000
 solve crowded 255 32
