@@ -56,6 +56,56 @@ In the first, a tenth of the messages are lost, elm crashes for good at tick 100
 for 30 ticks. `--help` lists the other options. The exit code is 0 if the root was solved, 1 if the
 run was given up on, and 2 if the job or an option is wrong.
 
+## Where the time and memory went
+
+`--usage` adds this after the report, whether the run was solved or given up on:
+
+```
+Time of  Own  Helping  Wasted  Waiting  Idle  Down  Paced
+ash      154      215       0       91    25     0    135
+birch    266        0       0      108   111     0      0
+cedar    120      274       0       38    53     0    225
+elm      120      163       0       30   172     0      0
+
+Peak of  Largest item   Its size  Reserved  Summaries  At tick
+ash      rows of right       714      1026        170      210
+birch    rows of right       696       696        170      124
+cedar    rows of left        396       786          0      131
+elm      rows of left        588       588          0      211
+
+Spread evenly, the work would end at tick 326.
+The pace was set most by cedar.
+```
+
+Each tick before the one in the report's first line goes to the first of these that fits, as things
+really stand at the end of that tick:
+- **Down.** The workstation has crashed, and not restarted.
+- **Wasted.** It's computing a share of any attempt but the last one to solve that piece. That takes
+  in attempts that were abandoned, cut short by a crash or unfinished when the run ended, and a
+  piece that was later solved again.
+- **Own.** It's computing a share of its own attempt.
+- **Helping.** It's computing a share of another workstation's attempt.
+- **Waiting.** It holds a reservation, for any owner, or has all the inputs of a piece that it still
+  has to solve.
+- **Idle.** Anything else.
+
+Here computing includes reading summaries back. A share that's waiting its turn isn't being
+computed.
+
+Paced deals out the Computing, Disk and Queued ticks of the whole critical path. A piece's Computing
+and Disk go to the workstation whose share times it, and so do the Queued ticks in which that share
+had been started and was waiting its turn there. Its other Queued ticks go to its owner. The last
+line names the largest Paced, and the earlier workstation wins a tie. A run that was given up on has
+no path, and so has neither the column nor that line.
+
+The second table describes the first moment at which each workstation held its peak, even if that
+was over within the tick, or came before a crash. Of items that tie for the largest, rows come
+before a summary, and then the piece whose name is first in ASCII order. A workstation that never
+held anything has `nothing` and zeros.
+
+"Spread evenly" is all the pieces' work over all the workstations' speed, rounded up, whatever
+crashed.
+
 ## A job
 
 ```json
@@ -89,6 +139,7 @@ A workstation's rules see nothing but the job, the time and their own messages.
 | helper, memory, peers | As a helper: reserving and computing. What it believes about the others |
 | simulation, network, watchdog | The clock, crashes, delays and losses, and when to give up |
 | history, absences, report, narration | The critical path, the report and the trace |
+| usage, timesheet, holdings | Where each workstation's time and memory went |
 | main, options | The command |
 
 ## What's proved, and what's only tested
@@ -118,6 +169,16 @@ Proved, about one workstation's decisions:
   helper, as it is when the owner cancels the piece. An owner only goes from an attempt back to
   waiting after it has sent those releases.
 
+Proved, about how `--usage` adds up what it's told:
+- **Time.** The ticks between two changes of activity go to the earlier activity and no other, and a
+  workstation's six columns add up to the tick that they're counted to. Which activity it's in, and
+  which column that belongs to, are only tested.
+- **Paced** adds up to the Computing, Disk and Queued of the path that it's given. Who gets each
+  tick is only tested.
+- **Peaks.** The items kept for a peak are all those that were held at the first moment that their
+  total was highest, with that moment's tick. That it's told of every item that comes and goes, so
+  that this is the report's peak, is only tested. So are the row's largest item and its two totals.
+
 Also proved: the clock never passes tick 10^18. That the times added to it fit is checked as it runs.
 
 Checked on every calculation: all its inputs are on the owner's disk.
@@ -134,4 +195,5 @@ gives up, and all that's printed. These tests run generated jobs, with crashes a
 | causes.tests | Each leg of the critical path has the causes that a tick-by-tick model gives it |
 | history.tests | The path adds up, and no piece computes or reads for longer than its sizes could take. A long outage isn't blamed on anything else, and in a small job a network that loses nothing is never blamed for a long wait |
 | simulation.tests | With no loss, a run that can be solved is, even if it's crowded or wide, and one that gives up has solved all that it could. No run sits idle for long |
+| usage.tests | All that `--usage` prints is what a model gives that looks inside each workstation at every step and tick. The trace and the report are the same with it as without |
 | report.tests | The printed peaks, counts and path are what an observer saw. A hopeless run ends on time, and its reasons are true |
