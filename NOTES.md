@@ -1,7 +1,11 @@
 # Notes
 
 ## Open questions
-None.
+- **What should `--avoid` do when the others can't hold a shared piece, even if they're empty?** The
+  ticket has an owner pass over avoided workstations, with no exception, but rule 5 has the root
+  solved if the memory is there. Rule 5 is kept: the owner calls on as few avoided workstations as
+  will hold the piece. By rule 2 their shares still go by room, so a roomy one can set the pace of
+  that piece. Giving it only the rows that are left over would be quicker, but would change rule 2.
 
 ## Rules that must always hold
 1. No calculation starts before all its inputs exist and every helper has reserved memory for it.
@@ -21,6 +25,8 @@ None.
 9. What `--usage` gives for a peak was really held all at once, and adds up to that peak.
 10. Looking changes nothing: the trace, the report and the exit code are the same with `--usage` as
     without.
+11. An avoided workstation is never recruited for a shared piece because it's roomier than the
+    others, or because they're busy for now.
 
 ## Other rules
 - A piece is a joint if the work in and below it is more than half of one workstation's even share,
@@ -28,6 +34,13 @@ None.
 - A joint seeks one helper for every `--rows-per-helper` rows, roomiest first, and more if the rows
   need them. Its owner may or may not be one. An owner does a joint of no more rows than that alone,
   like a subtree's piece, unless it's too large for the owner's memory.
+- With `--avoid`, a shared piece's team comes from the workstations that aren't avoided, even if its
+  owner is. Only if those in touch couldn't hold it when empty are avoided ones added, until they
+  could: the largest memory first, and the earlier in the job on a tie. All the others then help
+  too, however few helpers the piece seeks. That goes for a job in which everyone is avoided, too.
+- An owner can't know whether a workstation that it presumes down will be back, so it doesn't wait
+  for one before it calls on an avoided one. An attempt keeps its team if the other does come back.
+- An avoided workstation spills its summaries like any other, even for a piece that passes it over.
 - An owner works on at most one joint and one subtree piece at a time. A workstation computes one
   share at a time, in the order that they were started.
 - A piece that wouldn't fit in all the workstations that are in touch makes way for any that would.
@@ -53,6 +66,7 @@ None.
 - A job is refused if some piece's rows don't fit in all the workstations together.
 - An input that names no piece is reported ahead of any complaint about roots, cycles or an input
   that's used twice. Of several, the first in the file is named.
+- An unknown name in `--crash` is reported ahead of one in `--avoid`. Of several, the first is named.
 - Crashes that overlap or touch are one outage, and nothing restarts a workstation that has crashed
   for good.
 - A run stalls if no restart is still to come, and either everyone is down, or nothing has been
@@ -66,6 +80,7 @@ None.
   that succeeds is timed by the helper that was heard from last.
 - Besides README.md's rule, a piece's wait for room or for its turn is put down to outages while the
   workstations that are up, and in touch with its owner, couldn't hold it even if they were empty.
+  Neither rule counts an avoided workstation that the owner is passing over at that tick.
 - A wait for helpers or for an input is put down to outages until everyone that it needs is back, or
   has been given up on. Only the rest is put down to messages.
 - The wait for the path's leaf to be asked for is put down to outages if an owner on the path had
