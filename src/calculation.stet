@@ -2,10 +2,11 @@
 // tries again until an attempt succeeds.
 import random
 import ./attempt { Attempt }
-import ./job { PieceId, StationId }
+import ./job { Piece, PieceId, StationId }
 import ./memory { Memory }
 import ./peers { Peers }
 import ./protocol { Envelope, Reply, Tick, Ticket }
+import ./setup { Setup }
 import ./team { Offer }
 import ./turn { Turn }
 
@@ -68,11 +69,11 @@ pub fn Calculation.advance(edit self, edit turn: Turn, peers: Peers, memory: Mem
 
   if @is_under_way() or (@stage is :paused(until) and turn.now < until) { return }
   piece = turn.setup.job.pieces[@piece]
-  candidates: List<StationId> = if @is_shared { peers.in_touch(turn) } else { [turn.me] }
+  candidates: List<StationId> = if @is_shared { peers.candidates(turn, piece) } else { [turn.me] }
   offers =
     candidates.map(id => Offer { station: id, room: peers.report(id).room / piece.row_memory })
-  wanted = piece.rows.ceil_div(turn.setup.tuning.rows_per_helper)
-  if team.choose(piece.rows, offers, wanted) is some(shares) {
+  if team.choose(piece.rows, offers, helpers_wanted(turn.setup, piece, candidates))
+      is some(shares) {
     work = piece.work + reading_back(turn, @piece, memory)
     deadline = turn.now + turn.setup.tuning.answer_time(@setbacks)
     @stage = :trying(Attempt.open(edit turn, @piece, shares, work, deadline))
@@ -135,6 +136,13 @@ fn Calculation.back_off(edit self, turn: Turn, edit rng: random.Rng) {
   @setbacks += 1
   tries = min(@setbacks, turn.setup.job.workstations.size)
   @stage = :paused(turn.now + rng.between(1, tries * turn.setup.tuning.answer_time(0)))
+}
+
+// An avoided workstation only makes up for memory that the others lack. If one is needed they all
+// help, so that it takes nobody's place by being roomier.
+fn helpers_wanted(setup: Setup, piece: Piece, candidates: [StationId]) -> Int {
+  if candidates.any(id => setup.roster.is_avoided(id)) { return candidates.size }
+  piece.rows.ceil_div(setup.tuning.rows_per_helper)
 }
 
 // An input that's only on disk costs one unit of work for each unit of its size.

@@ -18,7 +18,8 @@ fn main() -> u8 {
   options = cli.read<Options>("worktree") catch e { return cli.report(e) }
   job = read_job(options.job) catch e { return refuse("{e}") }
   faults = options.faults(job) catch e { return refuse("--crash: {e.name} isn't a workstation") }
-  setup = Setup(job, options.tuning())
+  avoided = options.avoided(job) catch e { return refuse("--avoid: {e.name} isn't a workstation") }
+  setup = Setup(job, options.tuning(), avoided)
 
   var simulation = Simulation(setup, faults, is_detailed: options.usage)
   var report = Report(setup.job), usage = Usage(setup.job)

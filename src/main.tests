@@ -590,3 +590,61 @@ test "the usage of a run with few events and many ticks" with scenarios {
     """
   expect_report(draft, "--usage --report-every 100000000000", report)
 }
+
+test "a name to avoid has to be a workstation's" with scenarios {
+  with_tool(() => {
+    for name in ["oak", "Ash", "frame", "ash,elm"] {
+      expect run_command("frame.json --trace --avoid ash --avoid {name} --avoid yew")
+        == refusal("--avoid: {name} isn't a workstation")
+    }
+
+    expect run_command("--help").stdout.contains("--avoid NAME")
+  })
+}
+
+// Returns the teams that are recruited for a deck whose rows take 4 each. It has to get solved.
+fn deck_teams(workstations: List<Workstation>, rows: Amount, options: Str) -> List<Text> {
+  draft = Draft { workstations, pieces: [piece("deck", rows, 2000, row_memory: 4)] }
+  var teams = List<Text>()
+  with_tool(() => {
+    run = run_command("- --trace {options}", input: json.encode(draft))
+    expect run.exit_code == 0
+    for line in run.stdout.lines() {
+      if line.contains(" recruits ") and line.cut_text(": ").1 is some(team) { teams.push(team) }
+    }
+  })
+
+  teams
+}
+
+test "avoided workstations help only if the others lack the memory, and as few as will do"
+    with scenarios {
+  workstations: List<Workstation> = [
+    station("ash", 400),
+    station("birch", 400),
+    station("old", 1200),
+    station("older", 1600),
+  ]
+  options = "--avoid old --avoid older --rows-per-helper {each(1, 1000)}"
+  expect deck_teams(workstations, 200, options) == ["ash 1-100, birch 101-200"]
+  expect deck_teams(workstations, 201, options) == ["older 1-134, ash 135-167, birch 168-201"]
+  expect deck_teams(workstations, 600, options) == ["older 1-400, ash 401-500, birch 501-600"]
+  expect deck_teams(workstations, 601, options)
+    == ["older 1-267, old 268-467, ash 468-534, birch 535-601"]
+}
+
+test "an avoided workstation stands in for memory that has crashed" with scenarios {
+  workstations: List<Workstation> = [
+    station("ash", 400),
+    station("birch", 400),
+    station("old", 1200),
+  ]
+  expect deck_teams(workstations, 200, "--avoid old --crash birch@20").last()
+    == "old 1-150, ash 151-200"
+}
+
+test "the root is solved even if everyone is avoided" with scenarios {
+  workstations: List<Workstation> = [station("ash", 800), station("birch", 800)]
+  expect deck_teams(workstations, 200, "--avoid birch --avoid ash") == ["ash 1-200"]
+  expect deck_teams(workstations, 300, "--avoid birch --avoid ash") == ["ash 1-150, birch 151-300"]
+}

@@ -1,6 +1,6 @@
 // The command line.
 import cli
-import ./job { Amount, Job, Name }
+import ./job { Amount, Job, Name, StationId }
 import ./network { Percent }
 import ./setup { MissedReports, Tuning }
 import ./simulation { Crash, Faults }
@@ -21,6 +21,7 @@ pub data Options {
   // how many mean that a workstation is down
   missed_reports: MissedReports = defaults.missed_reports,
   rows_per_helper: Amount = defaults.rows_per_helper,  // a joint seeks a helper for every N rows
+  avoid: List<Text>,  // leave this workstation out of any team that can do without it
 }
 
 pub Options is cli.Cli {
@@ -29,6 +30,7 @@ pub Options is cli.Cli {
   crash as "--crash CRASH"
   max_delay as "--max-delay TICKS"
   report_every as "--report-every TICKS"
+  avoid as "--avoid NAME"
 }
 
 pub data CrashOption { station: Name, at: Size, downtime: Amount? }
@@ -55,6 +57,10 @@ pub data UnknownStation { name: Text }
 pub fn Options.tuning(self) -> Tuning {
   Options { report_every, max_delay, missed_reports, rows_per_helper, .. } = self
   Tuning { report_every, max_delay, missed_reports, rows_per_helper }
+}
+
+pub fn Options.avoided(self, job: Job) -> Set<StationId> {
+  Set.of(@avoid.map(name => job.find_station(name) else fail UnknownStation { name }))
 }
 
 pub fn Options.faults(self, job: Job) -> Faults {

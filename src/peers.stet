@@ -1,6 +1,6 @@
 // What one workstation believes about the others. It all comes from their reports, so it's always
 // a little out of date, and two workstations may disagree.
-import ./job { PieceId, StationId }
+import ./job { Piece, PieceId, StationId }
 import ./protocol { MemoryReport, Tick }
 import ./turn { Turn }
 
@@ -44,6 +44,11 @@ pub fn Peers.review(edit self, edit turn: Turn) -> Bool {
 
 pub fn Peers.in_touch(self, turn: Turn) -> List<StationId> {
   turn.setup.job.station_ids().filter(id => not @silent.has(id))
+}
+
+// Who may be asked to help with a shared piece.
+pub fn Peers.candidates(self, turn: Turn, piece: Piece) -> List<StationId> {
+  turn.setup.roster.for_piece(turn.setup.job, piece, @silent).filter(id => not @silent.has(id))
 }
 
 // A piece is stranded if it wouldn't fit in all the workstations that are in touch.

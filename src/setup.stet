@@ -1,6 +1,7 @@
 // What every workstation knows from the start, and still knows after a crash.
 import ./job { Amount, Job, PieceId, StationId }
 import ./plan { Plan, place }
+import ./roster { Roster }
 
 pub data Tuning {
   report_every: Amount = 10,
@@ -27,13 +28,22 @@ pub fn Tuning.answer_time(self, setbacks: Int) -> Int {
   rounds * @report_every + 2 * @max_delay
 }
 
-pub type Setup { pub readonly job: Job, pub readonly plan: Plan, pub readonly tuning: Tuning }
-
-pub fn Setup.new(take job: Job, tuning: Tuning = Tuning {}) -> Setup {
-  Setup { plan: place(job), job, tuning }
+pub type Setup {
+  pub readonly job: Job,
+  pub readonly plan: Plan,
+  pub readonly tuning: Tuning,
+  pub readonly roster: Roster,
 }
 
-// A shared piece may use every workstation, and any other only its owner.
+pub fn Setup.new(
+  take job: Job,
+  tuning: Tuning = Tuning {},
+  avoided: Set<StationId> = Set(),
+) -> Setup {
+  Setup { plan: place(job), roster: Roster(job, avoided), job, tuning }
+}
+
+// A shared piece may use the workstations that the roster gives it, and any other only its owner.
 pub fn Setup.is_shared(self, id: PieceId, owner: StationId) -> Bool {
   piece = @job.pieces[id]
   is_big_joint = @plan[id].is_joint and piece.rows > @tuning.rows_per_helper
