@@ -171,6 +171,12 @@ test "the rules hold for any tree, tuning, loss and crashes" (seed: u32) {
   audit_run(setup, faults)
 }
 
+test "the rules hold, and the root is solved, whoever is avoided" (seed: u32) {
+  var rng = random.new(seed)
+  (setup, faults) = samples.random_run(edit rng)
+  audit_run(samples.avoiding_some(edit rng, setup), faults)
+}
+
 test "the rules hold when a piece is long, and crashes come late" (seed: u32) {
   var rng = random.new(seed)
   (setup, faults) = samples.random_long_run(edit rng)

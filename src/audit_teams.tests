@@ -2,6 +2,7 @@
 import ./event { Event }
 import ./job { Piece, StationId }
 import ./protocol { Envelope, Tick }
+import ./samples
 import ./setup { Setup }
 import ./simulation { Simulation }
 import ./team { Share }
@@ -56,8 +57,18 @@ pub fn TeamAudit.observe(edit self, simulation: Simulation, events: [Event]) {
         piece = setup.job.pieces[ticket.piece]
         is_alone = piece.rows * piece.row_memory <= setup.job.workstations[station].memory
           and (not setup.plan[ticket.piece].is_joint or piece.rows <= setup.tuning.rows_per_helper)
-        rooms = @rooms_in_rows(station, piece, is_alone)
-        check_team(shares, rooms, piece.rows, setup.tuning.rows_per_helper)
+        var rooms = @rooms_in_rows(station, piece, is_alone)
+        if not is_alone {
+          silent = Set.of(setup.job.station_ids().filter(id => not rooms.has(id)))
+          check_avoided_are_needed(setup, piece, shares, silent)
+          passed_over = samples.passed_over(setup, piece, silent)
+          rooms.retain((id, _) => not passed_over.has(id))
+        }
+
+        // Nobody else is left out of a team that needs an avoided workstation.
+        needs_avoided = rooms.any((id, _) => setup.roster.is_avoided(id))
+        rows_per_helper = if needs_avoided { 0 } else { setup.tuning.rows_per_helper }
+        check_team(shares, rooms, piece.rows, rows_per_helper)
       }
       else => {}
     }
@@ -84,6 +95,18 @@ fn TeamAudit.rooms_in_rows(
   }
 
   rooms
+}
+
+// Without any one of its avoided helpers, a team would be too small even if it were empty, and had
+// everyone in it that's in touch and isn't avoided.
+fn check_avoided_are_needed(setup: Setup, piece: Piece, shares: [Share], silent: Set<StationId>) {
+  job = setup.job
+  avoided = shares.map(share => share.helper).filter(id => setup.roster.is_avoided(id))
+  others = job.station_ids().filter(id => not setup.roster.is_avoided(id) and not silent.has(id))
+  for helper in avoided {
+    rest = others + avoided.filter(id => id != helper)
+    expect rest.sum(id => job.workstations[id].memory / piece.row_memory) < piece.rows
+  }
 }
 
 fn check_team(shares: [Share], rooms: Map<StationId, Int>, rows: Int, rows_per_helper: Int) {

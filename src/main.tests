@@ -643,6 +643,19 @@ test "an avoided workstation stands in for memory that has crashed" with scenari
     == "old 1-150, ash 151-200"
 }
 
+test "an avoided workstation takes over the pieces of one that's presumed down" with scenarios {
+  draft = Draft {
+    workstations: [station("ash", 800), station("old", 4000), station("birch", 800)],
+    pieces: [piece("deck", 200, 2000, row_memory: 4)],
+  }
+
+  with_tool(() => {
+    output = run_command("- --trace --avoid old --crash ash@0", input: json.encode(draft)).stdout
+    expect output.contains("old recruits for deck@180: birch 1-200\n")
+    expect output.contains("old solves deck\n")
+  })
+}
+
 test "the root is solved even if everyone is avoided" with scenarios {
   workstations: List<Workstation> = [station("ash", 800), station("birch", 800)]
   expect deck_teams(workstations, 200, "--avoid birch --avoid ash") == ["ash 1-200"]

@@ -261,6 +261,10 @@ fn check_stall(setup: Setup, faults: Faults, run: Run) {
 fn check_risky_run(seed: Int) {
   var rng = random.new(seed)
   (setup, faults) = samples.random_risky_run(edit rng)
+  check_report(setup, faults)
+}
+
+fn check_report(setup: Setup, faults: Faults) {
   run = watch(setup, faults)
   check_workstations(setup.job, run)
   if run.ending == :stalled { check_stall(setup, faults, run) } else { check_path(setup, run) }
@@ -268,6 +272,12 @@ fn check_risky_run(seed: Int) {
 
 test "a hopeless run ends in time, and every reason that it gives is true" (seed: u32) {
   check_risky_run(seed)
+}
+
+test "the report is as true when workstations are avoided" (seed: u32) {
+  var rng = random.new(seed)
+  (setup, faults) = samples.random_risky_run(edit rng)
+  check_report(samples.avoiding_some(edit rng, setup), faults)
 }
 
 test "a stall gives true reasons where pieces keep changing hands" {

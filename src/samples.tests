@@ -1,6 +1,6 @@
 // Jobs that several modules' tests use.
 import random
-import ./job { Amount, Draft, DraftPiece, Job, StationId, Workstation }
+import ./job { Amount, Draft, DraftPiece, Job, Piece, StationId, Workstation }
 import ./setup { Setup, Tuning }
 import ./simulation { Crash, Faults }
 
@@ -104,6 +104,28 @@ pub fn random_risky_run(edit rng: random.Rng) -> (Setup, Faults) {
 
   loss = [0, 0, 20, 40, 70, 90, 100][rng.below(7)]
   (Setup(job, random_tuning(edit rng)), Faults { seed: rng.below(1_000_000), loss, crashes })
+}
+
+// The same run with some workstations avoided, which may be none or all of them.
+pub fn avoiding_some(edit rng: random.Rng, setup: Setup) -> Setup {
+  avoided = setup.job.station_ids().filter(_ => rng.chance(0.4))
+  Setup(setup.job, setup.tuning, Set.of(avoided))
+}
+
+// A slow model of whom an owner passes over for a shared piece. The avoided workstations leave,
+// from the smallest up, for as long as the rest that are in touch could hold it.
+pub fn passed_over(setup: Setup, piece: Piece, silent: Set<StationId>) -> Set<StationId> {
+  job = setup.job
+  var gone = Set<StationId>()
+  for id in job.station_ids().reversed().sorted_by(each => job.workstations[each].memory) {
+    if not setup.roster.is_avoided(id) { continue }
+    rest =
+      job.station_ids().filter(each => each != id and not gone.has(each) and not silent.has(each))
+    if rest.sum(each => job.workstations[each].memory / piece.row_memory) < piece.rows { break }
+    gone.add(id)
+  }
+
+  gone
 }
 
 fn random_tuning(edit rng: random.Rng) -> Tuning {

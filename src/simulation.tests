@@ -166,6 +166,19 @@ test "with no loss, a run that can be solved is, even with little patience" (see
   expect simulation.run(_ => {}) is :solved(_)
 }
 
+test "avoiding workstations doesn't stall a run that can be solved" (seed: u32) {
+  var rng = random.new(seed)
+  (setup, faults) = if each(true, false) {
+    samples.random_crowded_run(edit rng)
+  } else {
+    samples.random_run(edit rng)
+  }
+
+  avoiding = samples.avoiding_some(edit rng, setup)
+  var simulation = Simulation(avoiding, Faults { ..faults, loss: 0 }, patience: 4)
+  expect simulation.run(_ => {}) is :solved(_)
+}
+
 // When a run gives up whose only piece needs a workstation that crashes for good.
 fn hopeless_end(work: Amount, summary: Amount) -> Tick {
   workstations = List.filled_by(2, at => Workstation { name: "w{at}", memory: 1 })
