@@ -1,6 +1,6 @@
 // Plays back the crashes and silences of a run, to find when they were why a piece had to wait.
 import ./event { Event, Room }
-import ./job { PieceId, StationId }
+import ./job { Piece, PieceId, StationId }
 import ./protocol { Tick }
 import ./setup { Setup }
 
@@ -28,16 +28,19 @@ pub fn Absences.new(setup: Setup, events: [Event]) -> Absences {
 pub fn Absences.outage_ticks(
   edit self,
   owner: StationId,
-  piece: PieceId,
+  id: PieceId,
   lacks_room: Bool,
   start: Tick,
   end: Tick,
 ) -> Int {
+  piece = @setup.job.pieces[id]
   var ticks = 0, now = start
   while now < end {
     @play_through(now)
     next = min(@events.first()?.at else end, end)
-    if @is_stranded(owner, piece) or (lacks_room and @would_fit_but_for_crashes(owner, piece)) {
+    usable = @usable(owner, id)
+    if @is_stranded(owner, piece, usable)
+        or (lacks_room and @would_fit_but_for_crashes(piece, usable)) {
       ticks += next - now
     }
 
@@ -47,17 +50,22 @@ pub fn Absences.outage_ticks(
   ticks
 }
 
-// Whether the piece wouldn't fit in all the workstations that are up and in touch with its owner.
-fn Absences.is_stranded(self, owner: StationId, piece: PieceId) -> Bool {
-  not @setup.job.fits(piece, id => not @down.has(id) and not @silent[owner].has(id))
+// The workstations that the piece may use, up or not, given whom its owner presumes to be down.
+fn Absences.usable(self, owner: StationId, id: PieceId) -> List<StationId> {
+  if not @setup.is_shared(id, owner) { return [owner] }
+  @setup.roster.for_piece(@setup.job, @setup.job.pieces[id], @silent[owner])
 }
 
-fn Absences.would_fit_but_for_crashes(self, owner: StationId, id: PieceId) -> Bool {
-  piece = @setup.job.pieces[id]
-  is_shared = @setup.is_shared(id, owner)
+// Whether the piece wouldn't fit in those of them that are up and in touch with its owner.
+fn Absences.is_stranded(self, owner: StationId, piece: Piece, usable: [StationId]) -> Bool {
+  present = usable.filter(id => not @down.has(id) and not @silent[owner].has(id))
+  present.sum(id => @setup.job.workstations[id].memory / piece.row_memory) < piece.rows
+}
+
+fn Absences.would_fit_but_for_crashes(self, piece: Piece, usable: [StationId]) -> Bool {
   var rows_that_fit = 0, rows_that_would = 0
-  for station, room in @rooms {
-    if station != owner and not is_shared { continue }
+  for station in usable {
+    room = @rooms[station]
     rows_that_fit += room.free / piece.row_memory
     rows_that_would += (room.free + room.lost_to_crashes) / piece.row_memory
   }

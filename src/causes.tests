@@ -49,11 +49,21 @@ fn Watch.look(self, simulation: Simulation, leg: Leg) -> Doing {
   }
 }
 
+// The avoided workstations that the piece has to do without, as its owner sees things now.
+fn passed_over(simulation: Simulation, leg: Leg) -> Set<StationId> {
+  setup = simulation.setup
+  if not setup.is_shared(leg.piece, leg.station) { return Set() }
+  silent = simulation.machines[leg.station].station.peers.silent
+  samples.passed_over(setup, setup.job.pieces[leg.piece], silent)
+}
+
 // Deals the piece's rows out to everyone that's up and that its owner would ask.
 fn has_rows_left_over(simulation: Simulation, leg: Leg) -> Bool {
   piece = simulation.setup.job.pieces[leg.piece]
+  unasked = passed_over(simulation, leg)
   var rows: Int = piece.rows
   for id, machine in simulation.machines {
+    if unasked.has(id) { continue }
     if machine.is_down or simulation.machines[leg.station].station.peers.silent.has(id) { continue }
     rows -= machine.station.memory.capacity / piece.row_memory
   }
@@ -67,9 +77,10 @@ fn would_fit_but_for(crashes: [Event], simulation: Simulation, leg: Leg) -> Bool
   is_shared = simulation.machines[leg.station].station.calculations.any(
     each => each.piece == leg.piece and each.is_shared
   )
+  unasked = passed_over(simulation, leg)
   var left_over: Int = piece.rows, would_be_left_over: Int = piece.rows
   for id, machine in simulation.machines {
-    if id != leg.station and not is_shared { continue }
+    if unasked.has(id) or (id != leg.station and not is_shared) { continue }
     memory = machine.station.memory
     var room: Int = memory.capacity
     if machine.is_up() {
@@ -351,9 +362,7 @@ test "the causes are right when workstations keep losing touch" {
 }
 
 // Drawn crashes are spread too thinly to leave many reservations behind.
-test "the causes are right when workstations crash in the thick of a run" (seed: u32) {
-  var rng = random.new(seed)
-  (setup, faults) = samples.random_run(edit rng)
+fn check_crashes_in_the_thick(edit rng: random.Rng, setup: Setup, faults: Faults) {
   var calm = Simulation(setup, Faults { ..faults, crashes: [] }), starts = List<Event>()
   _ = calm.run(event => if event.fact is :recruiting(_, shares) and shares.size > 1 {
     starts.push(event)
@@ -366,4 +375,18 @@ test "the causes are right when workstations crash in the thick of a run" (seed:
   })
 
   check_causes(setup, Faults { ..faults, crashes })
+}
+
+test "the causes are right when workstations crash in the thick of a run" (seed: u32) {
+  var rng = random.new(seed)
+  (setup, faults) = samples.random_run(edit rng)
+  check_crashes_in_the_thick(edit rng, setup, faults)
+}
+
+test "the causes are right when workstations are avoided" (seed: u32) {
+  var rng = random.new(seed)
+  (setup, faults) = samples.random_run(edit rng)
+  avoiding = samples.avoiding_some(edit rng, setup)
+  check_causes(avoiding, faults)
+  check_crashes_in_the_thick(edit rng, avoiding, faults)
 }

@@ -159,6 +159,30 @@ test "a wait for the memory of a workstation that's down isn't put down to a lac
   expect legs.sum(leg => leg.ticks[:outage]) > 4900
 }
 
+// Ash has `leg` ready at tick 30, and waits for the room that birch is using for `beam`. Birch then
+// crashes, and nobody presumes that it's down.
+test "the room of a workstation that's passed over doesn't hide an outage" {
+  workstation = Workstation { name: "ash", memory: 100 }
+  foot = DraftPiece { name: "foot", rows: 1, row_memory: 1, work: 30, summary: 1 }
+  job = Job(Draft {
+    workstations: [
+      workstation,
+      Workstation { ..workstation, name: "birch" },
+      Workstation { name: "cedar", memory: 1000 },
+    ],
+    pieces: [
+      DraftPiece { ..foot, name: "top", inputs: ["leg", "beam"] },
+      DraftPiece { ..foot, name: "leg", inputs: ["foot"], rows: 160, work: 400 },
+      DraftPiece { ..foot, name: "beam", rows: 90, work: 200 },
+      foot,
+    ],
+  })
+
+  setup = Setup(job, Tuning { missed_reports: 1000 }, Set.of([samples.cedar]))
+  (legs, _) = path_of(setup, Faults { crashes: [Crash { station: birch, at: 50, downtime: 5000 }] })
+  expect legs.map(leg => leg.ticks[:outage]) == [0, 5000, 0]
+}
+
 test "an outage that nobody notices never makes the frame look short of memory" {
   // With no crash, the whole run takes 485 ticks.
   setup = Setup(samples.frame(), Tuning { missed_reports: 1000 })

@@ -239,6 +239,12 @@ test "the usage is the model's, whether a run is solved or given up on" (seed: u
   check_usage(setup, faults)
 }
 
+test "the usage is the model's when workstations are avoided" (seed: u32) {
+  var rng = random.new(seed)
+  (setup, faults) = samples.random_risky_run(edit rng)
+  check_usage(samples.avoiding_some(edit rng, setup), faults)
+}
+
 test "the usage is right when pieces are dropped, and solved twice" {
   (setup, faults) = samples.frame_in_doubt(each(0..20))
   check_usage(setup, faults)
