@@ -54,6 +54,14 @@ pub fn Calculation.advance(edit self, edit turn: Turn, peers: Peers, memory: Mem
     }
   }
 
+  // Whatever the reports say, no avoided workstation is a candidate if the others have the memory.
+  spec setup = (old turn).setup
+  claim before team.choose(_, offers, _) {
+    if old @is_shared and setup.roster.can_spare_avoided(setup.job, sizes, peers.silent) {
+      every offer in offers { not setup.roster.is_avoided(offer.station) }
+    }
+  }
+
   claim before Attempt.open(_, id, shares, work, _) {
     id == old @piece
       and work >= sizes.work
