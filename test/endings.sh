@@ -33,6 +33,9 @@ expect_ending() {
 star 64 64 64
 expect_ending 0 'Solved top' --max-delay 50 --missed-reports 5
 
+# The same, though half of that memory is in workstations that are avoided.
+expect_ending 0 'Solved top' $(seq -f '--avoid w%g' 1 2 64)
+
 # Two short crashes lose 20,000 summaries and the requests for them, which are asked for again.
 star 2 40000 1
 expect_ending 0 'Solved top' --report-every 10000 --missed-reports 5 \
