@@ -38,7 +38,8 @@ only on disk.
 A tick of waiting for room goes to Outages if, as things really stand at the end of that tick, both
 of these are true:
 - The piece's rows don't fit in the free room of the workstations that it may use and that are up.
-  A shared piece may use every workstation, and any other only its owner.
+  A shared piece may use every workstation that its owner isn't passing over for `--avoid`, and any
+  other only its owner.
 - They would fit if those of them that are down were up and empty, and every reservation were freed
   whose owner has crashed since asking for it, restarted or not.
 
@@ -106,6 +107,24 @@ held anything has `nothing` and zeros.
 "Spread evenly" is all the pieces' work over all the workstations' speed, rounded up, whatever
 crashed.
 
+## Passing over a slow workstation
+
+Teams go by room alone, so a slow workstation with plenty of memory gets the largest shares, and
+sets the pace. `--avoid NAME` keeps it out of them, and can be repeated:
+
+    tmp/main examples/frame.json --avoid cedar --usage
+
+An owner then picks a shared piece's team from the others, by the usual rules, and waits for their
+room if they're busy. An avoided owner passes over itself too, and still runs the attempt. In every
+other way an avoided workstation is an ordinary one. It owns the same pieces, does those that aren't
+shared by itself, takes over from one that's presumed down, and counts in the tables and in "Spread
+evenly".
+
+There's one exception, so that the root still gets solved. If the others that are in touch couldn't
+hold a piece even when empty, as few avoided workstations join them as will make it fit, the largest
+memory first. Shares still go by room. In the example, cedar helps with `frame`, which doesn't fit
+without it.
+
 ## A job
 
 ```json
@@ -132,7 +151,7 @@ A workstation's rules see nothing but the job, the time and their own messages.
 
 | In src/ | What it does |
 |-|-|
-| job, plan, setup | The tree, who owns each piece, and the timeouts |
+| job, plan, roster, setup | The tree, who owns each piece, who may help with it, and the timeouts |
 | protocol, turn, event | The messages, and what a workstation may see, send and note |
 | station | One workstation, made of the next two rows |
 | agenda, calculation, attempt, team | As an owner: what's ready, when to try, recruiting, and dividing rows |
@@ -150,8 +169,14 @@ Proved, about one workstation's decisions:
   roomiest of the candidates, as many as are wanted or needed, and each share is less than a row
   from exact proportion to their room. A waiting piece that's checked after its pause recruits just
   that team, for all its rows, and asks every helper for its own rows and their part of the work.
-  Who the candidates are, how many are wanted, keeping the latest report from each, when a piece is
-  checked, and the work that's added for reading inputs back from disk are only tested.
+  Who the candidates are (but for the next point), how many are wanted, keeping the latest report
+  from each, when a piece is checked, and the work that's added for reading inputs back from disk
+  are only tested.
+- **Avoiding.** No avoided workstation is a candidate for a shared piece while the others that are
+  in touch could hold it when empty, whatever room anyone reports. The list of workstations that a
+  piece may use has all the others on it, and has the memory for the piece whenever everyone in
+  touch does. That those on it who are in touch all become candidates, that it has no more avoided
+  ones than it needs, and that the option's names reach it are only tested.
 - **Memory.** A workstation's reservations and summaries never add up to more than its memory, and
   its peak since it last started is the most that they've added up to.
 - **Helpers.** A helper answers `granted` only while it holds the reservation. It grants a new
@@ -185,12 +210,13 @@ Checked on every calculation: all its inputs are on the owner's disk.
 
 Only tested: that these parts keep the rules when they run together, and that each reply reaches the
 right attempt. So are the checks on a job, the plan, the critical path and its causes, when a run
-gives up, and all that's printed. These tests run generated jobs, with crashes and lost messages:
+gives up, and all that's printed. These tests run generated jobs, with crashes and lost messages.
+All but history.tests also run them with `--avoid`:
 
 | In src/ | What it checks |
 |-|-|
 | audit.tests | At every step: helpers hold their memory at each start, no reservation or summary is left behind, and peaks are right across crashes. The root gets solved, at up to 40% loss if its pieces are short |
-| audit_teams.tests | Reports are true when sent, and each team follows the reports that had reached its owner |
+| audit_teams.tests | Reports are true when sent, and each team follows the reports that had reached its owner. A team couldn't have done without any of its avoided helpers |
 | audit_shares.tests | A share takes the time that its rows and its helper's speed call for, and waits its turn |
 | causes.tests | Each leg of the critical path has the causes that a tick-by-tick model gives it |
 | history.tests | The path adds up, and no piece computes or reads for longer than its sizes could take. A long outage isn't blamed on anything else, and in a small job a network that loses nothing is never blamed for a long wait |
