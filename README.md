@@ -163,54 +163,62 @@ A workstation's rules see nothing but the job, the time and their own messages.
 
 ## What's proved, and what's only tested
 
+The proofs are about single decisions of one workstation, and about sums. What happens over a whole
+run is only tested, and that includes that the root gets solved.
+
 Proved, about one workstation's decisions:
-- **Teams.** A team's row ranges cover every row exactly once, and none is larger than the room that
-  its helper was believed to have. A team is found whenever that room adds up to enough. It's the
-  roomiest of the candidates, as many as are wanted or needed, and each share is less than a row
-  from exact proportion to their room. A waiting piece that's checked after its pause recruits just
-  that team, for all its rows, and asks every helper for its own rows and their part of the work.
-  Who the candidates are (but for the next point), how many are wanted, keeping the latest report
-  from each, when a piece is checked, and the work that's added for reading inputs back from disk
-  are only tested.
-- **Avoiding.** No avoided workstation is a candidate for a shared piece while the others that are
-  in touch could hold it when empty, whatever room anyone reports. The list of workstations that a
-  piece may use has all the others on it, and has the memory for the piece whenever everyone in
-  touch does. That those on it who are in touch all become candidates, that it has no more avoided
-  ones than it needs, and that the option's names reach it are only tested.
+- **Teams.** An owner that looks for a team finds one whenever the candidates' reported room adds up
+  to enough. It takes the roomiest, as many as are wanted or needed. Their row ranges cover every
+  row exactly once, and each fits its helper's reported room and is less than a row from exact
+  proportion to it. Every helper is asked for its own rows and their part of the work. Only tested:
+  who the candidates are (but see Avoiding), how many are wanted, that the reports are the latest,
+  and the extra work of reading inputs back from disk.
+- **Avoiding.** An avoided workstation isn't a candidate for a shared piece while the others that
+  are in touch could hold it when empty, however busy they are. If all that are in touch could hold
+  the piece, so could those that it's allowed to use, and they include everyone who isn't avoided.
+  Only tested: which pieces count as shared, that the allowed ones become candidates, that no more
+  avoided ones are allowed than needed, and that the names given to `--avoid` are the ones avoided.
 - **Memory.** A workstation's reservations and summaries never add up to more than its memory, and
-  its peak since it last started is the most that they've added up to.
+  its peak since it last started is the most that they've added up to. That each summary is counted,
+  at its real size, is only tested.
 - **Helpers.** A helper answers `granted` only while it holds the reservation. It grants a new
   request that fits, at the size of its rows. A release frees that reservation and no other. Every
-  reservation has a time limit, and a review frees just those whose time is up. That the limit is
-  right, and that a review comes each round, are only tested.
-- **Starting.** The code that sends an owner's requests only says to start once every helper counts
-  as having granted memory, and then says so to each that hasn't finished. A helper only comes to
-  count so by its own grant. That it still has the memory by then, unless it has crashed, is only
-  tested.
+  reservation has a time limit, and when the helper checks them, it frees just those whose time is
+  up.
+- **Starting.** An owner tells a team to start only once it has noted a grant from every helper, and
+  then tells each one that hasn't finished. It notes a grant only when that helper sends one. Only
+  tested: that no grant is overlooked, and that a helper which hasn't crashed still has the memory
+  at the start.
 - **Finishing.** An attempt is finished only when every helper has answered `done`, and the last of
-  those answers finishes it. That a helper takes the right time before it answers is only tested.
-- **Giving up.** An attempt is abandoned if a helper that hasn't finished refuses or has lost its
-  rows, or if it's checked after its deadline with a grant missing. A release is then sent to every
-  helper, as it is when the owner cancels the piece. An owner only goes from an attempt back to
-  waiting after it has sent those releases.
+  those answers finishes it.
+- **Abandoning.** An owner abandons an attempt if a helper that hasn't finished refuses, or answers
+  that it has lost its rows, or if the owner finds a grant still missing after the deadline. It
+  sends a release to every helper whenever it abandons an attempt or cancels the piece, and never
+  goes back to waiting without doing so. That it abandons an attempt whose helper has gone silent,
+  as after a crash, is only tested.
 
-Proved, about how `--usage` adds up what it's told:
-- **Time.** The ticks between two changes of activity go to the earlier activity and no other, and a
-  workstation's six columns add up to the tick that they're counted to. Which activity it's in, and
-  which column that belongs to, are only tested.
-- **Paced** adds up to the Computing, Disk and Queued of the path that it's given. Who gets each
-  tick is only tested.
-- **Peaks.** The items kept for a peak are all those that were held at the first moment that their
-  total was highest, with that moment's tick. That it's told of every item that comes and goes, so
-  that this is the report's peak, is only tested. So are the row's largest item and its two totals.
+Two things are only tested for all of these. One is timing: that time limits and deadlines are the
+right length, that owners and helpers check when they should, and that a share takes the right time.
+The other is whom a workstation presumes to be down.
 
-Also proved: the clock never passes tick 10^18. That the times added to it fit is checked as it runs.
+Proved, about how `--usage` adds up:
+- **Time.** A workstation's six columns add up to the tick that they're counted to. The ticks
+  between two changes of activity all go to the earlier activity. That each tick lands in the right
+  column is only tested.
+- **Paced** adds up to the critical path's Computing, Disk and Queued. Who gets each tick is only
+  tested.
+- **Peaks.** Of the items that `--usage` is told about, it keeps just those that were held at the
+  first moment that their total was highest, with that moment's tick. Only tested: that it's told of
+  every item, so that this is the report's peak, and the table's largest item and two totals.
 
-Checked on every calculation: all its inputs are on the owner's disk.
+Also proved: the clock never passes tick 10^18. That adding a time to it doesn't overflow is checked
+as it runs.
 
-Only tested: that these parts keep the rules when they run together, and that each reply reaches the
-right attempt. So are the checks on a job, the plan, the critical path and its causes, when a run
-gives up, and all that's printed. These tests run generated jobs, with crashes and lost messages.
+Checked as each calculation begins, and not proved: all its inputs are on the owner's disk.
+
+Also only tested: that each reply reaches the right attempt, the checks on a job, who owns each
+piece, the critical path and its causes, when a run gives up, and all that's printed. REVIEWS.md has
+the bugs that a review found. The tests below run generated jobs, with crashes and lost messages.
 All but history.tests also run them with `--avoid`:
 
 | In src/ | What it checks |
