@@ -100,3 +100,104 @@ fast, slow and deck are as in the ticket's case 1, and slow is avoided.
   workstations takes 98 s, as README.md's formula says, though its example of that size takes one.
   Two workstations take 7 s for 10^8 ticks, so a piece with the largest allowed work would take
   hours at the default `--report-every`.
+
+## 2027-01-08, a second review, of 71c9541
+
+The code is the same as in the review above, whose bugs are still open. Three more were found. None
+loses work or breaks the spec's rules on inputs, rows or reservations.
+
+Tried, with nothing else found:
+- 220,000 drawn runs of 2 to 4 workstations, with long pieces, crashes, up to 30% loss and slow
+  networks. A separate checker compared Own, Helping and Down with the trace, and each stall's
+  reasons with what the root still lacked. It also looked for outages in a run with no faults, and
+  for long waits on messages in one with no loss.
+- 10,000 of those runs with the pieces shuffled, with each crash given twice, and with and without
+  `--usage`. Those without `--avoid` print just what the build before that option (ac65d18) does.
+- Teams of 8 to 128 at up to 70% loss. Trees, chains, combs and stars of 100,000 pieces, at up to
+  100% loss, or with the longest timeouts.
+- Everyone down from tick 0, a folder or a pipe as the job, the program piped into itself, and
+  output to a full disk.
+
+### Bugs
+
+**1. A stall is blamed on a piece that was solved and delivered, and the piece that really holds up
+the root isn't named.** With this as stall.json:
+
+```json
+{"workstations": [{"name": "ash", "memory": 400}, {"name": "birch", "memory": 100},
+                  {"name": "cedar", "memory": 100}, {"name": "elm", "memory": 100}],
+ "pieces": [
+  {"name": "top", "rows": 10, "row_memory": 1, "work": 10, "summary": 1,
+   "inputs": ["left", "right", "tie"]},
+  {"name": "left", "rows": 99, "row_memory": 4, "work": 1000, "summary": 1},
+  {"name": "right", "rows": 80, "row_memory": 4, "work": 100, "summary": 1, "inputs": ["pin"]},
+  {"name": "pin", "rows": 10, "row_memory": 1, "work": 2500, "summary": 1},
+  {"name": "tie", "rows": 10, "row_memory": 1, "work": 3000, "summary": 1}]}
+```
+
+    tmp/main stall.json --crash ash@1200 --crash cedar@1500+300 --trace
+
+- Right: "birch can't finish right: the workstations that are left can hold 75 of its 80 rows",
+  which is what's printed without cedar's crash. cedar owns the root, and has had `left` on its disk
+  since tick 1004, so `right` is the only input that it lacks at the end. Rule 7 asks for true
+  reasons, and NOTES.md puts a stall down to the pieces that don't fit.
+- Seen: under "What held up the root", "birch can't finish left: the workstations that are left can
+  hold 75 of its 99 rows", and no word of `right`. It's the same for seeds 1 to 50.
+- A designer who acts on that, and cuts `left` to 70 rows, gets a stall again. Cutting only `right`
+  to 70 rows solves the root at tick 4,851.
+
+**2. A piece of ten ticks is given up on, with every workstation up, if its team is large.** This
+Python prints wide.json:
+
+```python
+import json
+print(json.dumps(dict(
+    workstations=[dict(name=f"w{i}", memory=1000, speed=10) for i in range(64)],
+    pieces=[dict(name="deck", rows=6400, row_memory=1, work=6400, summary=1)])))
+```
+
+    tmp/main wide.json --loss 35 --missed-reports 5 --seed 7
+
+- Right: deck is solved. Rule 5 has the root solved despite lost messages, and here two in three
+  arrive, and seven workstations have the memory. NOTES.md excepts only "a long shared piece", and
+  README.md says that the root gets solved "at up to 40% loss if its pieces are short". Each share
+  takes 10 ticks, and with no loss the whole run takes 30.
+- Seen: "Gave up on deck at tick 10084", and exit code 1, after 36 attempts of which 4 started.
+- Of seeds 1 to 40, 4 stall at 35% loss, and 35 at 40%. With 128 workstations and twice the rows and
+  work, 2 stall at 30%. With the default timeouts it takes about 70%. The review above lists stalls
+  from 40% up as a known gap, but NOTES.md doesn't allow for this one.
+
+**3. A long chain takes a minute and a half, where its messages call for a second, if the
+workstations keep presuming each other down.** This Python prints chain.json:
+
+```python
+import json
+print(json.dumps(dict(
+    workstations=[dict(name=name, memory=1000, speed=10) for name in ["ash", "birch"]],
+    pieces=[dict(name=f"p{i}", rows=50, row_memory=1, work=250, summary=1,
+                 inputs=[f"p{i - 1}"] if i else []) for i in range(100000)])))
+```
+
+    tmp/main chain.json --loss 60 --missed-reports 5
+
+- Right: about a second. README.md puts a run's cost at its messages, and this one sends 500,000.
+  Without `--missed-reports 5` it has the same ticks and messages, and takes 0.8 s.
+- Seen: the right report, after 95 s. Twice the pieces take over four times as long. A like chain
+  takes 29 s on four workstations at 40% loss, and 31 s with the default timeouts at 80%. No piece
+  here has many inputs or waits for room, unlike in bug 3 above.
+
+### For the owner to decide
+
+README.md or NOTES.md allows each of these, so they aren't counted as bugs.
+
+- **A one-tick crash can take the blame for a bad network.** Take 10,000 one-tick leaves under one
+  root, on ash and birch with memory to spare, and `--loss 30 --report-every 100 --crash birch@0+1`.
+  birch is back before any message can reach it. Yet 40 of seeds 1 to 100 blame "workstations that
+  were down or silent", and seed 6 has Outages 16101. This is NOTES.md's rule on the wait for the
+  path's leaf.
+- **A crash that costs 10,000 ticks can show as one.** One workstation has leaves of 10,000 and
+  10,001 work under a root. `--crash ash@9990+1` takes the run from 20,002 ticks to 29,993, but the
+  report has Outages 1, and the rest as Queued. README.md warns of this only for No room.
+- **Nobody calls off a piece that a stand-in asked for.** In bug 1's run with `left` and `right`
+  both cut to 70 rows, birch solves `left` again, for elm, which dropped the root at tick 1810.
+  `right` is ready at tick 2502, and waits behind it until 5116.
