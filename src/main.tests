@@ -942,3 +942,103 @@ test "a crashed helper's place doesn't go to an avoided workstation while the ot
     """
   expect_report(draft, "--avoid slow --crash birch@20 --trace --max-delay 1", report)
 }
+
+// Fast can hold all but one of the deck's rows, and is busy with `tie` until tick 31.
+fn deck_behind_tie() -> Draft {
+  Draft {
+    workstations: [station("fast", 1000, 100), station("slow", 4000, 1)],
+    pieces: [
+      piece("top", 1, 1, ["deck", "tie"]),
+      piece("deck", 101, 100_000, ["pin"], row_memory: 10),
+      piece("pin", 1, 20),
+      piece("tie", 100, 3000, row_memory: 10),
+    ],
+  }
+}
+
+test "an avoided workstation doesn't get the rows of one that's busy for now" with scenarios {
+  report = """
+    Solved top at tick 1046, on slow.
+    Messages: 419 sent, 0 lost.
+
+    Workstation   Peak memory  Solved  Helped  Refused  Spilled  Crashes
+    fast         1000 of 1000       1       1        0        0        0
+    slow           12 of 4000       3       0        0        0        0
+
+    Critical path  Owner  Solved at  Computing  No room  Messages
+    pin            slow          20         20        0         0
+    deck           slow        1045        991       30         4
+    top            slow        1046          1        0         0
+    Total                                 1012       30         4
+
+    The root was held up most by waiting for room, above all at deck.
+    """
+  expect_report(deck_behind_tie(), "--avoid slow --max-delay 1", report)
+}
+
+test "an avoided workstation gets one row if the others are one row short" with scenarios {
+  draft = Draft {
+    workstations: [station("fast", 1000, 100), station("slow", 4000, 1)],
+    pieces: [piece("deck", 251, 100_000, row_memory: 4)],
+  }
+
+  report = """
+    Solved deck at tick 999, on fast.
+    Messages: 285 sent, 0 lost.
+
+    Workstation   Peak memory  Solved  Helped  Refused  Spilled  Crashes
+    fast         1000 of 1000       1       0        0        0        0
+    slow            4 of 4000       0       1        0        0        0
+
+    Critical path  Owner  Solved at  Computing  Messages
+    deck           fast         999        997         2
+    Total                                  997         2
+
+    The root was held up most by slow or lost messages, above all at deck.
+    """
+  expect_report(draft, "--avoid slow --max-delay 1", report)
+}
+
+test "each avoided workstation is filled before the next gets any rows" with scenarios {
+  draft = Draft {
+    workstations: [station("fast", 1000, 100), station("older", 2000, 1), station("old", 4000, 50)],
+    pieces: [piece("deck", 1300, 130_000, row_memory: 4)],
+  }
+
+  report = """
+    Solved deck at tick 5004, on fast.
+    Messages: 4416 sent, 0 lost.
+
+    Workstation   Peak memory  Solved  Helped  Refused  Spilled  Crashes
+    fast         1000 of 1000       1       0        0        0        0
+    older         200 of 2000       0       1        0        0        0
+    old          4000 of 4000       0       1        0        0        0
+
+    Critical path  Owner  Solved at  Computing  Messages
+    deck           fast        5004       5000         4
+    Total                                 5000         4
+
+    The root was held up most by slow or lost messages, above all at deck.
+    """
+  expect_report(draft, "--avoid older --avoid old --max-delay 1", report)
+}
+
+test "an avoided workstation's spare room doesn't hide an outage" with scenarios {
+  report = """
+    Solved top at tick 1116, on slow.
+    Messages: 442 sent, 0 lost.
+
+    Workstation   Peak memory  Solved  Helped  Refused  Spilled  Crashes
+    fast         1000 of 1000       1       1        1        0        1
+    slow           12 of 4000       3       0        0        0        0
+
+    Critical path  Owner  Solved at  Computing  No room  Refused  Messages  Outages
+    pin            slow          20         20        0        0         0        0
+    deck           slow        1115        991       42        8         4       50
+    top            slow        1116          1        0        0         0        0
+    Total                                 1012       42        8         4       50
+
+    The root was held up most by workstations that were down or silent, above all at deck.
+    """
+  expect_report(deck_behind_tie(), "--avoid slow --max-delay 1 --crash fast@25+50", report)
+}
