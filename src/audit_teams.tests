@@ -57,18 +57,9 @@ pub fn TeamAudit.observe(edit self, simulation: Simulation, events: [Event]) {
         piece = setup.job.pieces[ticket.piece]
         is_alone = piece.rows * piece.row_memory <= setup.job.workstations[station].memory
           and (not setup.plan[ticket.piece].is_joint or piece.rows <= setup.tuning.rows_per_helper)
-        var rooms = @rooms_in_rows(station, piece, is_alone)
-        if not is_alone {
-          silent = Set.of(setup.job.station_ids().filter(id => not rooms.has(id)))
-          check_avoided_are_needed(setup, piece, shares, silent)
-          passed_over = samples.passed_over(setup, piece, silent)
-          rooms.retain((id, _) => not passed_over.has(id))
-        }
-
-        // Nobody else is left out of a team that needs an avoided workstation.
-        needs_avoided = rooms.any((id, _) => setup.roster.is_avoided(id))
-        rows_per_helper = if needs_avoided { 0 } else { setup.tuning.rows_per_helper }
-        check_team(shares, rooms, piece.rows, rows_per_helper)
+        if not is_alone { check_avoided_rows(setup, piece, shares, @silent(station)) }
+        rooms = @rooms_in_rows(setup, station, piece, is_alone)
+        check_team(shares, rooms, piece.rows, setup.tuning.rows_per_helper)
       }
       else => {}
     }
@@ -82,28 +73,42 @@ fn room_of(simulation: Simulation, id: StationId) -> Int {
   simulation.setup.job.workstations[id].memory - memory.reserved - memory.in_summaries
 }
 
+fn TeamAudit.silent(self, owner: StationId) -> Set<StationId> {
+  Set.of(
+    @beliefs.filter((pair, belief) => pair.0 == owner and belief.is_silent).map((pair, _) => pair.1)
+  )
+}
+
 fn TeamAudit.rooms_in_rows(
   self,
+  setup: Setup,
   owner: StationId,
   piece: Piece,
   is_alone: Bool,
 ) -> Map<StationId, Int> {
-  var rooms = Map<StationId, Int>()
-  for (believer, other), belief in @beliefs {
-    if believer != owner or belief.is_silent or (is_alone and other != owner) { continue }
-    rooms[other] = belief.room / piece.row_memory
+  if is_alone {
+    return Map.of_pairs([(owner, @beliefs[(owner, owner)].room / piece.row_memory)])
   }
 
-  rooms
+  silent = @silent(owner)
+  in_touch = setup.job.station_ids().filter(id => not silent.has(id))
+  Map.of(in_touch, id => {
+    (id, samples.rows_allowed(setup, piece, silent, id, @beliefs[(owner, id)].room))
+  })
 }
 
-// Without any one of its avoided helpers, a team would be too small even if it were empty, and had
-// everyone in it that's in touch and isn't avoided.
-fn check_avoided_are_needed(setup: Setup, piece: Piece, shares: [Share], silent: Set<StationId>) {
+// If an avoided helper has any rows, nobody who's in touch and isn't avoided could hold one more.
+// And without that helper, the team would be too small even if it were empty.
+fn check_avoided_rows(setup: Setup, piece: Piece, shares: [Share], silent: Set<StationId>) {
   job = setup.job
   avoided = shares.map(share => share.helper).filter(id => setup.roster.is_avoided(id))
   others = job.station_ids().filter(id => not setup.roster.is_avoided(id) and not silent.has(id))
   for helper in avoided {
+    for id in others {
+      given = shares.filter(share => share.helper == id).sum(share => share.end - share.first)
+      expect (given + 1) * piece.row_memory > job.workstations[id].memory
+    }
+
     rest = others + avoided.filter(id => id != helper)
     expect rest.sum(id => job.workstations[id].memory / piece.row_memory) < piece.rows
   }

@@ -62,6 +62,14 @@ pub fn Calculation.advance(edit self, edit turn: Turn, peers: Peers, memory: Mem
     }
   }
 
+  // If they don't, the avoided ones are offered no more rows between them than the others lack.
+  claim before team.choose(_, offers, _) {
+    if old @is_shared {
+      offers.sum(offer => if setup.roster.is_avoided(offer.station) { offer.room } else { 0 })
+        <= setup.roster.shortfall(setup.job, sizes, peers.silent)
+    }
+  }
+
   claim before Attempt.open(_, id, shares, work, _) {
     id == old @piece
       and work >= sizes.work

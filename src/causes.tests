@@ -49,23 +49,22 @@ fn Watch.look(self, simulation: Simulation, leg: Leg) -> Doing {
   }
 }
 
-// The avoided workstations that the piece has to do without, as its owner sees things now.
-fn passed_over(simulation: Simulation, leg: Leg) -> Set<StationId> {
+// How many of the piece's rows its owner would put in that much of a workstation's room.
+fn rows_in(simulation: Simulation, leg: Leg, id: StationId, room: Int) -> Int {
   setup = simulation.setup
-  if not setup.is_shared(leg.piece, leg.station) { return Set() }
+  piece = setup.job.pieces[leg.piece]
+  if not setup.is_shared(leg.piece, leg.station) { return room / piece.row_memory }
   silent = simulation.machines[leg.station].station.peers.silent
-  samples.passed_over(setup, setup.job.pieces[leg.piece], silent)
+  samples.rows_allowed(setup, piece, silent, id, room)
 }
 
 // Deals the piece's rows out to everyone that's up and that its owner would ask.
 fn has_rows_left_over(simulation: Simulation, leg: Leg) -> Bool {
   piece = simulation.setup.job.pieces[leg.piece]
-  unasked = passed_over(simulation, leg)
   var rows: Int = piece.rows
   for id, machine in simulation.machines {
-    if unasked.has(id) { continue }
     if machine.is_down or simulation.machines[leg.station].station.peers.silent.has(id) { continue }
-    rows -= machine.station.memory.capacity / piece.row_memory
+    rows -= rows_in(simulation, leg, id, machine.station.memory.capacity)
   }
 
   rows > 0
@@ -77,14 +76,13 @@ fn would_fit_but_for(crashes: [Event], simulation: Simulation, leg: Leg) -> Bool
   is_shared = simulation.machines[leg.station].station.calculations.any(
     each => each.piece == leg.piece and each.is_shared
   )
-  unasked = passed_over(simulation, leg)
   var left_over: Int = piece.rows, would_be_left_over: Int = piece.rows
   for id, machine in simulation.machines {
-    if unasked.has(id) or (id != leg.station and not is_shared) { continue }
+    if id != leg.station and not is_shared { continue }
     memory = machine.station.memory
     var room: Int = memory.capacity
     if machine.is_up() {
-      left_over -= memory.room() / piece.row_memory
+      left_over -= rows_in(simulation, leg, id, memory.room())
       room -= memory.summaries.values().sum()
       for ticket, size in memory.reservations {
         since_asking = crashes.filter(crash => ticket.opened < crash.at <= simulation.now)
@@ -92,7 +90,7 @@ fn would_fit_but_for(crashes: [Event], simulation: Simulation, leg: Leg) -> Bool
       }
     }
 
-    would_be_left_over -= room / piece.row_memory
+    would_be_left_over -= rows_in(simulation, leg, id, room)
   }
 
   left_over > 0 and would_be_left_over <= 0

@@ -54,6 +54,11 @@ pub spec fn Roster.can_spare_avoided(self, job: Job, piece: Piece, silent: Set<S
   capacity(job, piece, silent, @others) >= piece.rows
 }
 
+// How many of the piece's rows they couldn't hold.
+pub spec fn Roster.shortfall(self, job: Job, piece: Piece, silent: Set<StationId>) -> Int {
+  max(piece.rows - capacity(job, piece, silent, @others), 0)
+}
+
 spec fn capacity(job: Job, piece: Piece, silent: Set<StationId>, ids: [StationId]) -> Int {
   ids.sum(id => {
     if job.workstations.get(Int(id)) is some(workstation) and not silent.has(id) {

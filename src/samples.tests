@@ -112,20 +112,24 @@ pub fn avoiding_some(edit rng: random.Rng, setup: Setup) -> Setup {
   Setup(setup.job, setup.tuning, Set.of(avoided))
 }
 
-// A slow model of whom an owner passes over for a shared piece. The avoided workstations leave,
-// from the smallest up, for as long as the rest that are in touch could hold it.
-pub fn passed_over(setup: Setup, piece: Piece, silent: Set<StationId>) -> Set<StationId> {
-  job = setup.job
-  var gone = Set<StationId>()
-  for id in job.station_ids().reversed().sorted_by(each => job.workstations[each].memory) {
-    if not setup.roster.is_avoided(id) { continue }
-    rest =
-      job.station_ids().filter(each => each != id and not gone.has(each) and not silent.has(each))
-    if rest.sum(each => job.workstations[each].memory / piece.row_memory) < piece.rows { break }
-    gone.add(id)
+// A slow model of how many of a shared piece's rows a workstation may take, out of those that it
+// has room for. An avoided one only gets what's left once everyone ahead of it has been filled.
+pub fn rows_allowed(
+  setup: Setup,
+  piece: Piece,
+  silent: Set<StationId>,
+  id: StationId,
+  room: Int,
+) -> Int {
+  if not setup.roster.is_avoided(id) { return room / piece.row_memory }
+  memory = setup.job.workstations[id].memory
+  var left_over: Int = piece.rows
+  for other: StationId, workstation in setup.job.workstations {
+    is_ahead = not setup.roster.is_avoided(other) or (-workstation.memory, other) < (-memory, id)
+    if is_ahead and not silent.has(other) { left_over -= workstation.memory / piece.row_memory }
   }
 
-  gone
+  min(room / piece.row_memory, max(left_over, 0))
 }
 
 fn random_tuning(edit rng: random.Rng) -> Tuning {
