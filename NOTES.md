@@ -1,16 +1,9 @@
 # Notes
 
-## Open questions
-- **What should `--avoid` do when the others can't hold a shared piece, even if they're empty?** The
-  ticket has an owner pass over avoided workstations, with no exception, but rule 5 has the root
-  solved if the memory is there. Rule 5 is kept: the owner calls on as few avoided workstations as
-  will hold the piece. By rule 2 their shares still go by room, so a roomy one can set the pace of
-  that piece. Giving it only the rows that are left over would be quicker, but would change rule 2.
-
 ## Rules that must always hold
 1. No calculation starts before all its inputs exist and every helper has reserved memory for it.
-2. Each row of a calculation goes to exactly one helper, and a helper's share is in proportion to
-   the room that it reported.
+2. Each row of a calculation goes to exactly one helper. In a team with no avoided helper, each
+   share is in proportion to the room that its helper reported.
 3. No workstation ever holds more than its memory.
 4. An owner that has to wait gives back every reservation that it has, and memory never stays
    reserved for an owner that has crashed or moved on.
@@ -25,8 +18,8 @@
 9. What `--usage` gives for a peak was really held all at once, and adds up to that peak.
 10. Looking changes nothing: the trace, the report and the exit code are the same with `--usage` as
     without.
-11. An avoided workstation is never recruited for a shared piece because it's roomier than the
-    others, or because they're busy for now.
+11. An avoided workstation never gets a shared piece's rows that the others in touch could hold,
+    however roomy it is, and however busy they are for now.
 
 ## Other rules
 - A piece is a joint if the work in and below it is more than half of one workstation's even share,
@@ -36,8 +29,9 @@
   like a subtree's piece, unless it's too large for the owner's memory.
 - With `--avoid`, a shared piece's team comes from the workstations that aren't avoided, even if its
   owner is. Only if those in touch couldn't hold it when empty are avoided ones added, until they
-  could: the largest memory first, and the earlier in the job on a tie. All the others then help
-  too, however few helpers the piece seeks. That goes for a job in which everyone is avoided, too.
+  could: the largest memory first, and the earlier in the job on a tie. Everyone but the last is
+  then filled, however few helpers the piece seeks, and summaries that are in the way are spilled.
+  That goes for a job in which everyone is avoided, too.
 - An owner can't know whether a workstation that it presumes down will be back, so it doesn't wait
   for one before it calls on an avoided one. An attempt keeps its team if the other does come back.
 - An avoided workstation spills its summaries like any other, even for a piece that passes it over.
@@ -80,7 +74,8 @@
   that succeeds is timed by the helper that was heard from last.
 - Besides README.md's rule, a piece's wait for room or for its turn is put down to outages while the
   workstations that are up, and in touch with its owner, couldn't hold it even if they were empty.
-  Neither rule counts an avoided workstation that the owner is passing over at that tick.
+  Both rules count an avoided workstation only up to the rows that are left over for it at that
+  tick, even if it's presumed down.
 - A wait for helpers or for an input is put down to outages until everyone that it needs is back, or
   has been given up on. Only the rest is put down to messages.
 - The wait for the path's leaf to be asked for is put down to outages if an owner on the path had

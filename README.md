@@ -39,7 +39,7 @@ A tick of waiting for room goes to Outages if, as things really stand at the end
 of these are true:
 - The piece's rows don't fit in the free room of the workstations that it may use and that are up.
   A shared piece may use every workstation that its owner isn't passing over for `--avoid`, and any
-  other only its owner.
+  other only its owner. An avoided workstation's room counts only up to the rows that it may take.
 - They would fit if those of them that are down were up and empty, and every reservation were freed
   whose owner has crashed since asking for it, restarted or not.
 
@@ -122,7 +122,9 @@ evenly".
 
 There's one exception, so that the root still gets solved. If the others that are in touch couldn't
 hold a piece even when empty, as few avoided workstations join them as will make it fit, the largest
-memory first. Shares still go by room. In the example, cedar helps with `frame`, which doesn't fit
+memory first. Each takes only the rows that the others in touch, and those called on before it,
+couldn't hold when empty. So everyone but the last is filled, and the owner waits for that room, as
+for any piece that only just fits. In the example, cedar takes the 16 rows of `frame` that don't fit
 without it.
 
 ## A job
@@ -167,17 +169,20 @@ The proofs are about single decisions of one workstation, and about sums. What h
 run is only tested, and that includes that the root gets solved.
 
 Proved, about one workstation's decisions:
-- **Teams.** An owner that looks for a team finds one whenever the candidates' reported room adds up
-  to enough. It takes the roomiest, as many as are wanted or needed. Their row ranges cover every
-  row exactly once, and each fits its helper's reported room and is less than a row from exact
-  proportion to it. Every helper is asked for its own rows and their part of the work. Only tested:
-  who the candidates are (but see Avoiding), how many are wanted, that the reports are the latest,
-  and the extra work of reading inputs back from disk.
+- **Teams.** A candidate's room is what it reported, though an avoided one's may count for less. An
+  owner that looks for a team finds one whenever that room adds up to enough. It takes the roomiest,
+  as many as are wanted or needed. Their row ranges cover every row exactly once, and each fits its
+  helper's room and is less than a row from exact proportion to it. Every helper is asked for its
+  own rows and their part of the work. Only tested: who the candidates are (but see Avoiding), how
+  many are wanted, that the reports are the latest, and the extra work of reading inputs back from
+  disk.
 - **Avoiding.** An avoided workstation isn't a candidate for a shared piece while the others that
-  are in touch could hold it when empty, however busy they are. If all that are in touch could hold
-  the piece, so could those that it's allowed to use, and they include everyone who isn't avoided.
-  Only tested: which pieces count as shared, that the allowed ones become candidates, that no more
-  avoided ones are allowed than needed, and that the names given to `--avoid` are the ones avoided.
+  are in touch could hold it when empty, however busy they are. If they couldn't, the avoided
+  candidates' room counts for no more rows in all than the others lack. If all that are in touch
+  could hold the piece, so could those that it's allowed to use, within their limits, and they
+  include everyone who isn't avoided. Only tested: which pieces count as shared, that the allowed
+  ones become candidates for all the rows that they're allowed, which avoided ones are called on and
+  in what order, and that the names given to `--avoid` are the ones avoided.
 - **Memory.** A workstation's reservations and summaries never add up to more than its memory, and
   its peak since it last started is the most that they've added up to. That each summary is counted,
   at its real size, is only tested.
@@ -224,7 +229,7 @@ All but history.tests also run them with `--avoid`:
 | In src/ | What it checks |
 |-|-|
 | audit.tests | At every step: helpers hold their memory at each start, no reservation or summary is left behind, and peaks are right across crashes. The root gets solved, at up to 40% loss if its pieces are short |
-| audit_teams.tests | Reports are true when sent, and each team follows the reports that had reached its owner. A team couldn't have done without any of its avoided helpers |
+| audit_teams.tests | Reports are true when sent, and each team follows the reports that had reached its owner. An avoided helper gets only the rows that those ahead of it couldn't hold |
 | audit_shares.tests | A share takes the time that its rows and its helper's speed call for, and waits its turn |
 | causes.tests | Each leg of the critical path has the causes that a tick-by-tick model gives it |
 | history.tests | The path adds up, and no piece computes or reads for longer than its sizes could take. A long outage isn't blamed on anything else, and in a small job a network that loses nothing is never blamed for a long wait |

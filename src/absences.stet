@@ -2,6 +2,7 @@
 import ./event { Event, Room }
 import ./job { Piece, PieceId, StationId }
 import ./protocol { Tick }
+import ./roster { Seat }
 import ./setup { Setup }
 
 pub type Absences {
@@ -51,23 +52,25 @@ pub fn Absences.outage_ticks(
 }
 
 // The workstations that the piece may use, up or not, given whom its owner presumes to be down.
-fn Absences.usable(self, owner: StationId, id: PieceId) -> List<StationId> {
-  if not @setup.is_shared(id, owner) { return [owner] }
+fn Absences.usable(self, owner: StationId, id: PieceId) -> List<Seat> {
+  if not @setup.is_shared(id, owner) { return [Seat { station: owner }] }
   @setup.roster.for_piece(@setup.job, @setup.job.pieces[id], @silent[owner])
 }
 
 // Whether the piece wouldn't fit in those of them that are up and in touch with its owner.
-fn Absences.is_stranded(self, owner: StationId, piece: Piece, usable: [StationId]) -> Bool {
-  present = usable.filter(id => not @down.has(id) and not @silent[owner].has(id))
-  present.sum(id => @setup.job.workstations[id].memory / piece.row_memory) < piece.rows
+fn Absences.is_stranded(self, owner: StationId, piece: Piece, usable: [Seat]) -> Bool {
+  present =
+    usable.filter(seat => not @down.has(seat.station) and not @silent[owner].has(seat.station))
+  present.sum(seat => seat.rows_in(@setup.job.workstations[seat.station].memory, piece))
+    < piece.rows
 }
 
-fn Absences.would_fit_but_for_crashes(self, piece: Piece, usable: [StationId]) -> Bool {
+fn Absences.would_fit_but_for_crashes(self, piece: Piece, usable: [Seat]) -> Bool {
   var rows_that_fit = 0, rows_that_would = 0
-  for station in usable {
-    room = @rooms[station]
-    rows_that_fit += room.free / piece.row_memory
-    rows_that_would += (room.free + room.lost_to_crashes) / piece.row_memory
+  for seat in usable {
+    room = @rooms[seat.station]
+    rows_that_fit += seat.rows_in(room.free, piece)
+    rows_that_would += seat.rows_in(room.free + room.lost_to_crashes, piece)
   }
 
   rows_that_fit < piece.rows <= rows_that_would

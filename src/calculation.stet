@@ -2,11 +2,11 @@
 // tries again until an attempt succeeds.
 import random
 import ./attempt { Attempt }
-import ./job { Piece, PieceId, StationId }
+import ./job { PieceId, StationId }
 import ./memory { Memory }
 import ./peers { Peers }
 import ./protocol { Envelope, Reply, Tick, Ticket }
-import ./setup { Setup }
+import ./roster { Seat }
 import ./team { Offer }
 import ./turn { Turn }
 
@@ -46,16 +46,19 @@ pub fn Calculation.paused_until(self) -> Tick? {
 pub fn Calculation.advance(edit self, edit turn: Turn, peers: Peers, memory: Memory) {
   claim if (old self).is_under_way() { identical(self, old self) }
 
-  // The team is chosen for all the piece's rows, by the room in each one's latest report.
+  // The team is chosen for all the piece's rows, by the room in each one's latest report. Only an
+  // avoided workstation may count for less.
   spec sizes = (old turn).piece(old @piece)
+  spec setup = (old turn).setup
   claim before team.choose(rows, offers, _) {
     rows == sizes.rows and every offer in offers {
-      offer.room == peers.report(offer.station).room / sizes.row_memory
+      reported = peers.report(offer.station).room / sizes.row_memory
+      offer.room == reported
+        or (old @is_shared and setup.roster.is_avoided(offer.station) and offer.room < reported)
     }
   }
 
   // Whatever the reports say, no avoided workstation is a candidate if the others have the memory.
-  spec setup = (old turn).setup
   claim before team.choose(_, offers, _) {
     if old @is_shared and setup.roster.can_spare_avoided(setup.job, sizes, peers.silent) {
       every offer in offers { not setup.roster.is_avoided(offer.station) }
@@ -85,11 +88,18 @@ pub fn Calculation.advance(edit self, edit turn: Turn, peers: Peers, memory: Mem
 
   if @is_under_way() or (@stage is :paused(until) and turn.now < until) { return }
   piece = turn.setup.job.pieces[@piece]
-  candidates: List<StationId> = if @is_shared { peers.candidates(turn, piece) } else { [turn.me] }
-  offers =
-    candidates.map(id => Offer { station: id, room: peers.report(id).room / piece.row_memory })
-  if team.choose(piece.rows, offers, helpers_wanted(turn.setup, piece, candidates))
-      is some(shares) {
+  seats: List<Seat> = if @is_shared {
+    peers.candidates(turn, piece)
+  } else {
+    [Seat { station: turn.me }]
+  }
+
+  offers = seats.map(seat => {
+    Offer { station: seat.station, room: seat.rows_in(peers.report(seat.station).room, piece) }
+  })
+
+  wanted = piece.rows.ceil_div(turn.setup.tuning.rows_per_helper)
+  if team.choose(piece.rows, offers, wanted) is some(shares) {
     work = piece.work + reading_back(turn, @piece, memory)
     deadline = turn.now + turn.setup.tuning.answer_time(@setbacks)
     @stage = :trying(Attempt.open(edit turn, @piece, shares, work, deadline))
@@ -97,9 +107,9 @@ pub fn Calculation.advance(edit self, edit turn: Turn, peers: Peers, memory: Mem
   }
 
   if @stage is not :short_of_room(_) { turn.note(:short_of_room(@piece)) }
-  rows_in_prospect = candidates.sum(id => {
-    report = peers.report(id)
-    (report.room + report.reserved) / piece.row_memory
+  rows_in_prospect = seats.sum(seat => {
+    report = peers.report(seat.station)
+    seat.rows_in(report.room + report.reserved, piece)
   })
 
   @stage = :short_of_room(rows_in_prospect < piece.rows)
@@ -152,13 +162,6 @@ fn Calculation.back_off(edit self, turn: Turn, edit rng: random.Rng) {
   @setbacks += 1
   tries = min(@setbacks, turn.setup.job.workstations.size)
   @stage = :paused(turn.now + rng.between(1, tries * turn.setup.tuning.answer_time(0)))
-}
-
-// An avoided workstation only makes up for memory that the others lack. If one is needed they all
-// help, so that it takes nobody's place by being roomier.
-fn helpers_wanted(setup: Setup, piece: Piece, candidates: [StationId]) -> Int {
-  if candidates.any(id => setup.roster.is_avoided(id)) { return candidates.size }
-  piece.rows.ceil_div(setup.tuning.rows_per_helper)
 }
 
 // An input that's only on disk costs one unit of work for each unit of its size.

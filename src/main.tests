@@ -627,10 +627,10 @@ test "avoided workstations help only if the others lack the memory, and as few a
   ]
   options = "--avoid old --avoid older --rows-per-helper {each(1, 1000)}"
   expect deck_teams(workstations, 200, options) == ["ash 1-100, birch 101-200"]
-  expect deck_teams(workstations, 201, options) == ["older 1-134, ash 135-167, birch 168-201"]
+  expect deck_teams(workstations, 201, options) == ["ash 1-100, birch 101-200, older 201-201"]
   expect deck_teams(workstations, 600, options) == ["older 1-400, ash 401-500, birch 501-600"]
   expect deck_teams(workstations, 601, options)
-    == ["older 1-267, old 268-467, ash 468-534, birch 535-601"]
+    == ["older 1-400, ash 401-500, birch 501-600, old 601-601"]
 }
 
 test "an avoided workstation stands in for memory that has crashed" with scenarios {
@@ -640,7 +640,7 @@ test "an avoided workstation stands in for memory that has crashed" with scenari
     station("old", 1200),
   ]
   expect deck_teams(workstations, 200, "--avoid old --crash birch@20").last()
-    == "old 1-150, ash 151-200"
+    == "ash 1-100, old 101-200"
 }
 
 test "an avoided workstation takes over the pieces of one that's presumed down" with scenarios {
@@ -659,7 +659,7 @@ test "an avoided workstation takes over the pieces of one that's presumed down" 
 test "the root is solved even if everyone is avoided" with scenarios {
   workstations: List<Workstation> = [station("ash", 800), station("birch", 800)]
   expect deck_teams(workstations, 200, "--avoid birch --avoid ash") == ["ash 1-200"]
-  expect deck_teams(workstations, 300, "--avoid birch --avoid ash") == ["ash 1-150, birch 151-300"]
+  expect deck_teams(workstations, 300, "--avoid birch --avoid ash") == ["ash 1-200, birch 201-300"]
 }
 
 test "the fast workstation alone solves a piece that the slow one has more room for"
@@ -1041,4 +1041,17 @@ test "an avoided workstation's spare room doesn't hide an outage" with scenarios
     The root was held up most by workstations that were down or silent, above all at deck.
     """
   expect_report(deck_behind_tie(), "--avoid slow --max-delay 1 --crash fast@25+50", report)
+}
+
+test "a summary that takes the room of a helper who has to be filled is spilled" with scenarios {
+  draft = Draft {
+    workstations: [station("fast", 1000, 100), station("slow", 4000, 1)],
+    pieces: [piece("deck", 251, 2000, ["pin"], row_memory: 4), piece("pin", 1, 1, summary: 8)],
+  }
+
+  with_tool(() => {
+    output = run_command("- --trace --avoid slow", input: json.encode(draft)).stdout
+    expect output.contains("fast spills pin to disk\n")
+    expect output.contains(": fast 1-250, slow 251-251\n") and output.contains("Solved deck")
+  })
 }

@@ -2,6 +2,7 @@
 // a little out of date, and two workstations may disagree.
 import ./job { Piece, PieceId, StationId }
 import ./protocol { MemoryReport, Tick }
+import ./roster { Seat }
 import ./turn { Turn }
 
 data Peer { report: MemoryReport, heard: Tick }
@@ -47,8 +48,9 @@ pub fn Peers.in_touch(self, turn: Turn) -> List<StationId> {
 }
 
 // Who may be asked to help with a shared piece.
-pub fn Peers.candidates(self, turn: Turn, piece: Piece) -> List<StationId> {
-  turn.setup.roster.for_piece(turn.setup.job, piece, @silent).filter(id => not @silent.has(id))
+pub fn Peers.candidates(self, turn: Turn, piece: Piece) -> List<Seat> {
+  seats = turn.setup.roster.for_piece(turn.setup.job, piece, @silent)
+  seats.filter(seat => not @silent.has(seat.station))
 }
 
 // A piece is stranded if it wouldn't fit in all the workstations that are in touch.
