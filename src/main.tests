@@ -1055,3 +1055,65 @@ test "a summary that takes the room of a helper who has to be filled is spilled"
     expect output.contains(": fast 1-250, slow 251-251\n") and output.contains("Solved deck")
   })
 }
+
+// Ash and birch each compute half of it, for 10,000 ticks.
+fn long_deck() -> Draft {
+  Draft {
+    workstations: [station("ash", 1000), station("birch", 1000)],
+    pieces: [piece("deck", 200, 20_000, row_memory: 4, summary: 10)],
+  }
+}
+
+test "a reservation that lapses after lost messages isn't an outage" with scenarios {
+  report = """
+    Solved deck at tick 12734, on ash.
+    Messages: 5097 sent, 988 lost.
+
+    Workstation  Peak memory  Solved  Helped  Refused  Spilled  Crashes
+    ash          400 of 1000       1       0        0        0        0
+    birch        400 of 1000       0       1        0        0        0
+
+    Critical path  Owner  Solved at  Computing  Messages
+    deck           ash        12734      10000      2734
+    Total                                10000      2734
+
+    The root was held up most by slow or lost messages, above all at deck.
+    """
+  expect_report(long_deck(), "--loss 20 --missed-reports 5 --seed 14", report)
+}
+
+test "a helper that's presumed down is an outage, though it never crashed" with scenarios {
+  report = """
+    Solved deck at tick 23020, on ash.
+    Messages: 9211 sent, 1926 lost.
+
+    Workstation  Peak memory  Solved  Helped  Refused  Spilled  Crashes
+    ash          400 of 1000       1       0        0        0        0
+    birch        400 of 1000       0       1        0        0        0
+
+    Critical path  Owner  Solved at  Computing  Messages  Outages
+    deck           ash        23020      10000      5056     7964
+    Total                                10000      5056     7964
+
+    The root was held up most by workstations that were down or silent, above all at deck.
+    """
+  expect_report(long_deck(), "--loss 20 --missed-reports 5 --seed 60", report)
+}
+
+test "rows that are lost in a short crash are an outage" with scenarios {
+  report = """
+    Solved deck at tick 10141, on ash.
+    Messages: 4062 sent, 0 lost.
+
+    Workstation  Peak memory  Solved  Helped  Refused  Spilled  Crashes
+    ash          400 of 1000       1       0        0        0        0
+    birch        400 of 1000       0       1        0        0        1
+
+    Critical path  Owner  Solved at  Computing  Messages  Outages
+    deck           ash        10141      10000         4      137
+    Total                                10000         4      137
+
+    The root was held up most by workstations that were down or silent, above all at deck.
+    """
+  expect_report(long_deck(), "--crash birch@100+20 --max-delay 1", report)
+}
