@@ -1,7 +1,7 @@
 // A slow model of what held up the root. Where History only reads events, this runs the job again,
 // looks at what each owner on the path is doing, and judges every tick by itself.
 import random
-import ./event { Event }
+import ./event { Event, Setback }
 import ./history { Cause, History, Leg }
 import ./job { Draft, DraftPiece, Job, PieceId, StationId, Workstation }
 import ./protocol { Tick, Ticket }
@@ -155,16 +155,42 @@ fn Run.comes_back(self, station: StationId, tick: Tick, limit: Tick) -> Bool {
   )
 }
 
+fn Run.is_presumed_down(self, station: StationId, by: StationId, tick: Tick) -> Bool {
+  @events.last_where(event => {
+    event.station == by and event.at <= tick and match event.fact {
+      :lost_touch(peer) | :back_in_touch(peer) => peer == station
+      :restarted => true
+      else => false
+    }
+  })?.fact == :lost_touch(station)
+}
+
+fn Run.judge_failure(
+  self,
+  ticket: Ticket,
+  setback: Setback,
+  culprit: StationId,
+  end: Tick,
+) -> Cause {
+  is_outage = match setback {
+    :refused => return :refused
+    :unneeded => true
+    :unanswered => @is_down(culprit, end) or @comes_back(culprit, ticket.opened, end)
+    else => @is_presumed_down(culprit, ticket.owner, end) or @events.any(event => {
+      event.station == culprit and event.fact == :crashed and ticket.opened < event.at <= end
+    })
+  }
+
+  if is_outage { :outage } else { :messages }
+}
+
 fn Run.judge_attempt(self, ticket: Ticket, tick: Tick) -> Cause {
   for event in @events {
     if event.station != ticket.owner or event.at < ticket.opened { continue }
     match event.fact {
       :solved(solved, helper) if solved == ticket => return @judge_success(ticket, helper, tick)
-      :abandoned(failed, setback, culprit) if failed == ticket => {
-        if setback == :refused { return :refused }
-        was_down = @is_down(culprit, event.at) or @comes_back(culprit, ticket.opened, event.at)
-        return if setback == :unanswered and not was_down { :messages } else { :outage }
-      }
+      :abandoned(failed, setback, culprit) if failed == ticket =>
+        return @judge_failure(ticket, setback, culprit, event.at)
       :crashed if event.at > ticket.opened => return :outage
       else => {}
     }
@@ -387,4 +413,14 @@ test "the causes are right when workstations are avoided" (seed: u32) {
   avoiding = samples.avoiding_some(edit rng, setup)
   check_causes(avoiding, faults)
   check_crashes_in_the_thick(edit rng, avoiding, faults)
+}
+
+test "the causes are right when reservations lapse" (seed: u32) {
+  var rng = random.new(seed)
+  (setup, faults) = samples.random_lapsing_run(edit rng)
+  check_causes(setup, faults)
+
+  // This crash is over before the first attempt starts, or else comes in the middle of one.
+  crash = simulation.Crash { station: StationId(1), at: each(0, rng.below(300)), downtime: 2 }
+  check_causes(setup, Faults { ..faults, crashes: [crash] })
 }

@@ -31,6 +31,26 @@ test "the path climbs from a leaf to the root, and accounts for every tick" (see
   expect elapsed == solved
 }
 
+test "a run in which nobody crashes or is presumed down has no outages" (seed: u32) {
+  var rng = random.new(seed)
+  (drawn, faults) = if each(true, false) {
+    samples.random_lapsing_run(edit rng)
+  } else {
+    samples.random_run(edit rng)
+  }
+
+  setup = samples.avoiding_some(edit rng, drawn)
+  var simulation = Simulation(setup, Faults { ..faults, crashes: [] }), history = History(setup.job)
+  var has_lost_touch = false
+  ending = simulation.run(event => {
+    history.record(event)
+    if event.fact is :lost_touch(_) { has_lost_touch = true }
+  })
+
+  :solved(solver) = ending else panic("the run stalled")
+  expect has_lost_touch or history.critical_path(setup, solver).all(leg => leg.ticks[:outage] == 0)
+}
+
 test "a piece isn't said to compute or read for longer than its sizes could take" (seed: u32) {
   var rng = random.new(seed)
   (setup, faults) = samples.random_run(edit rng)

@@ -155,6 +155,16 @@ pub fn random_long_run(edit rng: random.Rng) -> (Setup, Faults) {
   (Setup(Job(Draft { workstations, pieces: [root] }), tuning), Faults { crashes })
 }
 
+// A run with no crashes, whose shared piece lasts for dozens of timeouts. It loses enough messages
+// that a reservation often lapses, and about as often a workstation is presumed down.
+pub fn random_lapsing_run(edit rng: random.Rng) -> (Setup, Faults) {
+  workstations = List.filled_by(2, at => Workstation { name: "w{at}", memory: 10 })
+  root = DraftPiece { name: "p0", rows: 12, row_memory: 1, work: rng.between(200, 600), summary: 1 }
+  tuning = Tuning { report_every: 4, max_delay: 1, missed_reports: 5 }
+  faults = Faults { seed: rng.below(1_000_000), loss: rng.between(30, 45) }
+  (Setup(Job(Draft { workstations, pieces: [root] }), tuning), faults)
+}
+
 // Quick leaves under one root, on workstations that each have the memory for one row.
 fn star(stations: Size, leaves: Size, rows: Amount) -> Job {
   workstations =
