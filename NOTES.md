@@ -11,7 +11,7 @@
    that remain have the memory for it and can hear each other.
 6. The report is honest: its peaks are the real peaks, and what held up the root adds up to the time
    that the root took, with each tick under exactly one cause, its real one by the rules here and in
-   README.md.
+   README.md. A run in which nobody crashes or is presumed down has no Outages.
 7. A hopeless run ends, and the reasons that it gives are true.
 8. With `--usage`, every tick of every workstation is in exactly one of the six columns, its real
    one. Paced adds up to the critical path's Computing, Disk and Queued.
@@ -72,6 +72,9 @@
   rest. If there's no such piece, it's put down to those that have failed to get helpers.
 - In the report, a failed attempt and the pause after it are put down to what made it fail. One
   that succeeds is timed by the helper that was heard from last.
+- If a helper has lost its rows, that's Outages only if it crashed during the attempt, or the owner
+  presumes it down, and otherwise Messages. A crash in or before the tick that the attempt opened
+  isn't during it.
 - Besides README.md's rule, a piece's wait for room or for its turn is put down to outages while the
   workstations that are up, and in touch with its owner, couldn't hold it even if they were empty.
   Both rules count an avoided workstation only up to the rows that are left over for it at that

@@ -224,7 +224,7 @@ Checked as each calculation begins, and not proved: all its inputs are on the ow
 Also only tested: that each reply reaches the right attempt, the checks on a job, who owns each
 piece, the critical path and its causes, when a run gives up, and all that's printed. REVIEWS.md has
 the bugs that a review found. The tests below run generated jobs, with crashes and lost messages.
-All but history.tests also run them with `--avoid`:
+All of them also run with `--avoid`, though in history.tests only the check for no Outages does:
 
 | In src/ | What it checks |
 |-|-|
@@ -232,7 +232,7 @@ All but history.tests also run them with `--avoid`:
 | audit_teams.tests | Reports are true when sent, and each team follows the reports that had reached its owner. An avoided helper gets only the rows that those ahead of it couldn't hold |
 | audit_shares.tests | A share takes the time that its rows and its helper's speed call for, and waits its turn |
 | causes.tests | Each leg of the critical path has the causes that a tick-by-tick model gives it |
-| history.tests | The path adds up, and no piece computes or reads for longer than its sizes could take. A long outage isn't blamed on anything else, and in a small job a network that loses nothing is never blamed for a long wait |
+| history.tests | The path adds up, and no piece computes or reads for longer than its sizes could take. A long outage isn't blamed on anything else, and there are no Outages unless someone crashes or is presumed down. In a small job a network that loses nothing is never blamed for a long wait |
 | simulation.tests | With no loss, a run that can be solved is, even if it's crowded or wide, and one that gives up has solved all that it could. No run sits idle for long |
 | usage.tests | All that `--usage` prints is what a model gives that looks inside each workstation at every step and tick. The trace and the report are the same with it as without |
 | report.tests | The printed peaks, counts and path are what an observer saw. A hopeless run ends on time, and its reasons are true |

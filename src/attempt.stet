@@ -72,7 +72,7 @@ pub fn Attempt.hear(edit self, edit turn: Turn, helper: StationId, reply: Reply)
       turn.send(helper, :release(@ticket))
     }
     :refused => return @abandon(edit turn, :refused, helper)
-    :forgotten => return @abandon(edit turn, :helper_lost, helper)
+    :forgotten => return @abandon(edit turn, :forgotten, helper)
   }
 
   if @shares.all(share => @done.has(share.helper)) { :finished } else { :under_way }
@@ -90,7 +90,7 @@ pub fn Attempt.chase(self, edit turn: Turn, silent: Set<StationId>) -> Progress 
   }
 
   lost = @shares.first_where(each => silent.has(each.helper) and not @done.has(each.helper))
-  if lost is some(share) { return @abandon(edit turn, :helper_lost, share.helper) }
+  if lost is some(share) { return @abandon(edit turn, :silent, share.helper) }
   @prompt(edit turn)
   :under_way
 }

@@ -47,4 +47,5 @@ pub type Activity = down | computing(Ticket) | waiting | idle
 // so is any reservation whose owner has crashed since asking for it.
 pub data Room { free: Int = 0, lost_to_crashes: Int = 0 }
 
-pub type Setback = refused | unanswered | helper_lost | unneeded
+// A helper is `silent` if its owner presumes it down, and has `forgotten` its rows if it says so.
+pub type Setback = refused | unanswered | silent | forgotten | unneeded

@@ -55,6 +55,7 @@ pub type History {
   silences: SideTable<StationId, List<Silence>>,
   shares: Map<(Ticket, StationId), ShareTimes> = Map(),
   down: Set<StationId> = Set(),
+  last_crashes: Map<StationId, Tick> = Map(),
   // When each workstation first crashed, or was presumed down.
   first_outages: Map<StationId, Tick> = Map(),
   absences: List<Event> = [],
@@ -88,7 +89,8 @@ pub fn History.record(edit self, event: Event) {
     :abandoned(ticket, :unneeded, _) => timelines[ticket.piece].interrupt(at)
     :abandoned(ticket, setback, culprit) => {
       was_down = @down.has(culprit) or @restarts[culprit].any(time => time > ticket.opened)
-      timelines[ticket.piece].enter(:ready, ticket.opened, blame(setback, was_down))
+      has_crashed = @last_crashes.get(culprit) is some(crash) and crash > ticket.opened
+      timelines[ticket.piece].enter(:ready, ticket.opened, blame(setback, was_down, has_crashed))
     }
     :computed(ticket, queued, began) => @shares[(ticket, station)] = ShareTimes {
       queued,
@@ -110,6 +112,7 @@ pub fn History.record(edit self, event: Event) {
     :crashed => {
       _ = @first_outages.get_or_insert(station, at)
       @down.add(station)
+      @last_crashes[station] = at
       for piece in timelines.keys() { timelines[piece].interrupt(at) }
     }
     :restarted => {
@@ -214,12 +217,14 @@ fn History.leg(self, stretch: Stretch, edit absences: Absences) -> Leg {
   Leg { piece, station, end: timeline.saved(), ticks, pacer }
 }
 
-// A failed attempt, and the pause after it, are put down to whatever made it fail.
-table blame(setback: Setback, was_culprit_down: Bool) -> Cause {
-  :refused                  | _     => :refused
-  :unanswered               | false => :messages
-  :unanswered               | true  => :outage
-  :helper_lost or :unneeded | _     => :outage
+// A failed attempt, and the pause after it, are put down to whatever made it fail. A helper can't
+// answer if it's down during the attempt, but only a crash during it can wipe out its rows.
+table blame(setback: Setback, was_culprit_down: Bool, has_culprit_crashed: Bool) -> Cause {
+  :refused                  | _    | _    => :refused
+  :unanswered               | true | _    => :outage
+  :forgotten                | _    | true => :outage
+  :unanswered or :forgotten | _    | _    => :messages
+  :silent or :unneeded      | _    | _    => :outage
 }
 
 // How long the share would take with nothing to read back.

@@ -29,7 +29,7 @@ fn describe(job: Job, fact: Fact) -> Text? {
       reason = match setback {
         :refused => "{culprit.name} refused"
         :unanswered => "{culprit.name} didn't answer"
-        :helper_lost => "{culprit.name} is silent or has lost its rows"
+        :silent | :forgotten => "{culprit.name} is silent or has lost its rows"
         :unneeded => "it's no longer needed"
       }
 

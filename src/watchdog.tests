@@ -8,10 +8,6 @@ test "a calculation gets as long as it takes, unless it keeps being started in v
     watchdog.observe(Event { at: opened, station: ash, fact: :started(ticket) })
     watchdog.wait(1_000_000)
     expect watchdog.has_lost_hope() == (opened == 3)
-    watchdog.observe(Event {
-      at: opened,
-      station: ash,
-      fact: :abandoned(ticket, :helper_lost, ash),
-    })
+    watchdog.observe(Event { at: opened, station: ash, fact: :abandoned(ticket, :silent, ash) })
   }
 }
