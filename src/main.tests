@@ -1117,3 +1117,39 @@ test "rows that are lost in a short crash are an outage" with scenarios {
     """
   expect_report(long_deck(), "--crash birch@100+20 --max-delay 1", report)
 }
+
+// Cedar owns the root, and gets `left` before ash crashes. While cedar is down, elm stands in, and
+// asks birch to solve `left` again.
+test "a stall names the piece that the root lacks, and not one that was delivered" with scenarios {
+  draft = Draft {
+    workstations: [
+      station("ash", 400),
+      station("birch", 100),
+      station("cedar", 100),
+      station("elm", 100),
+    ],
+    pieces: [
+      piece("top", 10, 10, ["left", "right", "tie"]),
+      piece("left", 99, 1000, row_memory: 4),
+      piece("right", 80, 100, ["pin"], row_memory: 4),
+      piece("pin", 10, 2500),
+      piece("tie", 10, 3000),
+    ],
+  }
+
+  report = """
+    Gave up on top at tick 22481.
+    Messages: 22864 sent, 0 lost.
+
+    Workstation  Peak memory  Solved  Helped  Refused  Spilled  Crashes
+    ash           396 of 400       1       0        0        0        1
+    birch          10 of 100       1       0        0        1        0
+    cedar          11 of 100       1       0        0        1        1
+    elm            10 of 100       0       0        0        0        0
+
+    What held up the root:
+      ash is down for good.
+      birch can't finish right: the workstations that are left can hold 75 of its 80 rows.
+    """
+  expect_report(draft, "--crash ash@1200 --crash cedar@1500+300", report, exit_code: 1)
+}
