@@ -212,6 +212,36 @@ fn check_patience(setup: Setup, run: Run, survivors: [StationId]) {
   expect timeouts * timeout < idle <= timeouts * timeout + tuning.report_every
 }
 
+// Whom the workstation presumed to be down at the end.
+fn Run.presumed_down(self, by: StationId) -> Set<StationId> {
+  var silent = Set<StationId>()
+  for event in @events.filter(each => each.station == by) {
+    match event.fact {
+      :lost_touch(peer) => silent.add(peer)
+      :back_in_touch(peer) => silent.swap_remove(peer)
+      :restarted => silent.clear()
+      else => {}
+    }
+  }
+
+  silent
+}
+
+// Asks for the root, as its owners would if the `gone` were down and no message were lost. Returns
+// the pieces that would have to be solved, each with its owner.
+fn Run.lacking(self, setup: Setup, gone: Set<StationId>) -> Map<PieceId, StationId> {
+  present = setup.job.station_ids().filter(id => not gone.has(id))
+  var lacking = Map<PieceId, StationId>(), wanted: List<PieceId> = [setup.job.root()]
+  while wanted.pop() is some(piece) {
+    owner = present.first_where(id => id >= setup.plan[piece].owner) else present.first() else break
+    if @has_summary(owner, piece) { continue }
+    lacking[piece] = owner
+    wanted += setup.job.pieces[piece].inputs.filter(input => not @has_summary(owner, input))
+  }
+
+  lacking
+}
+
 fn check_stall(setup: Setup, faults: Faults, run: Run) {
   job = setup.job
   expect run.paragraph(0)[0] == "Gave up on p0 at tick {run.end}."
@@ -221,6 +251,9 @@ fn check_stall(setup: Setup, faults: Faults, run: Run) {
 
   check_patience(setup, run, survivors)
 
+  lacking = run.lacking(setup, Set.of(job.station_ids().filter(id => not survivors.has(id))))
+  var is_blocked = false
+
   // Everything that could truly be said.
   var losses = List<Text>(), shortages = List<Text>(), troubles = List<Text>()
   for id: StationId, workstation in job.workstations {
@@ -229,16 +262,21 @@ fn check_stall(setup: Setup, faults: Faults, run: Run) {
       continue
     }
 
+    // On a bad network, a workstation may have to solve the root for itself.
+    lacking_here = run.lacking(setup, run.presumed_down(id))
     for piece_id: PieceId, piece in job.pieces {
       if run.has_summary(id, piece_id) { continue }
       if not piece.inputs.all(input => run.has_summary(id, input)) { continue }
       room = survivors.sum(each => job.workstations[each].memory / piece.row_memory)
       opening = "{workstation.name} can't finish {piece.name}:"
       if room < piece.rows {
+        if not lacking.has(piece_id) { continue }
+        if lacking[piece_id] == id { is_blocked = true }
         shortages.push(
           "{opening} the workstations that are left can hold {room} of its {piece.rows} rows."
         )
       } else if faults.loss > 40 and run.has_lacked_team(id, piece_id) {
+        if not lacking.has(piece_id) and not lacking_here.has(piece_id) { continue }
         troubles.push("{opening} it can't get a team together and keep in touch with it.")
       }
     }
@@ -254,7 +292,7 @@ fn check_stall(setup: Setup, faults: Faults, run: Run) {
 
   // While they can hear each other, only a lack of memory may stop them.
   lacks_memory = reasons.any(reason => shortages.has(reason))
-  if faults.loss <= 40 and not survivors.is_empty() { expect lacks_memory }
+  if is_blocked or (faults.loss <= 40 and not survivors.is_empty()) { expect lacks_memory }
   if lacks_memory { expect not reasons.any(reason => troubles.has(reason)) }
 }
 
@@ -278,6 +316,12 @@ test "the report is as true when workstations are avoided" (seed: u32) {
   var rng = random.new(seed)
   (setup, faults) = samples.random_risky_run(edit rng)
   check_report(samples.avoiding_some(edit rng, setup), faults)
+}
+
+test "a stall names only what the root lacks, whatever a stand-in has asked for" (seed: u32) {
+  var rng = random.new(seed)
+  (setup, faults) = samples.random_stand_in_run(edit rng)
+  check_report(setup, faults)
 }
 
 test "a stall gives true reasons where pieces keep changing hands" {

@@ -2,7 +2,7 @@
 import random
 import ./job { Amount, Draft, DraftPiece, Job, Piece, StationId, Workstation }
 import ./setup { Setup, Tuning }
-import ./simulation { Crash, Faults }
+import ./simulation { Crash, Faults, Simulation }
 
 pub const frame_json: Str = embed "../examples/frame.json"
 
@@ -104,6 +104,33 @@ pub fn random_risky_run(edit rng: random.Rng) -> (Setup, Faults) {
 
   loss = [0, 0, 20, 40, 70, 90, 100][rng.below(7)]
   (Setup(job, random_tuning(edit rng)), Faults { seed: rng.below(1_000_000), loss, crashes })
+}
+
+// A run that's often hopeless. A workstation crashes for good just after it delivers a summary, and
+// the one that got it is down for long enough that a stand-in asks for it again.
+pub fn random_stand_in_run(edit rng: random.Rng) -> (Setup, Faults) {
+  workstations = List.filled_by(rng.between(3, 4), at => Workstation { name: "w{at}", memory: 10 })
+  var pieces = List<DraftPiece>()
+  for at in 0..rng.between(6, 12) {
+    // The pieces below the first three are leaves, and most of those need everyone.
+    rows = if at >= 3 and rng.chance(0.8) { 10 * workstations.size } else { 1 }
+    if at > 0 { pieces[rng.below(min(at, 3))].inputs.push("p{at}") }
+    work = rng.between(1, 150)
+    pieces.push(DraftPiece { name: "p{at}", rows, row_memory: 1, work, summary: 1 })
+  }
+
+  setup = Setup(Job(Draft { workstations, pieces }), Tuning { missed_reports: 5 })
+  calm = Faults { seed: rng.below(1_000_000), loss: [0, 0, 20, 40][rng.below(4)] }
+  var simulation = Simulation(setup, calm), choices = List<List<Crash>>()
+  _ = simulation.run(event => if event.fact is :received(_, from) {
+    at = event.at + 1
+    choices.push([
+      Crash { station: from, at, downtime: none },
+      Crash { station: event.station, at, downtime: rng.between(100, 600) },
+    ])
+  })
+
+  (setup, Faults { ..calm, crashes: rng.choice(choices) else [] })
 }
 
 // The same run with some workstations avoided, which may be none or all of them.
