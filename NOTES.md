@@ -1,5 +1,11 @@
 # Notes
 
+## Open questions
+- **Whose root does a stall speak of, if the workstations can't hear each other?** Each may then be
+  solving the root for itself, and lack different pieces. A piece is only named as too large if the
+  real owners, who are up, lack it, since shrinking any other wouldn't help on a good network. A
+  failure to get helpers is also named if the root lacks the piece as that workstation sees things.
+
 ## Rules that must always hold
 1. No calculation starts before all its inputs exist and every helper has reserved memory for it.
 2. Each row of a calculation goes to exactly one helper. In a team with no avoided helper, each
@@ -12,7 +18,9 @@
 6. The report is honest: its peaks are the real peaks, and what held up the root adds up to the time
    that the root took, with each tick under exactly one cause, its real one by the rules here and in
    README.md. A run in which nobody crashes or is presumed down has no Outages.
-7. A hopeless run ends, and the reasons that it gives are true.
+7. A hopeless run ends, and the reasons that it gives are true and hold up the root. It names only
+   pieces that the root still lacks, and if any of those has its inputs and doesn't fit, it names at
+   least one such.
 8. With `--usage`, every tick of every workstation is in exactly one of the six columns, its real
    one. Paced adds up to the critical path's Computing, Disk and Queued.
 9. What `--usage` gives for a peak was really held all at once, and adds up to that peak.
@@ -69,7 +77,9 @@
   which a calculation is running doesn't count, until its owner has started it 100 times in vain.
 - A run that would pass tick 10^18 is given up on.
 - A stall is put down to the workstations that are down, and to the pieces that don't fit in the
-  rest. If there's no such piece, it's put down to those that have failed to get helpers.
+  rest: those that are being tried, or else the first in depth-first order that's waiting its turn.
+  If there's no such piece, it's put down to those that have failed to get helpers.
+- The root lacks a piece if it lacks that piece's parent, and neither one's owner has its summary.
 - In the report, a failed attempt and the pause after it are put down to what made it fail. One
   that succeeds is timed by the helper that was heard from last.
 - If a helper has lost its rows, that's Outages only if it crashed during the attempt, or the owner

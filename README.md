@@ -57,6 +57,9 @@ In the first, a tenth of the messages are lost, elm crashes for good at tick 100
 for 30 ticks. `--help` lists the other options. The exit code is 0 if the root was solved, 1 if the
 run was given up on, and 2 if the job or an option is wrong.
 
+A run that stalls says which workstations are down, and names only pieces that the root still lacks.
+If any of those has its inputs and doesn't fit, at least one is named, so there may be others.
+
 ## Where the time and memory went
 
 `--usage` adds this after the report, whether the run was solved or given up on:
@@ -159,7 +162,7 @@ A workstation's rules see nothing but the job, the time and their own messages.
 | agenda, calculation, attempt, team | As an owner: what's ready, when to try, recruiting, and dividing rows |
 | helper, memory, peers | As a helper: reserving and computing. What it believes about the others |
 | simulation, network, watchdog | The clock, crashes, delays and losses, and when to give up |
-| history, absences, report, narration | The critical path, the report and the trace |
+| history, absences, stall, report, narration | The critical path, why a run stalled, the report and the trace |
 | usage, timesheet, holdings | Where each workstation's time and memory went |
 | main, options | The command |
 
@@ -235,4 +238,4 @@ All of them also run with `--avoid`, though in history.tests only the check for 
 | history.tests | The path adds up, and no piece computes or reads for longer than its sizes could take. A long outage isn't blamed on anything else, and there are no Outages unless someone crashes or is presumed down. In a small job a network that loses nothing is never blamed for a long wait |
 | simulation.tests | With no loss, a run that can be solved is, even if it's crowded or wide, and one that gives up has solved all that it could. No run sits idle for long |
 | usage.tests | All that `--usage` prints is what a model gives that looks inside each workstation at every step and tick. The trace and the report are the same with it as without |
-| report.tests | The printed peaks, counts and path are what an observer saw. A hopeless run ends on time, and its reasons are true |
+| report.tests | The printed peaks, counts and path are what an observer saw. A hopeless run ends on time, and its reasons are true, and name only pieces that the root lacks |

@@ -60,10 +60,8 @@ pub fn Peers.is_stranded(self, turn: Turn, piece: PieceId) -> Bool {
 
 pub fn Peers.report(self, id: StationId) -> MemoryReport { @all[id].report }
 
-// A silent workstation's pieces pass to the next one in the job's list. If it was only cut off, two
-// workstations solve the same piece, which wastes time but gives the same summary.
+// If a silent owner was only cut off, two workstations solve the same piece, which wastes time but
+// gives the same summary.
 pub fn Peers.owner(self, turn: Turn, piece: PieceId) -> StationId {
-  var owner = turn.setup.plan[piece].owner
-  while @silent.has(owner) { owner = StationId((Int(owner) + 1) % @all.items.size) }
-  owner
+  turn.setup.owner(piece, @silent)
 }

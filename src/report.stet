@@ -2,9 +2,10 @@
 import unicode
 import ./event { Event }
 import ./history { Cause, History, Leg }
-import ./job { Job, Piece, StationId }
+import ./job { Job, StationId }
 import ./setup { Setup }
 import ./simulation { Ending, Simulation, last_tick }
+import ./stall
 
 // Of a longer critical path, only the slowest pieces are listed.
 const most_legs_listed = 20
@@ -120,37 +121,6 @@ fn verdict(job: Job, legs: [Leg]) -> Text {
   "The root was held up most by {worst.description}, above all at {place}.\n"
 }
 
-// A workstation that has just lost touch may have begun a piece that nothing is wrong with. So a
-// lack of helpers is only blamed where it has been felt, and where there's no lack of memory.
 fn explain_stall(simulation: Simulation) -> Text {
-  job = simulation.setup.job
-  var losses = List<Text>(), shortages = List<Text>(), troubles = List<Text>()
-  for id: StationId, workstation in job.workstations {
-    if not simulation.machines[id].is_up() {
-      losses.push("{workstation.name} is down for good.")
-      continue
-    }
-
-    for calculation in simulation.machines[id].station.calculations {
-      piece = job.pieces[calculation.piece]
-      opening = "{workstation.name} can't finish {piece.name}:"
-      room = rows_that_fit(simulation, piece)
-      if room < piece.rows {
-        shortages.push(
-          "{opening} the workstations that are left can hold {room} of its {piece.rows} rows."
-        )
-      } else if calculation.has_lacked_helpers() {
-        troubles.push("{opening} it can't get a team together and keep in touch with it.")
-      }
-    }
-  }
-
-  var reasons = losses + if shortages.is_empty() { troubles } else { shortages }
-  if reasons.is_empty() { reasons.push("Summaries were asked for, and never came.") }
-  "What held up the root:\n  {reasons.join("\n  ")}\n"
-}
-
-fn rows_that_fit(simulation: Simulation, piece: Piece) -> Int {
-  survivors = simulation.machines.items.filter(machine => machine.is_up())
-  survivors.sum(machine => machine.station.memory.capacity / piece.row_memory)
+  "What held up the root:\n  {stall.reasons(simulation).join("\n  ")}\n"
 }

@@ -302,6 +302,12 @@ fn check_risky_run(seed: Int) {
   check_report(setup, faults)
 }
 
+fn check_stand_in_run(seed: Int) {
+  var rng = random.new(seed)
+  (setup, faults) = samples.random_stand_in_run(edit rng)
+  check_report(setup, faults)
+}
+
 fn check_report(setup: Setup, faults: Faults) {
   run = watch(setup, faults)
   check_workstations(setup.job, run)
@@ -319,9 +325,13 @@ test "the report is as true when workstations are avoided" (seed: u32) {
 }
 
 test "a stall names only what the root lacks, whatever a stand-in has asked for" (seed: u32) {
-  var rng = random.new(seed)
-  (setup, faults) = samples.random_stand_in_run(edit rng)
-  check_report(setup, faults)
+  check_stand_in_run(seed)
+}
+
+test "a piece that only a stand-in wanted isn't named" { check_stand_in_run(each(17, 41, 106)) }
+
+test "a piece that doesn't fit is named, though nobody is trying it" {
+  check_risky_run(1_621_274_685)
 }
 
 test "a stall gives true reasons where pieces keep changing hands" {

@@ -49,3 +49,12 @@ pub fn Setup.is_shared(self, id: PieceId, owner: StationId) -> Bool {
   is_big_joint = @plan[id].is_joint and piece.rows > @tuning.rows_per_helper
   is_big_joint or piece.memory() > @job.workstations[owner].memory
 }
+
+// An absent workstation's pieces pass to the next one in the job's list.
+pub fn Setup.owner(self, piece: PieceId, absent: Set<StationId>) -> StationId {
+  require absent.size < @job.workstations.size
+
+  var owner = @plan[piece].owner
+  while absent.has(owner) { owner = StationId((Int(owner) + 1) % @job.workstations.size) }
+  owner
+}
