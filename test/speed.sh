@@ -1,0 +1,42 @@
+#!/bin/sh
+# Checks that a run costs what its pieces and messages call for. Each of these takes a second or
+# two, and would take minutes if any round looked at every piece or every summary.
+set -eu
+
+# Usage: expect_quick WORDS OPTION... The limit is on processor time, so a busy machine doesn't matter.
+expect_quick() {
+  words=$1
+  shift
+  if ! (ulimit -t 20 && exec "$PROGRAM" job.json "$@" > out); then
+    echo "$job, $*: the run failed, or took over 20 s"
+    exit 1
+  fi
+
+  grep -qF -- "$words" out || { echo "$job, $*: expected '$words', but got: $(head -2 out)"; exit 1; }
+}
+
+# Usage: grow SHAPE WORKSTATIONS. There are 100,000 pieces, and p1 is the root.
+grow() {
+  job="$1 on $2"
+  awk -v shape="$1" -v stations="$2" 'BEGIN {
+    printf "{\"workstations\": ["
+    for (i = 1; i <= stations; i++) {
+      printf "%s{\"name\": \"w%d\", \"memory\": 1000, \"speed\": 10}", (i > 1 ? "," : ""), i
+    }
+    for (i = 2; i <= 100000; i++) {
+      parent = i - 1
+      inputs[parent] = inputs[parent] (inputs[parent] == "" ? "" : ",") "\"p" i "\""
+    }
+    printf "], \"pieces\": ["
+    for (i = 1; i <= 100000; i++) {
+      printf "%s{\"name\": \"p%d\", \"rows\": 50, \"row_memory\": 1,", (i > 1 ? "," : ""), i
+      print "\"work\": 250, \"summary\": 1, \"inputs\": [" inputs[i] "]}"
+    }
+    print "]}"
+  }' > job.json
+}
+
+# On these networks the workstations keep presuming each other down, and taking pieces over.
+grow chain 2
+expect_quick 'Solved p1 at tick 2500000, on w1.' --loss 60 --missed-reports 5
+grep -qF 'Messages: 500000 sent, 300431 lost.' out
