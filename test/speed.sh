@@ -23,8 +23,13 @@ grow() {
     for (i = 1; i <= stations; i++) {
       printf "%s{\"name\": \"w%d\", \"memory\": 1000, \"speed\": 10}", (i > 1 ? "," : ""), i
     }
+    srand(1)
     for (i = 2; i <= 100000; i++) {
-      parent = i - 1
+      if (shape == "chain") parent = i - 1
+      if (shape == "tree") parent = int(i / 2)
+      if (shape == "strands") parent = (i <= 9 ? 1 : i - 8)
+      if (shape == "bushes") parent = (i <= 1000 ? int((i + 98) / 100) : 1 + i % 1000)
+      if (shape == "drawn") parent = 1 + int(rand() * (i - 1))
       inputs[parent] = inputs[parent] (inputs[parent] == "" ? "" : ",") "\"p" i "\""
     }
     printf "], \"pieces\": ["
@@ -40,3 +45,10 @@ grow() {
 grow chain 2
 expect_quick 'Solved p1 at tick 2500000, on w1.' --loss 60 --missed-reports 5
 grep -qF 'Messages: 500000 sent, 300431 lost.' out
+expect_quick 'Solved p1' --loss 80 --usage
+grow chain 4
+expect_quick 'Solved p1' --loss 40 --missed-reports 5 --crash w1@500000+3000
+for shape in tree strands bushes drawn; do
+  grow "$shape" 2
+  expect_quick 'Solved p1' --loss 60 --missed-reports 5
+done
