@@ -1,3 +1,5 @@
+import random
+import ./event { Fact }
 import ./protocol { Envelope, MemoryReport }
 import ./samples { ash, birch, cedar }
 import ./setup { Setup }
@@ -64,4 +66,119 @@ test "a silent owner's pieces are taken on, and dropped when it returns" {
     agenda.rebuild(edit turn, peers)
     expect agenda.first_ready(false) is none and agenda.has_use_for(turn, beam)
   })
+}
+
+// A slow model of an agenda, which takes on one piece at a time, and starts afresh at each rebuild.
+type Model {
+  on_disk: Set<PieceId> = Set(),
+  pieces: Set<PieceId> = Set(),
+  askers: Set<PieceId> = Set(),
+  // What it has noted and asked for since it was last compared.
+  facts: List<Fact> = [],
+  wants: List<PieceId> = [],
+}
+
+fn Model.is_ready(self, turn: Turn, piece: PieceId) -> Bool {
+  @pieces.has(piece) and turn.piece(piece).inputs.all(input => @on_disk.has(input))
+}
+
+fn Model.obtain(edit self, turn: Turn, peers: Peers, piece: PieceId) {
+  if @on_disk.has(piece) or @pieces.has(piece) { return }
+  if peers.owner(turn, piece) != turn.me { return @wants.push(piece) }
+  @pieces.add(piece)
+  @facts.push(:took_on(piece))
+  if @is_ready(turn, piece) { @facts.push(:ready(piece)) }
+  for input in reverse turn.piece(piece).inputs { @obtain(turn, peers, input) }
+}
+
+fn Model.rebuild(edit self, turn: Turn, peers: Peers) {
+  former = replace(edit @pieces, Set())
+  @askers.retain(piece => peers.owner(turn, piece) == turn.me)
+  root = turn.setup.job.root()
+  if peers.owner(turn, root) == turn.me { @obtain(turn, peers, root) }
+  for piece in @askers.keys() { @obtain(turn, peers, piece) }
+  for piece in former {
+    if not @pieces.has(piece) { @facts.push(:dropped(piece)) }
+  }
+}
+
+fn Model.answer(edit self, turn: Turn, peers: Peers, piece: PieceId) {
+  if @on_disk.has(piece) or peers.owner(turn, piece) != turn.me { return }
+  @askers.add(piece)
+  @obtain(turn, peers, piece)
+}
+
+fn Model.save(edit self, turn: Turn, piece: PieceId) {
+  @on_disk.add(piece)
+  @pieces.swap_remove(piece)
+  @askers.swap_remove(piece)
+  if turn.piece(piece).parent is some(parent) and @is_ready(turn, parent) {
+    @facts.push(:ready(parent))
+  }
+}
+
+fn Model.compare(edit self, edit agenda: Agenda, edit turn: Turn, peers: Peers) {
+  facts = replace(edit turn.events, []).map(event => event.fact)
+  expect facts.filter(fact => fact is :took_on(_) | :ready(_) | :dropped(_))
+    == replace(edit @facts, [])
+  sent = replace(edit turn.outbox, [])
+  expect sent.filter_map(each => if each.message is :want(piece) { piece } else { none })
+    == replace(edit @wants, [])
+  for piece, _ in turn.setup.plan { expect agenda.has(piece) == @pieces.has(piece) }
+  for is_joint in [true, false] {
+    ready = @pieces.keys().filter(piece => {
+      @is_ready(turn, piece) and turn.setup.plan[piece].is_joint == is_joint
+    })
+
+    expect agenda.first_ready(is_joint)
+      == ready.min_by(piece => (peers.is_stranded(turn, piece), piece))
+  }
+}
+
+test "an agenda agrees with the model, however often pieces change hands" (seed: u32) {
+  var rng = random.new(seed)
+  stations = rng.between(2, 4)
+  setup = Setup(samples.random_job(edit rng, stations, stations))
+  job = setup.job
+
+  // Only an input that has another owner than its parent is ever asked for or sent.
+  var tradable = List<PieceId>()
+  for id: PieceId, piece in job.pieces {
+    tradable += piece.inputs.filter(input => setup.plan[input].owner != setup.plan[id].owner)
+  }
+
+  var turn = Turn { setup, me: ash, now: 0 }, peers = Peers(turn)
+  var agenda = Agenda(edit turn, peers, Set()), model = Model {}
+  model.rebuild(turn, peers)
+  for _ in 0..60 {
+    model.compare(edit agenda, edit turn, peers)
+    match rng.below(8) {
+      0..=2 => {
+        turn.now += 1000
+        for id in job.station_ids().filter(_ => rng.chance(0.5)) {
+          peers.hear(turn.now, id, MemoryReport { sent: turn.now, room: 0 })
+        }
+
+        _ = peers.review(edit turn)
+        agenda.rebuild(edit turn, peers)
+        model.rebuild(turn, peers)
+      }
+      3..=4 => if rng.choice(tradable) is some(piece) {
+        agenda.answer(edit turn, peers, birch, piece)
+        model.answer(turn, peers, piece)
+      }
+      else => {
+        next = if rng.chance(0.2) {
+          rng.choice(tradable)
+        } else {
+          agenda.first_ready(rng.chance(0.3))
+        }
+
+        piece = next else continue
+        if model.on_disk.has(piece) { continue }
+        agenda.save(edit turn, peers, piece)
+        model.save(turn, piece)
+      }
+    }
+  }
 }
