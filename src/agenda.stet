@@ -4,6 +4,7 @@
 // for the inputs that aren't on its disk. Recovering from a crash is no different from starting.
 import ./job { PieceId, StationId }
 import ./peers { Peers }
+import ./plan { Branch }
 import ./turn { Turn }
 
 // A piece may have thousands of inputs, so they take turns to be asked for again.
@@ -16,6 +17,7 @@ fn goes_before(a: Ready, b: Ready) -> Bool { (a.is_stranded, a.piece) < (b.is_st
 
 pub type Agenda {
   pub readonly on_disk: Set<PieceId>,
+  taken: Set<Branch> = Set(),
   // Each piece that has been taken on, and how many of its inputs aren't on disk.
   missing: Map<PieceId, Int> = Map(),
   // Who last asked for each piece that isn't solved yet. Anyone else will ask again.
@@ -35,6 +37,7 @@ pub fn Agenda.new(edit turn: Turn, peers: Peers, take on_disk: Set<PieceId>) -> 
 // Works out what's needed from scratch, for when pieces have changed hands.
 pub fn Agenda.rebuild(edit self, edit turn: Turn, peers: Peers) {
   former = replace(edit @missing, Map())
+  former_branches = replace(edit @taken, Set())
   @awaited.clear()
   @ready_joints.clear()
   @ready_in_subtrees.clear()
@@ -45,6 +48,10 @@ pub fn Agenda.rebuild(edit self, edit turn: Turn, peers: Peers) {
   for piece in @askers.keys() { @obtain(edit turn, peers, piece) }
   for piece, _ in former {
     if not @missing.has(piece) { turn.note(:dropped(piece)) }
+  }
+
+  for branch in former_branches {
+    if not @taken.has(branch) { turn.note(:dropped_branch(branch)) }
   }
 }
 
@@ -105,6 +112,9 @@ fn Agenda.obtain(edit self, edit turn: Turn, peers: Peers, goal: PieceId) {
       continue
     }
 
+    branch = turn.setup.plan[piece].branch
+    if not @taken.has(branch) { turn.note(:took_branch(branch)) }
+    @taken.add(branch)
     turn.note(:took_on(piece))
     inputs = turn.piece(piece).inputs.filter(input => not @on_disk.has(input))
     @missing[piece] = inputs.size

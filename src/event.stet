@@ -1,5 +1,6 @@
 // What an observer is told about a run. No workstation's rules depend on these.
 import ./job { PieceId, StationId }
+import ./plan { Branch }
 import ./protocol { Message, Tick, Ticket }
 import ./team { Share }
 
@@ -12,6 +13,8 @@ pub type Fact =
   | lapsed(Ticket)
   | computed(Ticket, queued: Tick, since: Tick)
   // As an owner.
+  | took_branch(Branch)
+  | dropped_branch(Branch)
   | took_on(PieceId)
   | dropped(PieceId)
   | ready(PieceId)

@@ -3,6 +3,7 @@
 import ./absences { Absences }
 import ./event { Event, Setback }
 import ./job { Job, PieceId, StationId }
+import ./plan { Branch }
 import ./protocol { Tick, Ticket }
 import ./setup { Setup }
 import ./team { Share }
@@ -30,18 +31,19 @@ pub data Pacer { station: StationId, queued: Int }
 data Mark { at: Tick, cause: Cause, is_idle: Bool = false }
 
 // A leg whose ticks have yet to be counted.
-data Stretch { piece: PieceId, station: StationId, until_ready: List<Mark> }
+data Stretch { piece: PieceId, station: StationId, marks: List<Mark> }
 
 type Stage =
-  | off_agenda
-  | lacks_inputs
-  | ready
+  | waiting
   | trying(opened: Tick, team: List<Share>)
   | solved(Tick, last_helper: StationId)
   | received(Tick, from: StationId)
 
-// One workstation's dealings with one piece. The marks begin when the piece is first ready.
-data Timeline { stage: Stage = :off_agenda, taken_on: Tick = 0, marks: List<Mark> = [] }
+// One workstation's dealings with one piece. The marks begin when the piece is first tried.
+data Timeline { stage: Stage = :waiting, marks: List<Mark> = [] }
+
+// A time for which a workstation had a branch on its agenda.
+data Spell { began: Tick, ended: Tick? = none }
 
 // When a workstation came to presume that `peer` is down.
 data Silence { at: Tick, peer: StationId }
@@ -51,6 +53,7 @@ data ShareTimes { queued: Tick, began: Tick, ended: Tick }
 pub type History {
   job: read Job,
   timelines: SideTable<StationId, Map<PieceId, Timeline>>,
+  spells: SideTable<StationId, Map<Branch, List<Spell>>>,
   restarts: SideTable<StationId, List<Tick>>,
   silences: SideTable<StationId, List<Silence>>,
   shares: Map<(Ticket, StationId), ShareTimes> = Map(),
@@ -65,6 +68,7 @@ pub fn History.new(job: Job) -> History {
   History {
     job,
     timelines: SideTable.filled(job.workstations, Map<PieceId, Timeline>()),
+    spells: SideTable.filled(job.workstations, Map<Branch, List<Spell>>()),
     restarts: SideTable.filled(job.workstations, List<Tick>()),
     silences: SideTable.filled(job.workstations, List<Silence>()),
   }
@@ -78,19 +82,17 @@ pub fn History.record(edit self, event: Event) {
 
   edit timelines = @timelines[station]
   match fact {
-    :took_on(piece) => timelines.get_or_insert(piece, Timeline {}).take_on(at)
-    :ready(piece) => if timelines[piece].stage == :lacks_inputs {
-      timelines[piece].idle(at, :queued)
-    }
-    :short_of_room(piece) => timelines[piece].idle(at, :room)
+    :took_branch(branch) => begin_spell(edit @spells[station].get_or_insert(branch, []), at)
+    :dropped_branch(branch) => end_spell(edit @spells[station][branch], at)
+    :short_of_room(piece) => timelines.get_or_insert(piece, Timeline {}).idle(at, :room)
     :set_aside(piece) => timelines[piece].idle(at, :queued)
-    :recruiting(ticket, shares) => timelines[ticket.piece].enter(:trying(at, shares), at, :messages)
+    :recruiting(ticket, shares) =>
+      timelines.get_or_insert(ticket.piece, Timeline {}).enter(:trying(at, shares), at, :messages)
     :started(ticket) => timelines[ticket.piece].start(@restarts)
-    :abandoned(ticket, :unneeded, _) => timelines[ticket.piece].interrupt(at)
     :abandoned(ticket, setback, culprit) => {
       was_down = @down.has(culprit) or @restarts[culprit].any(time => time > ticket.opened)
       has_crashed = @last_crashes.get(culprit) is some(crash) and crash > ticket.opened
-      timelines[ticket.piece].enter(:ready, ticket.opened, blame(setback, was_down, has_crashed))
+      timelines[ticket.piece].enter(:waiting, ticket.opened, blame(setback, was_down, has_crashed))
     }
     :computed(ticket, queued, began) => @shares[(ticket, station)] = ShareTimes {
       queued,
@@ -104,7 +106,6 @@ pub fn History.record(edit self, event: Event) {
     }
     :received(piece, from) =>
       timelines.get_or_insert(piece, Timeline {}).stage = :received(at, from)
-    :dropped(piece) => timelines[piece].interrupt(at)
     :lost_touch(peer) => {
       @silences[station].push(Silence { at, peer })
       _ = @first_outages.get_or_insert(peer, at)
@@ -113,7 +114,8 @@ pub fn History.record(edit self, event: Event) {
       _ = @first_outages.get_or_insert(station, at)
       @down.add(station)
       @last_crashes[station] = at
-      for piece in timelines.keys() { timelines[piece].interrupt(at) }
+      for piece in timelines.keys() { timelines[piece].interrupt() }
+      for branch in @spells[station].keys() { end_spell(edit @spells[station][branch], at) }
     }
     :restarted => {
       @down.swap_remove(station)
@@ -136,20 +138,47 @@ fn History.descend(self, setup: Setup, solver: StationId) -> List<Stretch> {
   var path = List<Stretch>(), piece = job.root(), station = solver
   while job.pieces[piece].inputs.max_by(each => @timelines[station][each].saved()) is some(input) {
     maker = @maker(station, input)
-    until_ready = @wait_for_input(setup, station, piece, maker, input)
-    path.push(Stretch { piece, station, until_ready })
+    (taken_on, since_ready) =
+      @since_ready(setup, station, piece, @timelines[station][input].saved())
+    until_ready = @wait_for_input(setup, station, taken_on, maker, input)
+    path.push(Stretch { piece, station, marks: until_ready + since_ready })
     (piece, station) = (input, maker)
   }
 
   // A leaf waits for nothing but to be asked for, which only involves the owners on its path.
-  asked = @timelines[station][piece].taken_on
+  (asked, since_asked) = @since_ready(setup, station, piece, 0)
   follows_outage = (path.map(stretch => stretch.piece) + [piece]).any(each => {
     @first_outages.get(setup.plan[each].owner) is some(at) and at <= asked
   })
 
   cause: Cause = if follows_outage { :outage } else { :messages }
-  path.push(Stretch { piece, station, until_ready: [Mark { at: 0, cause }] })
+  path.push(Stretch { piece, station, marks: [Mark { at: 0, cause }] + since_asked })
   path
+}
+
+// Returns when the piece last came onto the agenda before it was first ready, and its marks from
+// then on. It's queued whenever its branch is taken on, and waits on an outage once that's dropped.
+fn History.since_ready(
+  self,
+  setup: Setup,
+  station: StationId,
+  piece: PieceId,
+  has_inputs: Tick,
+) -> (Tick, List<Mark>) {
+  timeline = @timelines[station][piece]
+  all_spells = @spells[station][setup.plan[piece].branch]
+  first = all_spells.partition_point(spell => spell.ended is some(end) and end < has_inputs)
+  last = all_spells.partition_point(spell => spell.began < timeline.saved()) - 1
+  takings = all_spells[first..=last].map(spell => {
+    Mark { at: max(spell.began, has_inputs), cause: :queued, is_idle: true }
+  })
+
+  drops = all_spells[first..last].map(spell => {
+    Mark { at: spell.ended else panic("only the last spell is open"), cause: :outage }
+  })
+
+  // Within a tick, a piece is taken on before it's tried, and tried before it's dropped.
+  (all_spells[first].began, (takings + timeline.marks + drops).sorted_by(mark => mark.at))
 }
 
 fn History.maker(self, holder: StationId, piece: PieceId) -> StationId {
@@ -164,12 +193,12 @@ fn History.wait_for_input(
   self,
   setup: Setup,
   station: StationId,
-  piece: PieceId,
+  taken_on: Tick,
   maker: StationId,
   input: PieceId,
 ) -> List<Mark> {
   made = @timelines[maker][input].saved()
-  var both_up = max(made, @timelines[station][piece].taken_on)
+  var both_up = max(made, taken_on)
   if @timelines[station][input].stage is :received(arrived, sender) {
     for holder in [maker, sender] {
       both_up = max(both_up, @restarts[holder].last_where(at => at <= arrived) else made)
@@ -192,10 +221,9 @@ fn place_in_line(setup: Setup, piece: PieceId, station: StationId) -> Int {
 }
 
 fn History.leg(self, stretch: Stretch, edit absences: Absences) -> Leg {
-  Stretch { piece, station, until_ready } = stretch
+  Stretch { piece, station, marks } = stretch
   timeline = @timelines[station][piece]
   :solved(_, last_helper) = timeline.stage else panic("a leg's workstation solved its piece")
-  marks = until_ready + timeline.marks
   var ticks = Map.of(Cause.all, cause => (cause, 0))
   var pacer = Pacer { station: last_helper, queued: 0 }
   for position, mark in marks {
@@ -235,6 +263,16 @@ fn ticks_to_compute(job: Job, id: PieceId, share: Share) -> Int {
   work.ceil_div(job.workstations[share.helper].speed)
 }
 
+// An agenda that's rebuilt takes its branches on again, which changes nothing.
+fn begin_spell(edit spells: List<Spell>, at: Tick) {
+  if spells.last() is some(spell) and spell.ended is none { return }
+  spells.push(Spell { began: at })
+}
+
+fn end_spell(edit spells: List<Spell>, at: Tick) {
+  if edit spells.last() is some(spell) and spell.ended is none { spell.ended = at }
+}
+
 // This may go back in time, and then replaces what was thought before.
 fn Timeline.mark(edit self, since: Tick, cause: Cause, is_idle: Bool = false) {
   while @marks.last() is some(last) and last.at >= since { @marks.pop() }
@@ -242,7 +280,7 @@ fn Timeline.mark(edit self, since: Tick, cause: Cause, is_idle: Bool = false) {
 }
 
 fn Timeline.idle(edit self, since: Tick, cause: Cause) {
-  @stage = :ready
+  @stage = :waiting
   @mark(since, cause, is_idle: true)
 }
 
@@ -251,20 +289,8 @@ fn Timeline.enter(edit self, take stage: Stage, since: Tick, cause: Cause) {
   @mark(since, cause)
 }
 
-// An agenda that's rebuilt takes its pieces on again, which changes nothing.
-fn Timeline.take_on(edit self, at: Tick) {
-  if @stage != :off_agenda { return }
-  @stage = :lacks_inputs
-  if @marks.is_empty() { @taken_on = at }
-}
-
-fn Timeline.interrupt(edit self, at: Tick) {
-  match @stage {
-    :lacks_inputs => @stage = :off_agenda
-    :ready => @enter(:off_agenda, at, :outage)
-    :trying(opened, _) => @enter(:off_agenda, opened, :outage)
-    :off_agenda | :solved(_, _) | :received(_, _) => {}
-  }
+fn Timeline.interrupt(edit self) {
+  if @stage is :trying(opened, _) { @enter(:waiting, opened, :outage) }
 }
 
 // Waiting for a helper to come back isn't the network's fault.

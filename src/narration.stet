@@ -43,6 +43,7 @@ fn describe(job: Job, fact: Fact) -> Text? {
     :crashed => "crashes"
     :restarted => "restarts"
     :message_lost(message, to) => "loses a message to {to.name}: {quote(job, message)}"
+    :took_branch(_) | :dropped_branch(_) => none
     :room_changed(_) | :activity_changed(_) | :kept_in_memory(_) | :freed(_) => none
   }
 }

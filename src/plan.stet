@@ -4,8 +4,12 @@ import ./job { Job, PieceId, StationId }
 // With several subtrees each, the workstations' loads can be evened out.
 const subtrees_per_station = 2
 
+// A branch is a piece whose parent has another owner, or the root, with all below it that can be
+// reached without a change of owner. It can only change hands as a whole.
+pub data Branch { top: PieceId }
+
 // A joint is above the subtrees, and its owner recruits helpers for it.
-pub data Placement { owner: StationId, is_joint: Bool }
+pub data Placement { owner: StationId, is_joint: Bool, branch: Branch }
 
 pub type Plan = SideTable<PieceId, Placement>
 
@@ -17,11 +21,13 @@ pub fn place(job: Job) -> Plan {
   work_limit = subtrees[job.root()].work / (subtrees_per_station * job.workstations.size)
   var plan = Plan.filled_by(subtrees.items, subtree => {
     fits_somewhere = job.workstations.any(each => each.memory >= subtree.largest_piece)
-    Placement { owner: StationId(0), is_joint: subtree.work > work_limit or not fits_somewhere }
+    is_joint = subtree.work > work_limit or not fits_somewhere
+    Placement { owner: StationId(0), is_joint, branch: Branch { top: job.root() } }
   })
 
   deal_subtrees(edit plan, job, subtrees)
   deal_joints(edit plan, job, subtrees)
+  find_branches(edit plan, job)
   plan
 }
 
@@ -80,6 +86,15 @@ fn deal_joints(edit plan: Plan, job: Job, subtrees: SideTable<PieceId, Subtree>)
       owner = candidates.min_by(each => lowest_joints[each]) else panic("a job has workstations")
       lowest_joints[owner] += 1
       plan[id].owner = owner
+    }
+  }
+}
+
+fn find_branches(edit plan: Plan, job: Job) {
+  for id: PieceId, piece in reverse job.pieces {
+    for input in piece.inputs {
+      has_same_owner = plan[input].owner == plan[id].owner
+      plan[input].branch = if has_same_owner { plan[id].branch } else { Branch { top: input } }
     }
   }
 }

@@ -30,3 +30,16 @@ test "a subtree has one owner, who has the memory for each of its pieces" (seed:
     expect piece.rows * piece.row_memory <= job.workstations[plan[id].owner].memory
   }
 }
+
+test "a piece is in its parent's branch just if they have the same owner" (seed: u32) {
+  var rng = random.new(seed)
+  job = samples.random_run(edit rng).0.job
+  plan = place(job)
+  for id: PieceId, piece in job.pieces {
+    if piece.parent is some(parent) and plan[parent].owner == plan[id].owner {
+      expect plan[id].branch == plan[parent].branch
+    } else {
+      expect plan[id].branch.top == id
+    }
+  }
+}
