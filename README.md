@@ -148,7 +148,9 @@ whole one from 1 to 10^12.
 
 Every report is simulated, so a run costs about ticks / `--report-every` × workstations² messages,
 at several million a second. A tree of 100,000 pieces on 64 workstations takes about a second. If
-pieces or messages take millions of ticks, raise `--report-every` to match.
+pieces or messages take millions of ticks, raise `--report-every` to match. `--trace` costs what it
+prints, which is a line for every piece on a workstation's agenda, each time that it presumes
+another down or hears from it again.
 
 ## The code
 
@@ -159,7 +161,7 @@ A workstation's rules see nothing but the job, the time and their own messages.
 | job, plan, roster, setup | The tree, who owns each piece, who may help with it, and the timeouts |
 | protocol, turn, event | The messages, and what a workstation may see, send and note |
 | station | One workstation, made of the next two rows |
-| agenda, calculation, attempt, team | As an owner: what's ready, when to try, recruiting, and dividing rows |
+| agenda, backlog, calculation, attempt, team | As an owner: what's ready, when to try, recruiting, and dividing rows |
 | helper, memory, peers | As a helper: reserving and computing. What it believes about the others |
 | simulation, network, watchdog | The clock, crashes, delays and losses, and when to give up |
 | history, absences, stall, report, narration | The critical path, why a run stalled, the report and the trace |

@@ -2,30 +2,34 @@
 //
 // Work is driven by demand. The root's owner takes on the root, and whoever takes on a piece asks
 // for the inputs that aren't on its disk. Recovering from a crash is no different from starting.
+//
+// On a bad network, pieces change hands every few rounds. So they're taken on and dropped a branch
+// at a time, and what's known of a branch is kept up to date even while it's off the agenda.
+import ./backlog { Backlog }
 import ./job { PieceId, StationId }
 import ./peers { Peers }
 import ./plan { Branch }
+import ./setup { Setup }
 import ./turn { Turn }
 
 // A piece may have thousands of inputs, so they take turns to be asked for again.
 const reminders_per_round = 32
 
-// Stranded pieces come last. The rest are in depth-first order, which keeps few summaries waiting.
-data Ready { is_stranded: Bool, piece: PieceId }
-
-fn goes_before(a: Ready, b: Ready) -> Bool { (a.is_stranded, a.piece) < (b.is_stranded, b.piece) }
-
 pub type Agenda {
   pub readonly on_disk: Set<PieceId>,
   taken: Set<Branch> = Set(),
-  // Each piece that has been taken on, and how many of its inputs aren't on disk.
+  // Each unsolved piece of a branch that was ever taken on, and how many inputs it lacks.
   missing: Map<PieceId, Int> = Map(),
+  // The branches that lead into each of those, in depth-first order. Some may be solved by now.
+  feeders: Map<Branch, List<Branch>> = Map(),
   // Who last asked for each piece that isn't solved yet. Anyone else will ask again.
   askers: Map<PieceId, StationId> = Map(),
-  // These three may still list pieces that have since reached the disk.
+  // This may still list pieces that have since reached the disk.
   awaited: Deque<PieceId> = Deque(),
-  ready_joints: Heap<Ready> = Heap(),
-  ready_in_subtrees: Heap<Ready> = Heap(),
+  ready_joints: Backlog = Backlog(),
+  ready_in_subtrees: Backlog = Backlog(),
+  // Every piece on the agenda, but only in a traced run, since the trace has a line for each.
+  traced: Set<PieceId> = Set(),
 }
 
 pub fn Agenda.new(edit turn: Turn, peers: Peers, take on_disk: Set<PieceId>) -> Agenda {
@@ -34,24 +38,23 @@ pub fn Agenda.new(edit turn: Turn, peers: Peers, take on_disk: Set<PieceId>) -> 
   agenda
 }
 
-// Works out what's needed from scratch, for when pieces have changed hands.
+// Works out which branches are needed from scratch, for when they have changed hands.
 pub fn Agenda.rebuild(edit self, edit turn: Turn, peers: Peers) {
-  former = replace(edit @missing, Map())
-  former_branches = replace(edit @taken, Set())
+  (former, formerly_traced) = (replace(edit @taken, Set()), replace(edit @traced, Set()))
   @awaited.clear()
-  @ready_joints.clear()
-  @ready_in_subtrees.clear()
+  @ready_joints.shelve_all(turn)
+  @ready_in_subtrees.shelve_all(turn)
   @askers.retain((piece, _) => peers.owner(turn, piece) == turn.me)
 
   root = turn.setup.job.root()
   if peers.owner(turn, root) == turn.me { @obtain(edit turn, peers, root) }
   for piece in @askers.keys() { @obtain(edit turn, peers, piece) }
-  for piece, _ in former {
-    if not @missing.has(piece) { turn.note(:dropped(piece)) }
+  for branch in former {
+    if not @taken.has(branch) { turn.note(:dropped_branch(branch)) }
   }
 
-  for branch in former_branches {
-    if not @taken.has(branch) { turn.note(:dropped_branch(branch)) }
+  for piece in formerly_traced {
+    if not @traced.has(piece) { turn.note(:dropped(piece)) }
   }
 }
 
@@ -79,57 +82,97 @@ pub fn Agenda.save(edit self, edit turn: Turn, peers: Peers, piece: PieceId) {
 
   @on_disk.add(piece)
   @missing.swap_remove(piece)
+  @traced.swap_remove(piece)
   if @askers.swap_remove(piece) is some(asker) { turn.send(asker, :summary(piece)) }
   parent = turn.piece(piece).parent else return
   edit count = @missing.get(parent) else return
   count -= 1
-  if count == 0 { @make_ready(edit turn, peers, parent) }
+  if count > 0 { return }
+  if @has(turn.setup, parent) {
+    @backlog(turn.setup.plan[parent].is_joint).line_up(turn, peers, parent)
+  } else {
+    @backlog(turn.setup.plan[parent].is_joint).shelve(turn, parent)
+  }
+
+  if @traced.has(parent) { turn.note(:ready(parent)) }
 }
 
-pub fn Agenda.has(self, piece: PieceId) -> Bool { @missing.has(piece) }
+pub fn Agenda.has(self, setup: Setup, piece: PieceId) -> Bool {
+  @missing.has(piece) and @taken.has(setup.plan[piece].branch)
+}
 
 // Whether the summary is an input of a piece that has been taken on.
 pub fn Agenda.has_use_for(self, turn: Turn, summary: PieceId) -> Bool {
-  turn.piece(summary).parent is some(parent) and @missing.has(parent)
+  turn.piece(summary).parent is some(parent) and @has(turn.setup, parent)
 }
 
 // Returns the first piece that has all its inputs.
-pub fn Agenda.first_ready(edit self, is_joint: Bool) -> PieceId? {
+pub fn Agenda.first_ready(edit self, turn: Turn, peers: Peers, is_joint: Bool) -> PieceId? {
   edit ready = if is_joint { @ready_joints } else { @ready_in_subtrees }
-  loop {
-    piece = try ready.peek()?.piece
-    if not @on_disk.has(piece) { return piece }
-    ready.pop(goes_before)
-  }
+  ready.first(turn, peers, @on_disk)
+}
+
+fn Agenda.backlog(self, is_joint: Bool) -> edit Backlog {
+  if is_joint { @ready_joints } else { @ready_in_subtrees }
 }
 
 fn Agenda.obtain(edit self, edit turn: Turn, peers: Peers, goal: PieceId) {
-  var stack: List<PieceId> = [goal]
-  while stack.pop() is some(piece) {
-    if @on_disk.has(piece) or @missing.has(piece) { continue }
-    if peers.owner(turn, piece) != turn.me {
-      @ask(edit turn, peers, piece)
+  // Nobody asks for any other piece, since whoever owns its parent owns it too.
+  require turn.setup.plan[goal].branch.top == goal
+
+  var stack: List<Branch> = [Branch { top: goal }]
+  while stack.pop() is some(branch) {
+    if @on_disk.has(branch.top) or @taken.has(branch) { continue }
+    if peers.owner(turn, branch.top) != turn.me {
+      @ask(edit turn, peers, branch.top)
       continue
     }
 
-    branch = turn.setup.plan[piece].branch
-    if not @taken.has(branch) { turn.note(:took_branch(branch)) }
+    if not @missing.has(branch.top) { @survey(turn, branch) }
+    turn.note(:took_branch(branch))
     @taken.add(branch)
-    turn.note(:took_on(piece))
+    @ready_joints.draw(turn, peers, branch)
+    @ready_in_subtrees.draw(turn, peers, branch)
+    edit feeders = @feeders.get(branch) else continue
+    feeders.retain(feeder => not @on_disk.has(feeder.top))
+    stack.extend(feeders)
+  }
+
+  if turn.is_traced { @trace(edit turn, goal) }
+}
+
+// Goes through a branch's pieces, the first time that it's taken on.
+fn Agenda.survey(edit self, turn: Turn, branch: Branch) {
+  var stack: List<PieceId> = [branch.top], feeders = List<Branch>()
+  while stack.pop() is some(piece) {
+    placement = turn.setup.plan[piece]
+    if placement.branch != branch {
+      feeders.push(placement.branch)
+      continue
+    }
+
     inputs = turn.piece(piece).inputs.filter(input => not @on_disk.has(input))
     @missing[piece] = inputs.size
-    if inputs.is_empty() { @make_ready(edit turn, peers, piece) }
+    if inputs.is_empty() { @backlog(placement.is_joint).shelve(turn, piece) }
     stack.extend(inputs)
+  }
+
+  if not feeders.is_empty() { @feeders[branch] = feeders.reversed() }
+}
+
+// Notes each piece, from `goal` down, that has just come onto the agenda.
+fn Agenda.trace(edit self, edit turn: Turn, goal: PieceId) {
+  var stack: List<PieceId> = [goal]
+  while stack.pop() is some(piece) {
+    if not @has(turn.setup, piece) or @traced.has(piece) { continue }
+    @traced.add(piece)
+    turn.note(:took_on(piece))
+    if @missing[piece] == 0 { turn.note(:ready(piece)) }
+    stack.extend(turn.piece(piece).inputs)
   }
 }
 
 fn Agenda.ask(edit self, edit turn: Turn, peers: Peers, piece: PieceId) {
   turn.send(peers.owner(turn, piece), :want(piece))
   @awaited.push_back(piece)
-}
-
-fn Agenda.make_ready(edit self, edit turn: Turn, peers: Peers, piece: PieceId) {
-  turn.note(:ready(piece))
-  edit ready = if turn.setup.plan[piece].is_joint { @ready_joints } else { @ready_in_subtrees }
-  ready.push(Ready { is_stranded: peers.is_stranded(turn, piece), piece }, goes_before)
 }

@@ -2,7 +2,6 @@ import random
 import ./event { Fact }
 import ./protocol { Envelope, MemoryReport }
 import ./samples { ash, birch, cedar }
-import ./setup { Setup }
 
 // Ash owns the left joint and its leg, and cedar owns its beam.
 const foot = PieceId(0)
@@ -23,13 +22,14 @@ fn with_request(on_disk: [PieceId], scene: fn(edit Agenda, edit Turn, edit Peers
 test "a piece is ready once all its inputs are saved, and its summary goes to whoever asked" {
   with_request([], (agenda, turn, peers) => {
     for piece in [foot, post, leg] {
-      expect agenda.first_ready(false) == piece
+      expect agenda.first_ready(turn, peers, false) == piece
       agenda.save(edit turn, peers, piece)
     }
 
-    expect agenda.first_ready(false) is none and agenda.first_ready(true) is none
+    expect agenda.first_ready(turn, peers, false) is none
+      and agenda.first_ready(turn, peers, true) is none
     agenda.save(edit turn, peers, beam)
-    expect agenda.first_ready(true) == left
+    expect agenda.first_ready(turn, peers, true) == left
     agenda.save(edit turn, peers, left)
     expect turn.outbox.last() == Envelope { from: ash, to: birch, message: :summary(left) }
   })
@@ -45,8 +45,9 @@ test "an input is asked for until it comes" {
 }
 
 test "what's on disk isn't solved or asked for again" {
-  with_request([leg, beam], (agenda, turn, _) => {
-    expect agenda.first_ready(false) is none and agenda.first_ready(true) == left
+  with_request([leg, beam], (agenda, turn, peers) => {
+    expect agenda.first_ready(turn, peers, false) is none
+      and agenda.first_ready(turn, peers, true) == left
     expect turn.outbox.is_empty()
   })
 }
@@ -56,7 +57,7 @@ test "a silent owner's pieces are taken on, and dropped when it returns" {
     turn.now = 1000
     expect peers.review(edit turn)
     agenda.rebuild(edit turn, peers)
-    expect agenda.first_ready(false) == turn.piece(beam).inputs[0]
+    expect agenda.first_ready(turn, peers, false) == turn.piece(beam).inputs[0]
 
     for id in turn.setup.job.station_ids() {
       peers.hear(1000, id, MemoryReport { sent: 999, room: 1 })
@@ -64,7 +65,7 @@ test "a silent owner's pieces are taken on, and dropped when it returns" {
 
     expect peers.review(edit turn)
     agenda.rebuild(edit turn, peers)
-    expect agenda.first_ready(false) is none and agenda.has_use_for(turn, beam)
+    expect agenda.first_ready(turn, peers, false) is none and agenda.has_use_for(turn, beam)
   })
 }
 
@@ -124,13 +125,13 @@ fn Model.compare(edit self, edit agenda: Agenda, edit turn: Turn, peers: Peers) 
   sent = replace(edit turn.outbox, [])
   expect sent.filter_map(each => if each.message is :want(piece) { piece } else { none })
     == replace(edit @wants, [])
-  for piece, _ in turn.setup.plan { expect agenda.has(piece) == @pieces.has(piece) }
+  for piece, _ in turn.setup.plan { expect agenda.has(turn.setup, piece) == @pieces.has(piece) }
   for is_joint in [true, false] {
     ready = @pieces.keys().filter(piece => {
       @is_ready(turn, piece) and turn.setup.plan[piece].is_joint == is_joint
     })
 
-    expect agenda.first_ready(is_joint)
+    expect agenda.first_ready(turn, peers, is_joint)
       == ready.min_by(piece => (peers.is_stranded(turn, piece), piece))
   }
 }
@@ -147,7 +148,7 @@ test "an agenda agrees with the model, however often pieces change hands" (seed:
     tradable += piece.inputs.filter(input => setup.plan[input].owner != setup.plan[id].owner)
   }
 
-  var turn = Turn { setup, me: ash, now: 0 }, peers = Peers(turn)
+  var turn = Turn { setup, me: ash, now: 0, is_traced: true }, peers = Peers(turn)
   var agenda = Agenda(edit turn, peers, Set()), model = Model {}
   model.rebuild(turn, peers)
   for _ in 0..60 {
@@ -171,7 +172,7 @@ test "an agenda agrees with the model, however often pieces change hands" (seed:
         next = if rng.chance(0.2) {
           rng.choice(tradable)
         } else {
-          agenda.first_ready(rng.chance(0.3))
+          agenda.first_ready(turn, peers, rng.chance(0.3))
         }
 
         piece = next else continue

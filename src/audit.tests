@@ -119,7 +119,8 @@ fn Audit.inspect_summaries(self, simulation: Simulation, id: StationId) {
   station = simulation.machines[id].station
   for piece, size in station.memory.summaries {
     expect @held.has((id, piece)) and size == simulation.setup.job.pieces[piece].summary
-    expect simulation.setup.job.pieces[piece].parent is some(parent) and station.agenda.has(parent)
+    expect simulation.setup.job.pieces[piece].parent is some(parent)
+      and station.agenda.has(simulation.setup, parent)
   }
 
   for calculation in station.calculations {

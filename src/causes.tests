@@ -35,7 +35,10 @@ data Run { setup: read Setup, legs: List<Leg>, events: List<Event>, watches: Lis
 
 fn Watch.look(self, simulation: Simulation, leg: Leg) -> Doing {
   machine = simulation.machines[leg.station]
-  if not machine.is_up() or not machine.station.agenda.has(leg.piece) { return :absent }
+  if not machine.is_up() or not machine.station.agenda.has(simulation.setup, leg.piece) {
+    return :absent
+  }
+
   inputs = simulation.setup.job.pieces[leg.piece].inputs
   if not inputs.all(input => machine.station.agenda.on_disk.has(input)) { return :lacking_inputs }
   calculation = machine.station.calculations.first_where(each => each.piece == leg.piece)

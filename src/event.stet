@@ -15,9 +15,6 @@ pub type Fact =
   // As an owner.
   | took_branch(Branch)
   | dropped_branch(Branch)
-  | took_on(PieceId)
-  | dropped(PieceId)
-  | ready(PieceId)
   | short_of_room(PieceId)
   | set_aside(PieceId)
   | recruiting(Ticket, List<Share>)
@@ -34,6 +31,10 @@ pub type Fact =
   | restarted
   | message_lost(Message, to: StationId)
   | room_changed(Room)  // Only from the run's first crash on.
+  // Only in a traced run.
+  | took_on(PieceId)
+  | dropped(PieceId)
+  | ready(PieceId)
   // Only in a detailed run.
   | activity_changed(Activity)
   | kept_in_memory(PieceId)

@@ -21,7 +21,7 @@ fn main() -> u8 {
   avoided = options.avoided(job) catch e { return refuse("--avoid: {e.name} isn't a workstation") }
   setup = Setup(job, options.tuning(), avoided)
 
-  var simulation = Simulation(setup, faults, is_detailed: options.usage)
+  var simulation = Simulation(setup, faults, is_detailed: options.usage, is_traced: options.trace)
   var report = Report(setup.job), usage = Usage(setup.job)
   ending = simulation.run(event => {
     if options.trace and narration.line(setup.job, event) is some(line) { Console.print(line) }

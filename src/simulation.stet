@@ -46,6 +46,7 @@ pub type Simulation {
   watchdog: Watchdog,
   last_crashes: Map<StationId, Tick> = Map(),
   is_detailed: Bool,
+  is_traced: Bool,
   // What observers were last told.
   rooms: SideTable<StationId, Room>,
   activities: SideTable<StationId, Activity>,
@@ -53,12 +54,13 @@ pub type Simulation {
   claim @now <= last_tick
 
 // The larger `patience` is, the longer it carries on with a run that's getting nowhere. A detailed
-// run is the same run, but slower, since its observers are told more.
+// or traced run is the same run, but slower, since its observers are told more.
 pub fn Simulation.new(
   setup: Setup,
   faults: Faults,
   patience: Size = 100,
   is_detailed: Bool = false,
+  is_traced: Bool = false,
 ) -> Simulation {
   var rng = random.new(faults.seed)
   network = Network(faults.loss, setup.tuning.max_delay, rng.next())
@@ -73,6 +75,7 @@ pub fn Simulation.new(
     rng,
     watchdog,
     is_detailed,
+    is_traced,
     rooms,
     activities,
   }
@@ -171,7 +174,7 @@ fn Simulation.restart(edit self, id: StationId) {
 }
 
 fn Simulation.boot(edit self, id: StationId, take on_disk: Set<PieceId>) -> Station {
-  var turn = Turn { setup: @setup, me: id, now: @now, is_detailed: @is_detailed }
+  var turn = Turn(@setup, id, @now, @is_detailed, @is_traced)
   station = Station(edit turn, on_disk, @rng.next())
   @carry_out(turn)
   station
@@ -179,7 +182,7 @@ fn Simulation.boot(edit self, id: StationId, take on_disk: Set<PieceId>) -> Stat
 
 fn Simulation.act(edit self, id: StationId, action: fn(edit Station, edit Turn)) {
   if not @machines[id].is_up() { return }
-  var turn = Turn { setup: @setup, me: id, now: @now, is_detailed: @is_detailed }
+  var turn = Turn(@setup, id, @now, @is_detailed, @is_traced)
   action(edit @machines[id].station, edit turn)
   @carry_out(turn)
   @measure_room(id)

@@ -145,7 +145,7 @@ test "with no loss, a run only gives up once all that could be solved has been" 
   for machine in survivors {
     agenda = machine.station.agenda
     for id: PieceId, piece in setup.job.pieces {
-      if agenda.has(id) and piece.inputs.all(input => agenda.on_disk.has(input)) {
+      if agenda.has(setup, id) and piece.inputs.all(input => agenda.on_disk.has(input)) {
         expect survivors.sum(each => each.station.memory.capacity / piece.row_memory) < piece.rows
       }
     }

@@ -85,7 +85,7 @@ fn Station.do_round(edit self, edit turn: Turn) {
 fn Station.replan(edit self, edit turn: Turn) {
   @agenda.rebuild(edit turn, @peers)
   for piece in @calculations.map(calculation => calculation.piece) {
-    if not @agenda.has(piece) { @cancel(edit turn, piece) }
+    if not @agenda.has(turn.setup, piece) { @cancel(edit turn, piece) }
   }
 
   for piece in @memory.summaries.keys() {
@@ -178,7 +178,8 @@ fn Station.make_way(edit self, edit turn: Turn, is_joint: Bool) {
   at = @find(turn, is_joint) else return
   piece = @calculations[at].piece
   if not @calculations[at].is_starved() or not @peers.is_stranded(turn, piece) { return }
-  if @agenda.first_ready(is_joint) is some(next) and not @peers.is_stranded(turn, next) {
+  if @agenda.first_ready(turn, @peers, is_joint) is some(next)
+      and not @peers.is_stranded(turn, next) {
     @calculations.remove(at).cancel(edit turn)
     turn.note(:set_aside(piece))
   }
@@ -191,7 +192,7 @@ fn Station.find(self, turn: Turn, is_joint: Bool) -> Int? {
 // Returns the position of the calculation of that kind, or none if there's nothing to calculate.
 fn Station.find_or_begin(edit self, turn: Turn, is_joint: Bool) -> Int? {
   if @find(turn, is_joint) is some(at) { return at }
-  piece = try @agenda.first_ready(is_joint)
+  piece = try @agenda.first_ready(turn, @peers, is_joint)
   @calculations.push(Calculation(turn, piece, @agenda.on_disk, @earliest_start))
   @calculations.size - 1
 }

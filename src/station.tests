@@ -40,7 +40,7 @@ test "a piece that's dropped and asked for again in one tick gets a new ticket" 
 
   station.receive(edit turn, birch, :report(MemoryReport { sent: 209, room: 900 }))
   station.wake(edit turn)
-  station.receive(edit turn, birch, :want(PieceId(1)))
+  station.receive(edit turn, birch, :want(setup.plan[PieceId(1)].branch.top))
   turn.now = station.alarm()
   station.wake(edit turn)
   opened = turn.events.filter_map(event => {

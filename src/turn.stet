@@ -10,8 +10,19 @@ pub data Turn {
   me: StationId,
   now: Tick,
   is_detailed: Bool = false,
+  is_traced: Bool = false,
   outbox: List<Envelope> = [],
   events: List<Event> = [],
+}
+
+pub fn Turn.new(
+  setup: Setup,
+  me: StationId,
+  now: Tick,
+  is_detailed: Bool,
+  is_traced: Bool,
+) -> Turn {
+  Turn { setup, me, now, is_detailed, is_traced }
 }
 
 pub fn Turn.piece(self, id: PieceId) -> read Piece { @setup.job.pieces[id] }

@@ -32,7 +32,8 @@ fn look(simulation: Simulation, shares: ShareAudit, id: StationId) -> Sight {
   agenda = machine.station.agenda
   var has_piece_ready = false
   for piece_id: PieceId, piece in simulation.setup.job.pieces {
-    if agenda.has(piece_id) and piece.inputs.all(input => agenda.on_disk.has(input)) {
+    if agenda.has(simulation.setup, piece_id)
+        and piece.inputs.all(input => agenda.on_disk.has(input)) {
       has_piece_ready = true
     }
   }
@@ -295,9 +296,9 @@ test "the earlier workstation wins a tie for the pace" {
 }
 
 // The trace and the report.
-fn printout(setup: Setup, faults: Faults, is_detailed: Bool) -> List<Text> {
-  var simulation = Simulation(setup, faults, patience, is_detailed), report = Report(setup.job)
-  var lines = List<Text>()
+fn printout(setup: Setup, faults: Faults, is_detailed: Bool, is_traced: Bool = true) -> List<Text> {
+  var simulation = Simulation(setup, faults, patience, is_detailed, is_traced)
+  var report = Report(setup.job), lines = List<Text>()
   ending = simulation.run(event => {
     if narration.line(setup.job, event) is some(line) { lines.push(line) }
     report.record(event)
@@ -309,4 +310,10 @@ fn printout(setup: Setup, faults: Faults, is_detailed: Bool) -> List<Text> {
 test "a detailed run has the same trace and report" (seed: u32) {
   (setup, faults) = draw_run(seed, each(false, true))
   expect printout(setup, faults, true) == printout(setup, faults, false)
+}
+
+test "a traced run has the same report" (seed: u32) {
+  (setup, faults) = draw_run(seed, each(false, true))
+  expect printout(setup, faults, false).last()
+    == printout(setup, faults, false, is_traced: false).last()
 }

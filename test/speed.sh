@@ -7,21 +7,23 @@ set -eu
 expect_quick() {
   words=$1
   shift
-  if ! (ulimit -t 20 && exec "$PROGRAM" job.json "$@" > out); then
-    echo "$job, $*: the run failed, or took over 20 s"
+  if ! (ulimit -t 15 && exec "$PROGRAM" job.json "$@" > out); then
+    echo "$job, $*: the run failed, or took over 15 s"
     exit 1
   fi
 
   grep -qF -- "$words" out || { echo "$job, $*: expected '$words', but got: $(head -2 out)"; exit 1; }
 }
 
-# Usage: grow SHAPE WORKSTATIONS. There are 100,000 pieces, and p1 is the root.
+# Usage: grow SHAPE WORKSTATIONS [MEMORY]. There are 100,000 pieces of 50 rows, and p1 is the root.
+# The memory is that of every workstation but the first.
 grow() {
   job="$1 on $2"
-  awk -v shape="$1" -v stations="$2" 'BEGIN {
+  awk -v shape="$1" -v stations="$2" -v memory="${3:-1000}" 'BEGIN {
     printf "{\"workstations\": ["
     for (i = 1; i <= stations; i++) {
-      printf "%s{\"name\": \"w%d\", \"memory\": 1000, \"speed\": 10}", (i > 1 ? "," : ""), i
+      printf "%s{\"name\": \"w%d\", \"speed\": 10,", (i > 1 ? "," : ""), i
+      printf "\"memory\": %d}", (i > 1 ? memory : 1000)
     }
     srand(1)
     for (i = 2; i <= 100000; i++) {
@@ -52,3 +54,7 @@ for shape in tree strands bushes drawn; do
   grow "$shape" 2
   expect_quick 'Solved p1' --loss 60 --missed-reports 5
 done
+
+# Nothing fits on w2, whenever it takes over.
+grow bushes 2 10
+expect_quick 'Solved p1' --loss 60 --missed-reports 5
