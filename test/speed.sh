@@ -43,6 +43,33 @@ grow() {
   }' > job.json
 }
 
+# Usage: crowd WORKSTATIONS ROWS SIDE_LEAVES. `deck` has 100,000 inputs and that many rows, and is
+# being computed while `big` waits for nearly all the memory. The side leaves are solved meanwhile.
+crowd() {
+  job="crowd $*"
+  awk -v stations="$1" -v rows="$2" -v sides="$3" '
+  function piece(name, rows, work, first, prefix, count) {
+    printf "%s{\"name\": \"%s\", \"rows\": %d, \"row_memory\": 1,", (name == "top" ? "" : ","), name, rows
+    printf "\"work\": %d, \"summary\": 1, \"inputs\": [%s", work, first
+    for (j = 1; j <= count; j++) printf "%s\"%s%d\"", (first == "" && j == 1 ? "" : ","), prefix, j
+    print "]}"
+  }
+  BEGIN {
+    printf "{\"workstations\": ["
+    for (i = 1; i <= stations; i++) {
+      printf "%s{\"name\": \"w%d\", \"memory\": 200000, \"speed\": 10}", (i > 1 ? "," : ""), i
+    }
+    printf "], \"pieces\": ["
+    piece("top", 1, 1, "\"deck\", \"big\"", "side", sides)
+    piece("deck", rows, 50000000, "", "leaf", 100000)
+    piece("big", 200000 * stations - 1000, 1000, "\"pin\"")
+    piece("pin", 1, 2000000)
+    for (i = 1; i <= 100000; i++) piece("leaf" i, 1, 1)
+    for (i = 1; i <= sides; i++) piece("side" i, 1, 600)
+    print "]}"
+  }' > job.json
+}
+
 # On these networks the workstations keep presuming each other down, and taking pieces over.
 grow chain 2
 expect_quick 'Solved p1 at tick 2500000, on w1.' --loss 60 --missed-reports 5
@@ -58,3 +85,7 @@ done
 # Nothing fits on w2, whenever it takes over.
 grow bushes 2 10
 expect_quick 'Solved p1' --loss 60 --missed-reports 5
+
+crowd 2 100 0
+expect_quick 'Solved top at tick 5100071, on w2.'
+grep -qF 'Messages: 1530041 sent, 0 lost.' out
