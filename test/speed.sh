@@ -15,19 +15,20 @@ expect_quick() {
   grep -qF -- "$words" out || { echo "$job, $*: expected '$words', but got: $(head -2 out)"; exit 1; }
 }
 
-# Usage: grow SHAPE WORKSTATIONS [MEMORY]. There are 100,000 pieces of 50 rows, and p1 is the root.
-# The memory is that of every workstation but the first.
+# Usage: grow SHAPE WORKSTATIONS [MEMORY OTHERS_MEMORY]. There are 100,000 pieces of 50 rows, and p1
+# is the root.
 grow() {
   job="$1 on $2"
-  awk -v shape="$1" -v stations="$2" -v memory="${3:-1000}" 'BEGIN {
+  awk -v shape="$1" -v stations="$2" -v first="${3:-1000}" -v others="${4:-1000}" 'BEGIN {
     printf "{\"workstations\": ["
     for (i = 1; i <= stations; i++) {
       printf "%s{\"name\": \"w%d\", \"speed\": 10,", (i > 1 ? "," : ""), i
-      printf "\"memory\": %d}", (i > 1 ? memory : 1000)
+      printf "\"memory\": %d}", (i > 1 ? others : first)
     }
     srand(1)
     for (i = 2; i <= 100000; i++) {
       if (shape == "chain") parent = i - 1
+      if (shape == "comb") parent = i - 1 - i % 2
       if (shape == "tree") parent = int(i / 2)
       if (shape == "strands") parent = (i <= 9 ? 1 : i - 8)
       if (shape == "bushes") parent = (i <= 1000 ? int((i + 98) / 100) : 1 + i % 1000)
@@ -83,9 +84,16 @@ for shape in tree strands bushes drawn; do
 done
 
 # Nothing fits on w2, whenever it takes over.
-grow bushes 2 10
+grow bushes 2 1000 10
 expect_quick 'Solved p1' --loss 60 --missed-reports 5
 
 crowd 2 100 0
 expect_quick 'Solved top at tick 5100071, on w2.'
 grep -qF 'Messages: 1530041 sent, 0 lost.' out
+expect_quick 'Solved top' --loss 60 --missed-reports 5 --usage
+crowd 3 200 50000
+expect_quick 'Solved top'
+
+# The summaries of the comb's teeth are each kept for a different piece.
+grow comb 2 1000000 1000000
+expect_quick 'Solved p1' --loss 75 --missed-reports 5
