@@ -148,9 +148,12 @@ whole one from 1 to 10^12.
 
 Every report is simulated, so a run costs about ticks / `--report-every` × workstations² messages,
 at several million a second. A tree of 100,000 pieces on 64 workstations takes about a second. If
-pieces or messages take millions of ticks, raise `--report-every` to match. `--trace` costs what it
-prints, which is a line for every piece on a workstation's agenda, each time that it presumes
-another down or hears from it again.
+pieces or messages take millions of ticks, raise `--report-every` to match.
+
+Each time that a workstation presumes another down or hears from it again, it asks afresh for every
+input that it's still waiting for, and `--trace` lists every piece that it has taken on. Each
+attempt goes through its piece's inputs. So on a very bad network, a piece with 100,000 inputs can
+still make for a longer run.
 
 ## The code
 
@@ -162,7 +165,7 @@ A workstation's rules see nothing but the job, the time and their own messages.
 | protocol, turn, event | The messages, and what a workstation may see, send and note |
 | station | One workstation, made of the next two rows |
 | agenda, backlog, calculation, attempt, team | As an owner: what's ready, when to try, recruiting, and dividing rows |
-| helper, memory, peers | As a helper: reserving and computing. What it believes about the others |
+| helper, memory, stock, peers | As a helper: reserving and computing. What it believes about the others |
 | simulation, network, watchdog | The clock, crashes, delays and losses, and when to give up |
 | history, absences, stall, report, narration | The critical path, why a run stalled, the report and the trace |
 | usage, timesheet, holdings | Where each workstation's time and memory went |

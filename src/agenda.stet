@@ -17,7 +17,7 @@ const reminders_per_round = 32
 
 pub type Agenda {
   pub readonly on_disk: Set<PieceId>,
-  taken: Set<Branch> = Set(),
+  pub readonly taken: Set<Branch> = Set(),
   // Each unsolved piece of a branch that was ever taken on, and how many inputs it lacks.
   missing: Map<PieceId, Int> = Map(),
   // The branches that lead into each of those, in depth-first order. Some may be solved by now.
@@ -99,11 +99,6 @@ pub fn Agenda.save(edit self, edit turn: Turn, peers: Peers, piece: PieceId) {
 
 pub fn Agenda.has(self, setup: Setup, piece: PieceId) -> Bool {
   @missing.has(piece) and @taken.has(setup.plan[piece].branch)
-}
-
-// Whether the summary is an input of a piece that has been taken on.
-pub fn Agenda.has_use_for(self, turn: Turn, summary: PieceId) -> Bool {
-  turn.piece(summary).parent is some(parent) and @has(turn.setup, parent)
 }
 
 // Returns the first piece that has all its inputs.

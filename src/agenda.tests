@@ -65,7 +65,7 @@ test "a silent owner's pieces are taken on, and dropped when it returns" {
 
     expect peers.review(edit turn)
     agenda.rebuild(edit turn, peers)
-    expect agenda.first_ready(turn, peers, false) is none and agenda.has_use_for(turn, beam)
+    expect agenda.first_ready(turn, peers, false) is none and agenda.has(turn.setup, left)
   })
 }
 

@@ -9,6 +9,7 @@ import ./job { PieceId, StationId }
 import ./memory { Memory }
 import ./peers { Peers }
 import ./protocol { MemoryReport, Message, Reply, Tick, Ticket }
+import ./stock { Stock }
 import ./turn { Turn }
 
 pub type Station {
@@ -16,6 +17,7 @@ pub type Station {
   pub readonly agenda: Agenda,
   pub readonly peers: Peers,
   helper: Helper = Helper(),
+  stock: Stock = Stock(),
   // At most one joint and one piece of a subtree, so that a joint's wait doesn't stop other work.
   pub readonly calculations: List<Calculation> = [],
   // A calculation that was canceled can't begin again in the same tick, or it might reuse a ticket.
@@ -88,9 +90,8 @@ fn Station.replan(edit self, edit turn: Turn) {
     if not @agenda.has(turn.setup, piece) { @cancel(edit turn, piece) }
   }
 
-  for piece in @memory.summaries.keys() {
-    if not @agenda.has_use_for(turn, piece) { @drop_summary(edit turn, piece) }
-  }
+  unneeded = @stock.keep_branches(@agenda.taken)
+  for piece in @in_memory_order(unneeded) { @drop_summary(edit turn, piece) }
 }
 
 fn Station.cancel(edit self, edit turn: Turn, piece: PieceId) {
@@ -137,8 +138,10 @@ fn Station.hear(edit self, edit turn: Turn, ticket: Ticket, helper: StationId, r
 // A summary always goes to disk, and stays in memory too if it will be used here.
 fn Station.save(edit self, edit turn: Turn, piece: PieceId) {
   for input in turn.setup.job.pieces[piece].inputs { @drop_summary(edit turn, input) }
-  if @agenda.has_use_for(turn, piece) {
+  @stock.remove_inputs(turn.setup.plan, piece)
+  if turn.piece(piece).parent is some(parent) and @agenda.has(turn.setup, parent) {
     if @memory.keep_summary(piece, turn.piece(piece).summary) {
+      @stock.add(turn.setup.plan, parent, piece)
       turn.note_detail(:kept_in_memory(piece))
     } else {
       turn.note(:spilled(piece))
@@ -209,10 +212,15 @@ fn Station.is_anyone_starved(self, turn: Turn) -> Bool {
 
 // Frees every summary that no attempt is using.
 fn Station.spill(edit self, edit turn: Turn) {
-  for piece in @memory.summaries.keys() {
-    parent = turn.piece(piece).parent
-    if @calculations.any(each => each.piece == parent and each.is_under_way()) { continue }
+  under_way = @calculations.filter_map(each => each.ticket()?.piece)
+  unused = @stock.keep_parents(turn.setup.plan, under_way)
+  for piece in @in_memory_order(unused) {
     @drop_summary(edit turn, piece)
     turn.note(:spilled(piece))
   }
+}
+
+// The order in which summaries are freed shows in the trace.
+fn Station.in_memory_order(self, summaries: [PieceId]) -> List<PieceId> {
+  summaries.sorted_by(piece => @memory.summaries.position(piece) else panic("it's in stock"))
 }

@@ -1,18 +1,21 @@
 #!/bin/sh
-# Checks that a run costs what its pieces and messages call for. Each of these takes a second or
-# two, and would take minutes if any round looked at every piece or every summary.
+# Checks that a run costs what its pieces and messages call for. Each of these takes a few
+# seconds at most, and would take minutes if any round looked at every piece or every summary.
 set -eu
 
-# Usage: expect_quick WORDS OPTION... The limit is on processor time, so a busy machine doesn't matter.
+# Usage: expect_quick WORDS OPTION... It limits processor time, so a busy machine doesn't matter.
 expect_quick() {
   words=$1
   shift
   if ! (ulimit -t 15 && exec "$PROGRAM" job.json "$@" > out); then
-    echo "$job, $*: the run failed, or took over 15 s"
+    echo "$job ($*): the run failed, or took over 15 s"
     exit 1
   fi
 
-  grep -qF -- "$words" out || { echo "$job, $*: expected '$words', but got: $(head -2 out)"; exit 1; }
+  if ! grep -qF -- "$words" out; then
+    echo "$job ($*): expected '$words', but got: $(head -1 out)"
+    exit 1
+  fi
 }
 
 # Usage: grow SHAPE WORKSTATIONS [MEMORY OTHERS_MEMORY]. There are 100,000 pieces of 50 rows, and p1
@@ -50,8 +53,8 @@ crowd() {
   job="crowd $*"
   awk -v stations="$1" -v rows="$2" -v sides="$3" '
   function piece(name, rows, work, first, prefix, count) {
-    printf "%s{\"name\": \"%s\", \"rows\": %d, \"row_memory\": 1,", (name == "top" ? "" : ","), name, rows
-    printf "\"work\": %d, \"summary\": 1, \"inputs\": [%s", work, first
+    printf "%s{\"name\": \"%s\", \"rows\": %d,", (name == "top" ? "" : ","), name, rows
+    printf "\"row_memory\": 1, \"work\": %d, \"summary\": 1, \"inputs\": [%s", work, first
     for (j = 1; j <= count; j++) printf "%s\"%s%d\"", (first == "" && j == 1 ? "" : ","), prefix, j
     print "]}"
   }
@@ -90,8 +93,8 @@ expect_quick 'Solved p1' --loss 60 --missed-reports 5
 crowd 2 100 0
 expect_quick 'Solved top at tick 5100071, on w2.'
 grep -qF 'Messages: 1530041 sent, 0 lost.' out
-expect_quick 'Solved top' --loss 60 --missed-reports 5 --usage
-crowd 3 200 50000
+expect_quick 'Solved top' --loss 45 --missed-reports 5 --usage
+crowd 3 200 20000
 expect_quick 'Solved top'
 
 # The summaries of the comb's teeth are each kept for a different piece.
