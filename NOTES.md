@@ -5,6 +5,9 @@
   solving the root for itself, and lack different pieces. A piece is only named as too large if the
   real owners, who are up, lack it, since shrinking any other wouldn't help on a good network. A
   failure to get helpers is also named if the root lacks the piece as that workstation sees things.
+- **Does an avoided workstation's limit apply to a wait for a piece's turn, too?** The owner has
+  only spoken of the rule on waiting for room. It's applied to both, since a piece that needs a
+  workstation that's down can't start, whatever an avoided one has to spare.
 
 ## Rules that must always hold
 1. No calculation starts before all its inputs exist and every helper has reserved memory for it.
@@ -14,7 +17,8 @@
 4. An owner that has to wait gives back every reservation that it has, and memory never stays
    reserved for an owner that has crashed or moved on.
 5. The root gets solved despite refusals, crashes and lost messages, as long as the workstations
-   that remain have the memory for it and can hear each other.
+   that remain have the memory for it and can hear each other, short of the heavy loss that
+   README.md's Limits describe.
 6. The report is honest: its peaks are the real peaks, and what held up the root adds up to the time
    that the root took, with each tick under exactly one cause, its real one by the rules here and in
    README.md. A run in which nobody crashes or is presumed down has no Outages.
@@ -41,7 +45,8 @@
   then filled, however few helpers the piece seeks, and summaries that are in the way are spilled.
   That goes for a job in which everyone is avoided, too.
 - An owner can't know whether a workstation that it presumes down will be back, so it doesn't wait
-  for one before it calls on an avoided one. An attempt keeps its team if the other does come back.
+  for one before it calls on an avoided one. An attempt keeps its team if the other does come back,
+  so even a short outage can give an avoided workstation a whole piece.
 - An avoided workstation spills its summaries like any other, even for a piece that passes it over.
 - An owner works on at most one joint and one subtree piece at a time. A workstation computes one
   share at a time, in the order that they were started.
@@ -49,8 +54,8 @@
   While it's set aside, it waits as Queued in any tick that doesn't go to Outages.
 - After a refusal or a missing answer, the owner pauses for a random time before it tries again. If
   a helper is lost, the whole piece is done again.
-- Heavy loss can keep a long shared piece from ever finishing, since it's done again whenever a
-  helper seems silent. The run then stalls, and says so.
+- Heavy loss can keep a shared piece from ever finishing, if it's long or its team is large: 64
+  helpers, from 35% loss with `--missed-reports 5`. The run then stalls, and says so.
 - Every finished summary is also saved to the workstation's disk, which survives a crash.
   Reservations and calculations under way don't.
 - Only a piece's current owner is asked for its summary, and solves it again if need be. If it no
@@ -68,7 +73,8 @@
 - A job is refused if some piece's rows don't fit in all the workstations together.
 - An input that names no piece is reported ahead of any complaint about roots, cycles or an input
   that's used twice. Of several, the first in the file is named.
-- An unknown name in `--crash` is reported ahead of one in `--avoid`. Of several, the first is named.
+- An unknown name in `--crash` is reported ahead of one in `--avoid`. Of several, the first is
+  named.
 - Crashes that overlap or touch are one outage, and nothing restarts a workstation that has crashed
   for good.
 - A run stalls if no restart is still to come, and either everyone is down, or nothing has been
@@ -82,9 +88,8 @@
 - The root lacks a piece if it lacks that piece's parent, and neither one's owner has its summary.
 - In the report, a failed attempt and the pause after it are put down to what made it fail. One
   that succeeds is timed by the helper that was heard from last.
-- If a helper has lost its rows, that's Outages only if it crashed during the attempt, or the owner
-  presumes it down, and otherwise Messages. A crash in or before the tick that the attempt opened
-  isn't during it.
+- A helper's crash in the tick that an attempt opens isn't during that attempt, since crashes come
+  first in a tick. Nor is an earlier one, even if the helper only restarts during it.
 - Besides README.md's rule, a piece's wait for room or for its turn is put down to outages while the
   workstations that are up, and in touch with its owner, couldn't hold it even if they were empty.
   Both rules count an avoided workstation only up to the rows that are left over for it at that
@@ -92,7 +97,8 @@
 - A wait for helpers or for an input is put down to outages until everyone that it needs is back, or
   has been given up on. Only the rest is put down to messages.
 - The wait for the path's leaf to be asked for is put down to outages if an owner on the path had
-  crashed or been presumed down by then.
+  crashed or been presumed down by then. That's all of the wait, even after a one-tick crash.
+- Waiting behind work that's being done again after a crash is Queued, and not Outages.
 - A critical path of over 20 pieces lists its 20 slowest, and adds up the rest in one row.
 - In `--usage`, a workstation has to solve a piece from when it takes it on until it has the
   summary, drops the piece or crashes. A leaf that it hasn't been asked for yet leaves it Idle.

@@ -31,6 +31,9 @@ The critical path follows the input that came last, and gives a cause for every 
 A cause with no ticks has no column. The last line names the largest cause other than computing,
 and the earlier column wins a tie.
 
+An attempt in which a helper lost its rows goes to Outages, with the pause after it, only if that
+helper crashed during the attempt, or the owner presumes it down. Otherwise it goes to Messages.
+
 Of the share that times a piece, Computing is the ticks that it would have taken with nothing to
 read back, and Disk is the rest. It makes no difference whether a spill or a crash left a summary
 only on disk.
@@ -129,6 +132,19 @@ memory first. Each takes only the rows that the others in touch, and those calle
 couldn't hold when empty. So everyone but the last is filled, and the owner waits for that room, as
 for any piece that only just fits. In the example, cedar takes the 16 rows of `frame` that don't fit
 without it.
+
+## Limits
+
+- **Heavy loss can stall a run that has the memory to finish.** A shared piece is done again
+  whenever one helper is lost, so a long one may never finish. Nor may a short one if its team is
+  large: with 64 helpers and `--missed-reports 5`, that happens from 35% loss.
+- **Even a short outage can give an avoided workstation a whole piece.** Nobody waits for a
+  workstation that's presumed down, and an attempt keeps its team when that one comes back.
+- **A one-tick crash can take the blame for a long wait.** If an owner on the critical path has
+  crashed by the time that the path's leaf is asked for, all of that wait goes to Outages, even if
+  lost messages caused it.
+- **A crash can cost more than Outages shows.** Waiting behind work that's being done again after a
+  crash shows as Queued.
 
 ## A job
 
@@ -230,13 +246,14 @@ as it runs.
 Checked as each calculation begins, and not proved: all its inputs are on the owner's disk.
 
 Also only tested: that each reply reaches the right attempt, the checks on a job, who owns each
-piece, the critical path and its causes, when a run gives up, and all that's printed. REVIEWS.md has
-the bugs that a review found. The tests below run generated jobs, with crashes and lost messages.
-All of them also run with `--avoid`, though in history.tests only the check for no Outages does:
+piece and which is next, the critical path and its causes, when a run gives up and why, and all
+that's printed. test/speed.sh times runs of 100,000 pieces, and REVIEWS.md has the bugs that reviews
+found. The tests below run generated jobs, with crashes and lost messages. They also run them with
+`--avoid`, though history.tests does so only in its check for no Outages:
 
 | In src/ | What it checks |
 |-|-|
-| audit.tests | At every step: helpers hold their memory at each start, no reservation or summary is left behind, and peaks are right across crashes. The root gets solved, at up to 40% loss if its pieces are short |
+| audit.tests | At every step: helpers hold their memory at each start, no reservation or summary is left behind, and peaks are right across crashes. The root gets solved, at up to 40% loss if its pieces are short and its teams small |
 | audit_teams.tests | Reports are true when sent, and each team follows the reports that had reached its owner. An avoided helper gets only the rows that those ahead of it couldn't hold |
 | audit_shares.tests | A share takes the time that its rows and its helper's speed call for, and waits its turn |
 | causes.tests | Each leg of the critical path has the causes that a tick-by-tick model gives it |

@@ -1,5 +1,8 @@
 # Reviews
 
+The bugs below have since been fixed, except the second review's bug 2, which the owner has kept as
+one of README.md's Limits.
+
 ## 2027-01-08, of f3fe013
 
 Three bugs were found. None loses work or breaks the spec's rules on inputs, rows or reservations.
