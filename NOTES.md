@@ -1,14 +1,5 @@
 # Notes
 
-## Open questions
-- **Whose root does a stall speak of, if the workstations can't hear each other?** Each may then be
-  solving the root for itself, and lack different pieces. A piece is only named as too large if the
-  real owners, who are up, lack it, since shrinking any other wouldn't help on a good network. A
-  failure to get helpers is also named if the root lacks the piece as that workstation sees things.
-- **Does an avoided workstation's limit apply to a wait for a piece's turn, too?** The owner has
-  only spoken of the rule on waiting for room. It's applied to both, since a piece that needs a
-  workstation that's down can't start, whatever an avoided one has to spare.
-
 ## Rules that must always hold
 1. No calculation starts before all its inputs exist and every helper has reserved memory for it.
 2. Each row of a calculation goes to exactly one helper. In a team with no avoided helper, each
@@ -86,14 +77,16 @@
   rest: those that are being tried, or else the first in depth-first order that's waiting its turn.
   If there's no such piece, it's put down to those that have failed to get helpers.
 - The root lacks a piece if it lacks that piece's parent, and neither one's owner has its summary.
+- A piece is named as too large only if its real owners, who are up, lack it. A failure to get
+  helpers is also named if that workstation's own view lacks the piece.
 - In the report, a failed attempt and the pause after it are put down to what made it fail. One
   that succeeds is timed by the helper that was heard from last.
 - A helper's crash in the tick that an attempt opens isn't during that attempt, since crashes come
   first in a tick. Nor is an earlier one, even if the helper only restarts during it.
 - Besides README.md's rule, a piece's wait for room or for its turn is put down to outages while the
   workstations that are up, and in touch with its owner, couldn't hold it even if they were empty.
-  Both rules count an avoided workstation only up to the rows that are left over for it at that
-  tick, even if it's presumed down.
+- In a piece's wait for its turn, as in its wait for room, an avoided workstation counts only up to
+  the rows that are left over for it at that tick, even if it's presumed down.
 - A wait for helpers or for an input is put down to outages until everyone that it needs is back, or
   has been given up on. Only the rest is put down to messages.
 - The wait for the path's leaf to be asked for is put down to outages if an owner on the path had
