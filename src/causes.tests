@@ -1,9 +1,10 @@
 // A slow model of what held up the root. Where History only reads events, this runs the job again,
 // looks at what each owner on the path is doing, and judges every tick by itself.
 import random
+import ./drafts { job_of, piece, station }
 import ./event { Event, Setback }
 import ./history { Cause, History, Leg }
-import ./job { Draft, DraftPiece, Job, PieceId, StationId, Workstation }
+import ./job { Job, PieceId, StationId }
 import ./protocol { Tick, Ticket }
 import ./samples
 import ./setup { Setup }
@@ -365,19 +366,17 @@ test "the causes are right when a piece on the path is set aside" {
 test "the causes are right when a row would straddle free room and room that's lost" {
   (row_memory, summary) = (each(2..8), each(1..4))
   rows = (200 - summary) / row_memory + 100 / row_memory
-  foot = DraftPiece { name: "foot", rows: 10, row_memory: 1, work: 10, summary }
-  setup = Setup(Job(Draft {
-    workstations: [
-      Workstation { name: "ash", memory: 200 },
-      Workstation { name: "birch", memory: 100 },
-    ],
-    pieces: [
-      DraftPiece { ..foot, name: "top", inputs: ["leg", "beam"] },
-      DraftPiece { ..foot, name: "leg", inputs: ["foot"], rows, row_memory, work: 600 },
-      DraftPiece { ..foot, name: "beam", rows: 200, work: 300 },
-      foot,
-    ],
-  }))
+  setup = Setup(
+    job_of(
+      [station("ash", 200), station("birch", 100)],
+      [
+        piece("top", 10, 10, ["leg", "beam"], summary: summary),
+        piece("leg", rows, 600, ["foot"], row_memory, summary),
+        piece("beam", 200, 300, summary: summary),
+        piece("foot", 10, 10, summary: summary),
+      ],
+    )
+  )
 
   crash = simulation.Crash { station: samples.birch, at: 20, downtime: 10 }
   check_causes(setup, Faults { seed: each(0..3), crashes: [crash] })

@@ -1,6 +1,7 @@
 import random
+import ./drafts { job_of, piece, station }
 import ./event { Fact }
-import ./job { Amount, Draft, DraftPiece, Workstation }
+import ./job { Amount }
 import ./samples { ash, birch }
 import ./setup { Setup, Tuning }
 import ./simulation { Crash, Faults, Simulation }
@@ -126,17 +127,17 @@ test "asking a dead workstation for an input isn't put down to the network" {
 }
 
 test "the crash of a workstation that had no part in the run isn't blamed" {
-  workstation = Workstation { name: "ash", memory: 100 }
-  idle = Workstation { name: "cedar", memory: 1 }
-  leaf = DraftPiece { name: "a", rows: each(10, 80), row_memory: 2, work: 40, summary: 1 }
-  setup = Setup(Job(Draft {
-    workstations: [workstation, Workstation { ..workstation, name: "birch" }, idle],
-    pieces: [
-      leaf,
-      DraftPiece { ..leaf, name: "b" },
-      DraftPiece { ..leaf, name: "top", inputs: ["a", "b"] },
-    ],
-  }))
+  rows: Amount = each(10, 80)
+  setup = Setup(
+    job_of(
+      [station("ash", 100), station("birch", 100), station("cedar", 1)],
+      [
+        piece("a", rows, 40, row_memory: 2),
+        piece("b", rows, 40, row_memory: 2),
+        piece("top", rows, 40, ["a", "b"], row_memory: 2),
+      ],
+    )
+  )
 
   crash = Crash { station: samples.cedar, at: 0, downtime: each(none, 1) }
   (legs, _) = path_of(setup, Faults { seed: each(0..10), loss: 30, crashes: [crash] })
@@ -144,12 +145,7 @@ test "the crash of a workstation that had no part in the run isn't blamed" {
 }
 
 test "a silence is blamed for the wait to take a piece over, and while it's dropped again" {
-  workstation = Workstation { name: "ash", memory: 1 }
-  setup = Setup(Job(Draft {
-    workstations: [workstation, Workstation { ..workstation, name: "birch" }],
-    pieces: [DraftPiece { name: "top", rows: 1, row_memory: 1, work: 40, summary: 1 }],
-  }))
-
+  setup = Setup(job_of([station("ash", 1), station("birch", 1)], [piece("top", 1, 40)]))
   top = setup.job.root()
   ticket = Ticket { owner: birch, piece: top, opened: 600 }
   story: List<(Tick, Fact)> = [
@@ -180,21 +176,15 @@ test "a wait for the memory of a workstation that's down isn't put down to a lac
 // Ash has `leg` ready at tick 30, and waits for the room that birch is using for `beam`. Birch then
 // crashes, and nobody presumes that it's down.
 test "the room of a workstation that's passed over doesn't hide an outage" {
-  workstation = Workstation { name: "ash", memory: 100 }
-  foot = DraftPiece { name: "foot", rows: 1, row_memory: 1, work: 30, summary: 1 }
-  job = Job(Draft {
-    workstations: [
-      workstation,
-      Workstation { ..workstation, name: "birch" },
-      Workstation { name: "cedar", memory: 1000 },
+  job = job_of(
+    [station("ash", 100), station("birch", 100), station("cedar", 1000)],
+    [
+      piece("top", 1, 30, ["leg", "beam"]),
+      piece("leg", 160, 400, ["foot"]),
+      piece("beam", 90, 200),
+      piece("foot", 1, 30),
     ],
-    pieces: [
-      DraftPiece { ..foot, name: "top", inputs: ["leg", "beam"] },
-      DraftPiece { ..foot, name: "leg", inputs: ["foot"], rows: 160, work: 400 },
-      DraftPiece { ..foot, name: "beam", rows: 90, work: 200 },
-      foot,
-    ],
-  })
+  )
 
   setup = Setup(job, Tuning { missed_reports: 1000 }, Set.of([samples.cedar]))
   (legs, _) = path_of(setup, Faults { crashes: [Crash { station: birch, at: 50, downtime: 5000 }] })

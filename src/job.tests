@@ -1,17 +1,15 @@
-fn piece(name: Name, inputs: List<Name> = [], rows: Amount = 1) -> DraftPiece {
-  DraftPiece { name, inputs, rows, row_memory: 4, work: 1, summary: 1 }
-}
+import ./drafts { job_of, piece, station }
 
-fn job_of(pieces: List<DraftPiece>, stations: List<Name> = ["ash", "elm"]) -> Job {
-  Job(Draft { workstations: stations.map(name => Workstation { name, memory: 10 }), pieces })
+fn job_with(pieces: List<DraftPiece>) -> Job {
+  job_of([station("ash", 10), station("elm", 10)], pieces)
 }
 
 test "pieces are put in depth-first order, and linked both ways" {
-  job = job_of([
+  job = job_with([
     piece("c"),
-    piece("top", ["ab", "c"]),
+    piece("top", inputs: ["ab", "c"]),
     piece("b"),
-    piece("ab", ["a", "b"]),
+    piece("ab", inputs: ["a", "b"]),
     piece("a"),
   ])
   expect job.pieces.map(each => each.name).join(" ") == "a b ab c top"
@@ -20,13 +18,17 @@ test "pieces are put in depth-first order, and linked both ways" {
 }
 
 test "anything but a single tree is refused" {
-  expect job_of([]) fails :no_pieces
-  expect job_of([piece("a"), piece("a")]) fails :repeated_name("a")
-  expect job_of([piece("a", ["x"])]) fails :unknown_input("x")
-  expect job_of([piece("a"), piece("b", ["a", "a"])]) fails :input_used_twice("a")
-  expect job_of([piece("a"), piece("b")]) fails :two_roots("a", "b")
-  expect job_of([piece("a", ["a"])]) fails :cycle("a")
-  expect job_of([piece("a", ["b"]), piece("b", ["a"]), piece("top")]) fails :cycle("a")
+  expect job_with([]) fails :no_pieces
+  expect job_with([piece("a"), piece("a")]) fails :repeated_name("a")
+  expect job_with([piece("a", inputs: ["x"])]) fails :unknown_input("x")
+  expect job_with([piece("a"), piece("b", inputs: ["a", "a"])]) fails :input_used_twice("a")
+  expect job_with([piece("a"), piece("b")]) fails :two_roots("a", "b")
+  expect job_with([piece("a", inputs: ["a"])]) fails :cycle("a")
+  expect job_with([
+    piece("a", inputs: ["b"]),
+    piece("b", inputs: ["a"]),
+    piece("top"),
+  ]) fails :cycle("a")
 }
 
 type Number = Int where 0 <= it <= 7
@@ -35,11 +37,11 @@ type Number = Int where 0 <= it <= 7
 test "the first input that names no piece is reported, however tangled the rest" (
   inputs: List<List<Number>>,
 ) {
-  pieces = List.filled_by(inputs.size, at => piece("p{at}", inputs[at].map(n => "p{n}")))
+  pieces = List.filled_by(inputs.size, at => piece("p{at}", inputs: inputs[at].map(n => "p{n}")))
   if inputs.flat_map(each => each).first_where(n => n >= inputs.size) is some(unknown) {
-    expect job_of(pieces) fails :unknown_input(name) and name == "p{unknown}"
+    expect job_with(pieces) fails :unknown_input(name) and name == "p{unknown}"
   } else {
-    _ = job_of(pieces) catch e {
+    _ = job_with(pieces) catch e {
       expect e is not :unknown_input(_)
       return
     }
@@ -47,11 +49,11 @@ test "the first input that names no piece is reported, however tangled the rest"
 }
 
 test "there have to be workstations, with different names" {
-  expect job_of([piece("a")], []) fails :no_workstations
-  expect job_of([piece("a")], ["ash", "ash"]) fails :repeated_name("ash")
+  expect job_of([], [piece("a")]) fails :no_workstations
+  expect job_of([station("ash", 10), station("ash", 10)], [piece("a")]) fails :repeated_name("ash")
 }
 
 test "a row can't be split between workstations" {
-  expect job_of([piece("a", rows: 4)]) succeeds
-  expect job_of([piece("a", rows: 5)]) fails :too_large("a")
+  expect job_with([piece("a", rows: 4, row_memory: 4)]) succeeds
+  expect job_with([piece("a", rows: 5, row_memory: 4)]) fails :too_large("a")
 }

@@ -1,7 +1,8 @@
 // These tests run the real main on a simulated machine.
 import json
 import server/scenarios { CommandResult, run_command }
-import ./job { Amount, Draft, DraftPiece, Name, Workstation }
+import ./drafts { piece, station }
+import ./job { Amount, Draft, DraftPiece, Workstation }
 import ./samples { frame_json }
 import ./setup { Tuning }
 import ./simulation { Crash, Faults }
@@ -121,10 +122,6 @@ test "a trace comes before the report, and doesn't change the run" with scenario
   })
 }
 
-fn station(name: Name, memory: Amount, speed: Amount = 1) -> Workstation {
-  Workstation { name, memory, speed }
-}
-
 fn expect_report(draft: Draft, options: Str, report: Str, exit_code: u8 = 0) {
   with_tool(() => {
     expect run_command("- {options}".trim(), input: json.encode(draft))
@@ -133,9 +130,12 @@ fn expect_report(draft: Draft, options: Str, report: Str, exit_code: u8 = 0) {
 }
 
 test "reading spilled summaries back isn't reported as computing" with scenarios {
-  leg = DraftPiece { name: "leg", rows: 10, row_memory: 4, work: 7, summary: 1500 }
-  top = DraftPiece { ..leg, name: "top", inputs: ["leg", "beam"], rows: 20, summary: 1 }
-  pieces: List<DraftPiece> = [top, leg, DraftPiece { ..leg, name: "beam" }]
+  pieces: List<DraftPiece> = [
+    piece("top", 20, 7, ["leg", "beam"], row_memory: 4),
+    piece("leg", 10, 7, row_memory: 4, summary: 1500),
+    piece("beam", 10, 7, row_memory: 4, summary: 1500),
+  ]
+
   report = """
     Solved top at tick 3021, on ash.
     Messages: 0 sent, 0 lost.
@@ -201,17 +201,6 @@ test "nor is it when nobody presumes that the helper is down" with scenarios {
     The root was held up most by workstations that were down or silent, above all at frame.
     """
   expect_frame_report("--missed-reports 1000 --crash elm@300+5000", report)
-}
-
-fn piece(
-  name: Name,
-  rows: Amount,
-  work: Amount,
-  inputs: List<Name> = [],
-  row_memory: Amount = 1,
-  summary: Amount = 1,
-) -> DraftPiece {
-  DraftPiece { name, inputs, rows, row_memory, work, summary }
 }
 
 test "room held for a crashed owner is an outage, even after it restarts" with scenarios {

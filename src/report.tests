@@ -1,5 +1,6 @@
 // Checks what the report prints against what an observer saw during the run.
 import random
+import ./drafts { job_of, piece, station }
 import ./history { History, Pacer }
 import ./job { PieceId }
 import ./protocol { Tick, Ticket }
@@ -123,13 +124,9 @@ test "the report prints the real peaks and counts, and the whole critical path" 
 
 // Ash solves a chain by itself. Piece n has n work and n rows, and the last is the root.
 fn chain(length: Size) -> Setup {
-  var pieces = List<job.DraftPiece>()
-  for n in 1..=length {
-    pieces.push(job.DraftPiece { name: "p{n}", rows: n, row_memory: 1, work: n, summary: 1 })
-    if n > 1 { pieces[n - 1].inputs.push("p{n - 1}") }
-  }
-
-  Setup(Job(job.Draft { workstations: [job.Workstation { name: "ash", memory: 100 }], pieces }))
+  var pieces = List.filled_by(length, at => piece("p{at + 1}", at + 1, at + 1))
+  for n in 1..length { pieces[n].inputs.push("p{n}") }
+  Setup(job_of([station("ash", 100)], pieces))
 }
 
 test "a long path lists its 20 slowest pieces in order, and adds up the rest" {

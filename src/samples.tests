@@ -1,6 +1,7 @@
 // Jobs that several modules' tests use.
 import random
-import ./job { Amount, Draft, DraftPiece, Job, Piece, StationId, Workstation }
+import ./drafts { alike, job_of, piece, station }
+import ./job { Amount, Draft, DraftPiece, Job, Piece, StationId }
 import ./setup { Setup, Tuning }
 import ./simulation { Crash, Faults, Simulation }
 
@@ -25,26 +26,21 @@ pub fn frame_in_doubt(seed: Int) -> (Setup, Faults) {
 // Ash solves `a` and the root, and birch solves `b`. A leaf needs both of them if it has over 100
 // rows.
 pub fn fork(rows: Amount) -> Job {
-  workstation = Workstation { name: "ash", memory: 100 }
-  leaf = DraftPiece { name: "a", rows, row_memory: 1, work: 40, summary: 1 }
-  root = DraftPiece { ..leaf, name: "top", inputs: ["a", "b"], rows: 1, work: 5 }
-  Job(Draft {
-    workstations: [workstation, Workstation { ..workstation, name: "birch" }],
-    pieces: [leaf, DraftPiece { ..leaf, name: "b" }, root],
-  })
+  job_of(
+    [station("ash", 100), station("birch", 100)],
+    [piece("a", rows, 40), piece("b", rows, 40), piece("top", 1, 5, ["a", "b"])],
+  )
 }
 
 // Birch owns `leg`, which needs both workstations. If ash is down for long, birch takes over
 // `beam`, and sets `leg` aside for it.
 pub fn lopsided_fork() -> Draft {
-  workstation = Workstation { name: "ash", memory: 100 }
-  beam = DraftPiece { name: "beam", rows: 50, row_memory: 1, work: 300, summary: 1 }
   Draft {
-    workstations: [workstation, Workstation { ..workstation, name: "birch" }],
+    workstations: [station("ash", 100), station("birch", 100)],
     pieces: [
-      DraftPiece { ..beam, name: "top", rows: 10, inputs: ["beam", "leg"] },
-      beam,
-      DraftPiece { ..beam, name: "leg", rows: 200, work: 100 },
+      piece("top", 10, 300, ["beam", "leg"]),
+      piece("beam", 50, 300),
+      piece("leg", 200, 100),
     ],
   }
 }
@@ -53,7 +49,7 @@ pub fn lopsided_fork() -> Draft {
 // `survivors` from w0 up have, and some summaries are too large for any one of them.
 pub fn random_job(edit rng: random.Rng, stations: Size, survivors: Size) -> Job {
   var workstations = List.filled_by(stations, at => {
-    Workstation { name: "w{at}", memory: rng.between(10, 200), speed: rng.between(1, 4) }
+    station("w{at}", memory: rng.between(10, 200), speed: rng.between(1, 4))
   })
 
   var pieces = List<DraftPiece>()
@@ -68,11 +64,11 @@ pub fn random_job(edit rng: random.Rng, stations: Size, survivors: Size) -> Job 
 
     if at > 0 { pieces[rng.below(at)].inputs.push("p{at}") }
     (work, summary) = (rng.between(1, 150), rng.between(1, 120))
-    pieces.push(DraftPiece { name: "p{at}", rows, row_memory, work, summary })
+    pieces.push(piece("p{at}", rows, work, [], row_memory, summary))
   }
 
   rng.shuffle(edit workstations)
-  Job(Draft { workstations, pieces })
+  job_of(workstations, pieces)
 }
 
 // A run that ought to finish: anyone may crash, but the survivors always come back.
@@ -109,17 +105,17 @@ pub fn random_risky_run(edit rng: random.Rng) -> (Setup, Faults) {
 // A run that's often hopeless. A workstation crashes for good just after it delivers a summary, and
 // the one that got it is down for long enough that a stand-in asks for it again.
 pub fn random_stand_in_run(edit rng: random.Rng) -> (Setup, Faults) {
-  workstations = List.filled_by(rng.between(3, 4), at => Workstation { name: "w{at}", memory: 10 })
+  workstations = alike(rng.between(3, 4), memory: 10)
   var pieces = List<DraftPiece>()
   for at in 0..rng.between(6, 12) {
     // The pieces below the first three are leaves, and most of those need everyone.
     rows = if at >= 3 and rng.chance(0.8) { 10 * workstations.size } else { 1 }
     if at > 0 { pieces[rng.below(min(at, 3))].inputs.push("p{at}") }
     work = rng.between(1, 150)
-    pieces.push(DraftPiece { name: "p{at}", rows, row_memory: 1, work, summary: 1 })
+    pieces.push(piece("p{at}", rows, work))
   }
 
-  setup = Setup(Job(Draft { workstations, pieces }), Tuning { missed_reports: 5 })
+  setup = Setup(job_of(workstations, pieces), Tuning { missed_reports: 5 })
   calm = Faults { seed: rng.below(1_000_000), loss: [0, 0, 20, 40][rng.below(4)] }
   var simulation = Simulation(setup, calm), choices = List<List<Crash>>()
   _ = simulation.run(event => if event.fact is :received(_, from) {
@@ -171,35 +167,32 @@ fn random_tuning(edit rng: random.Rng) -> Tuning {
 // A run that ought to finish, with one piece that takes hundreds of timeouts. Any workstation can
 // hold it, and all but the last crash for good.
 pub fn random_long_run(edit rng: random.Rng) -> (Setup, Faults) {
-  workstations = List.filled_by(rng.between(2, 3), at => Workstation { name: "w{at}", memory: 10 })
+  workstations = alike(rng.between(2, 3), memory: 10)
   (rows, work) = (rng.between(1, 9), rng.between(5000, 10_000))
-  root = DraftPiece { name: "p0", rows, row_memory: 1, work, summary: 1 }
+  root = piece("p0", rows, work)
   crashes = List.filled_by(workstations.size - 1, at => {
     Crash { station: StationId(at), at: rng.below(work), downtime: none }
   })
 
   tuning = Tuning { report_every: 4, max_delay: 1, missed_reports: 5, rows_per_helper: 7 }
-  (Setup(Job(Draft { workstations, pieces: [root] }), tuning), Faults { crashes })
+  (Setup(job_of(workstations, [root]), tuning), Faults { crashes })
 }
 
 // A run with no crashes, whose shared piece lasts for dozens of timeouts. It loses enough messages
 // that a reservation often lapses, and about as often a workstation is presumed down.
 pub fn random_lapsing_run(edit rng: random.Rng) -> (Setup, Faults) {
-  workstations = List.filled_by(2, at => Workstation { name: "w{at}", memory: 10 })
-  root = DraftPiece { name: "p0", rows: 12, row_memory: 1, work: rng.between(200, 600), summary: 1 }
+  workstations = alike(2, memory: 10)
+  root = piece("p0", 12, rng.between(200, 600))
   tuning = Tuning { report_every: 4, max_delay: 1, missed_reports: 5 }
   faults = Faults { seed: rng.below(1_000_000), loss: rng.between(30, 45) }
-  (Setup(Job(Draft { workstations, pieces: [root] }), tuning), faults)
+  (Setup(job_of(workstations, [root]), tuning), faults)
 }
 
 // Quick leaves under one root, on workstations that each have the memory for one row.
 fn star(stations: Size, leaves: Size, rows: Amount) -> Job {
-  workstations =
-    List.filled_by(stations, at => Workstation { name: "w{at}", memory: 1, speed: 1_000_000 })
-  leaf = DraftPiece { name: "top", rows, row_memory: 1, work: 1, summary: 2 }
-  pieces = List.filled_by(leaves, at => DraftPiece { ..leaf, name: "p{at}" })
-  root = DraftPiece { ..leaf, rows: 1, inputs: pieces.map(piece => piece.name) }
-  Job(Draft { workstations, pieces: pieces + [root] })
+  pieces = List.filled_by(leaves, at => piece("p{at}", rows, summary: 2))
+  root = piece("top", inputs: pieces.map(leaf => leaf.name), summary: 2)
+  job_of(alike(stations, memory: 1, speed: 1_000_000), pieces + [root])
 }
 
 // A run with no faults, in which every owner needs most of the memory at once.

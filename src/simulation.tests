@@ -1,5 +1,5 @@
 import random
-import ./job { Draft, DraftPiece, Job, Workstation }
+import ./drafts { alike, job_of, piece, station }
 import ./samples { ash, birch, cedar }
 import ./setup { Tuning }
 
@@ -64,18 +64,14 @@ test "memory is freed without waiting for a lapse, if a release is lost or its o
 }
 
 test "a large team is recruited in a few attempts on a bad network" {
-  workstations = List.filled_by(40, at => Workstation { name: "w{at}", memory: 1 })
-  root = DraftPiece { name: "top", rows: 40, row_memory: 1, work: 1, summary: 1 }
-  setup = Setup(Job(Draft { workstations, pieces: [root] }))
+  setup = Setup(job_of(alike(40, memory: 1), [piece("top", 40, 1)]))
   var simulation = Simulation(setup, Faults { loss: 50 }), attempts = 0
   ending = simulation.run(event => if event.fact is :recruiting(_, _) { attempts += 1 })
   expect ending is :solved(_) and attempts <= 10
 }
 
 test "a piece that a late crash wiped out gets the time to be done again" {
-  workstations = List.filled_by(3, at => Workstation { name: "w{at}", memory: 1 })
-  root = DraftPiece { name: "top", rows: 1, row_memory: 1, work: 50_000, summary: 1 }
-  setup = Setup(Job(Draft { workstations, pieces: [root] }))
+  setup = Setup(job_of(alike(3, memory: 1), [piece("top", 1, 50_000)]))
   var simulation = Simulation(setup, Faults { crashes: [crash(ash, 49_000), crash(birch, 98_000)] })
   expect simulation.run(_ => {}) == :solved(cedar)
 }
@@ -114,20 +110,15 @@ test "a workstation is down exactly while one of its crashes lasts" (seed: u32) 
 // Elm solves `large`, which needs all four workstations, and birch gets its summary before elm
 // crashes. While birch is down, cedar takes over `middle`, and asks ash to solve `large` again.
 test "a piece that no longer fits, and is no longer needed, doesn't block the root" {
-  workstation = Workstation { name: "ash", memory: 10, speed: 1000 }
-  others = ["birch", "cedar", "elm"].map(name => Workstation { name, memory: 10 })
-  piece = DraftPiece { name: "top", rows: 1, row_memory: 1, work: 5, summary: 1 }
-  setup = Setup(Job(Draft {
-    workstations: [workstation] + others,
-    pieces: [
-      DraftPiece { ..piece, inputs: ["heavy", "middle"] },
-      DraftPiece { ..piece, name: "heavy", work: 2000 },
-      DraftPiece { ..piece, name: "middle", work: 900, inputs: ["a", "b", "large"] },
-      DraftPiece { ..piece, name: "a", rows: 11, work: 9 },
-      DraftPiece { ..piece, name: "b", rows: 11 },
-      DraftPiece { ..piece, name: "large", rows: 36, work: 4 },
-    ],
-  }))
+  others = ["birch", "cedar", "elm"].map(name => station(name, 10))
+  setup = Setup(job_of([station("ash", 10, speed: 1000)] + others, [
+    piece("top", 1, 5, ["heavy", "middle"]),
+    piece("heavy", 1, 2000),
+    piece("middle", 1, 900, ["a", "b", "large"]),
+    piece("a", 11, 9),
+    piece("b", 11, 5),
+    piece("large", 36, 4),
+  ]))
 
   crashes: List<Crash> = [crash(samples.elm, 300), crash(birch, 700, 300)]
   var simulation = Simulation(setup, Faults { crashes })
@@ -181,9 +172,7 @@ test "avoiding workstations doesn't stall a run that can be solved" (seed: u32) 
 
 // When a run gives up whose only piece needs a workstation that crashes for good.
 fn hopeless_end(work: Amount, summary: Amount) -> Tick {
-  workstations = List.filled_by(2, at => Workstation { name: "w{at}", memory: 1 })
-  root = DraftPiece { name: "top", rows: 2, row_memory: 1, work, summary }
-  setup = Setup(Job(Draft { workstations, pieces: [root] }))
+  setup = Setup(job_of(alike(2, memory: 1), [piece("top", 2, work, summary: summary)]))
   var simulation = Simulation(setup, Faults { crashes: [crash(birch, 0)] })
   expect simulation.run(_ => {}) == :stalled
   simulation.now
@@ -218,10 +207,8 @@ test "a run never sits idle for longer than its timeouts allow" (seed: u32) {
 }
 
 test "a run ends even if its calculations keep starting, and never finish" {
-  workstations = List.filled_by(8, at => Workstation { name: "w{at}", memory: 2 })
-  root = DraftPiece { name: "top", rows: 3, row_memory: 1, work: 1_000_000_000, summary: 1 }
   tuning = Tuning { report_every: 1, max_delay: 1, missed_reports: 5 }
-  setup = Setup(Job(Draft { workstations, pieces: [root] }), tuning)
+  setup = Setup(job_of(alike(8, memory: 2), [piece("top", 3, 1_000_000_000)]), tuning)
   var simulation = Simulation(setup, Faults { loss: 60 }, patience: 4), starts = 0
   ending = simulation.run(event => if event.fact is :started(_) { starts += 1 })
   expect ending == :stalled and starts > 4

@@ -1,13 +1,21 @@
-import ./job { Amount, Draft, DraftPiece, Job, Workstation }
+import ./drafts { job_of, piece }
+import ./job { Amount }
 import ./samples { ash, birch }
 import ./setup { Setup }
 
 // Runs a lone workstation on two leaves and a root, and returns when it finished, and its peak.
 fn solve_alone(memory: Amount) -> (Tick, Int) {
-  leaf = DraftPiece { name: "a", rows: 10, row_memory: 4, work: 7, summary: 15 }
-  root = DraftPiece { ..leaf, name: "top", inputs: ["a", "b"], rows: 20 }
-  pieces: List<DraftPiece> = [leaf, DraftPiece { ..leaf, name: "b" }, root]
-  setup = Setup(Job(Draft { workstations: [Workstation { name: "ash", memory }], pieces }))
+  setup = Setup(
+    job_of(
+      [drafts.station("ash", memory)],
+      [
+        piece("a", 10, 7, row_memory: 4, summary: 15),
+        piece("b", 10, 7, row_memory: 4, summary: 15),
+        piece("top", 20, 7, ["a", "b"], row_memory: 4, summary: 15),
+      ],
+    )
+  )
+
   var turn = Turn { setup, me: ash, now: 0 }
   var station = Station(edit turn, Set(), 1)
   while not station.agenda.on_disk.has(setup.job.root()) {

@@ -3,7 +3,8 @@
 import random
 import ./audit
 import ./audit_shares { ShareAudit }
-import ./job { Amount, Draft, DraftPiece, PieceId, Workstation }
+import ./drafts { job_of, piece, station }
+import ./job { Amount, PieceId }
 import ./memory { Memory }
 import ./narration
 import ./protocol { Tick, Ticket }
@@ -267,15 +268,8 @@ test "the usage is right when a piece is set aside" {
 // Requests are repeated far more often than they arrive, so some are still on their way when birch
 // has finished its share, crashed and come back.
 test "the usage is right when a helper computes its share twice for one attempt" {
-  workstation = Workstation { name: "ash", memory: 10 }
-  setup = Setup(
-    Job(Draft {
-      workstations: [workstation, Workstation { ..workstation, name: "birch" }],
-      pieces: [DraftPiece { name: "top", rows: 20, row_memory: 1, work: 4, summary: 1 }],
-    }),
-    Tuning { report_every: 1, max_delay: 40 },
-  )
-
+  job = job_of([station("ash", 10), station("birch", 10)], [piece("top", 20, 4)])
+  setup = Setup(job, Tuning { report_every: 1, max_delay: 40 })
   var repeats = 0
   for seed in 0..5 {
     for at in 20..60 {
