@@ -1,5 +1,5 @@
-// What the command does with --avoid: first when the others have the memory, then when they lack
-// it, and then after a crash.
+// What the command does with --avoid. The tests go from when the others have the memory, to when
+// they lack it, to when one of them crashes.
 import json
 import server/scenarios { run_command }
 import ./drafts { piece, station }
@@ -458,4 +458,34 @@ test "an avoided workstation's spare room doesn't hide an outage" with scenarios
     The root was held up most by workstations that were down or silent, above all at deck.
     """
   expect_report(deck_behind_tie(), "--avoid slow --max-delay 1 --crash fast@25+50", report)
+}
+
+// Slow has the memory for all of `deck`, but may take only one row, so `deck` needs fast.
+test "an avoided workstation's limit applies to a piece's wait for its turn" with scenarios {
+  draft = Draft {
+    workstations: [station("slow", 4000), station("fast", 1000, 100)],
+    pieces: [
+      piece("top", 1, 1, ["tie", "pin", "deck"]),
+      piece("tie", 1, 1000),
+      piece("pin", 1, 1000),
+      piece("deck", 101, 1010, row_memory: 10),
+    ],
+  }
+
+  report = """
+    Solved top at tick 1015, on slow.
+    Messages: 212 sent, 0 lost.
+
+    Workstation   Peak memory  Solved  Helped  Refused  Spilled  Crashes
+    slow           12 of 4000       3       0        0        0        0
+    fast         1000 of 1000       1       1        0        0        1
+
+    Critical path  Owner  Solved at  Computing  Queued  Messages  Outages
+    deck           slow        1014         10     950         4       50
+    top            slow        1015          1       0         0        0
+    Total                                   11     950         4       50
+
+    The root was held up most by waiting behind other work, above all at deck.
+    """
+  expect_report(draft, "--avoid slow --max-delay 1 --crash fast@100+50", report)
 }

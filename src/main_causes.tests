@@ -220,3 +220,44 @@ test "rows that are lost in a short crash are an outage" with scenarios {
     """
   expect_report(long_deck(), "--crash birch@100+20 --max-delay 1", report)
 }
+
+test "a long path leaves out its quickest pieces, wherever they are" with scenarios {
+  pieces = List.filled_by(23, at => {
+    piece("p{at + 1}", 1, (at + 1) * 7 % 23 + 1, if at == 0 { [] } else { ["p{at}"] })
+  })
+
+  report = """
+    Solved p23 at tick 276, on ash.
+    Messages: 0 sent, 0 lost.
+
+    Workstation  Peak memory  Solved  Helped  Refused  Spilled  Crashes
+    ash             2 of 100      23       0        0        0        0
+
+    Critical path  Owner  Solved at  Computing
+    p1             ash            8          8
+    p2             ash           23         15
+    p3             ash           45         22
+    p4             ash           51          6
+    p5             ash           64         13
+    p6             ash           84         20
+    p7             ash           88          4
+    p8             ash           99         11
+    p9             ash          117         18
+    p11            ash          128          9
+    p12            ash          144         16
+    p13            ash          167         23
+    p14            ash          174          7
+    p15            ash          188         14
+    p16            ash          209         21
+    p17            ash          214          5
+    p18            ash          226         12
+    p19            ash          245         19
+    p21            ash          258         10
+    p22            ash          275         17
+    (3 more)                                 6
+    Total                                  276
+
+    Nothing held up the root but computing.
+    """
+  expect_report(Draft { workstations: [station("ash", 100)], pieces }, "", report)
+}

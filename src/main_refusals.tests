@@ -38,6 +38,18 @@ test "a misspelt input is named" with scenarios {
   })
 }
 
+test "a piece is refused if it would only fit with a row split in two" with scenarios {
+  draft = Draft {
+    workstations: [station("ash", 10), station("birch", 10)],
+    pieces: [piece("deck", 5, row_memory: 4)],
+  }
+
+  with_tool(() => {
+    expect run_command("-", input: json.encode(draft))
+      == refusal("the rows of deck don't fit in all the workstations together")
+  })
+}
+
 test "an option that's wrong is refused" with scenarios {
   with_tool(() => {
     expect run_command("frame.json --crash oak@5") == refusal("--crash: oak isn't a workstation")

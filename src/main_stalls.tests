@@ -51,3 +51,52 @@ test "a stall names the piece that the root lacks, and not one that was delivere
     """
   expect_report(draft, "--crash ash@1200 --crash cedar@1500+300", report, exit_code: 1)
 }
+
+test "a piece that's too large isn't named while it lacks an input" with scenarios {
+  draft = Draft {
+    workstations: [station("ash", 100), station("birch", 100), station("cedar", 100)],
+    pieces: [piece("top", 250, 10, ["leg"]), piece("leg", 150, 100)],
+  }
+
+  report = """
+    Gave up on top at tick 16690.
+    Messages: 6692 sent, 6692 lost.
+
+    Workstation  Peak memory  Solved  Helped  Refused  Spilled  Crashes
+    ash            75 of 100       0       0        0        0        0
+    birch           0 of 100       0       0        0        0        0
+    cedar           0 of 100       0       0        0        0        1
+
+    What held up the root:
+      cedar is down for good.
+      ash can't finish leg: it can't get a team together and keep in touch with it.
+      birch can't finish leg: it can't get a team together and keep in touch with it.
+    """
+  expect_report(draft, "--loss 100 --crash cedar@0 --max-delay 1", report, exit_code: 1)
+}
+
+test "a run ends as soon as everyone is down for good" with scenarios {
+  draft = Draft {
+    workstations: [station("ash", 100), station("birch", 100)],
+    pieces: [piece("deck", 150, 300)],
+  }
+
+  report = """
+    Gave up on deck at tick 35.
+    Messages: 15 sent, 0 lost.
+
+    Workstation  Peak memory  Solved  Helped  Refused  Spilled  Crashes
+    ash            75 of 100       0       0        0        0        1
+    birch          75 of 100       0       0        0        0        1
+
+    What held up the root:
+      ash is down for good.
+      birch is down for good.
+    """
+  expect_report(
+    draft,
+    "--max-delay 1 --crash ash@25 --crash birch@35 --crash ash@500+10",
+    report,
+    exit_code: 1,
+  )
+}
