@@ -7,6 +7,7 @@ import ./history { Cause, History, Leg }
 import ./job { Job, PieceId, StationId }
 import ./protocol { Tick, Ticket }
 import ./samples
+import ./search
 import ./setup { Setup }
 import ./simulation { Faults, Simulation }
 
@@ -133,17 +134,8 @@ fn Run.new(setup: Setup, faults: Faults) -> Run {
   }
 }
 
-// The event by which a workstation came to have a summary.
 fn Run.arrival(self, station: StationId, piece: PieceId) -> Event {
-  found = @events.first_where(
-    event => event.station == station and match event.fact {
-      :solved(ticket, _) => ticket.piece == piece
-      :received(summary, _) => summary == piece
-      else => false
-    }
-  )
-
-  found else panic("the workstation never had that summary")
+  search.arrival(@events, station, piece) else panic("the workstation never had that summary")
 }
 
 fn Run.is_down(self, station: StationId, tick: Tick) -> Bool {

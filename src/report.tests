@@ -2,13 +2,12 @@
 import random
 import ./drafts { job_of, piece, station }
 import ./history { History, Pacer }
-import ./job { PieceId }
-import ./protocol { Tick, Ticket }
 import ./samples
+import ./search { paragraph }
 import ./setup { Setup }
 import ./simulation { Faults }
 
-data Run {
+pub data Run {
   printed: Text,
   ending: Ending,
   end: Int,
@@ -17,7 +16,7 @@ data Run {
   peaks: SideTable<StationId, Int>,
 }
 
-fn watch(setup: Setup, faults: Faults) -> Run {
+pub fn watch(setup: Setup, faults: Faults) -> Run {
   var simulation = Simulation(setup, faults), report = Report(setup.job), events = List<Event>()
   var peaks = SideTable<StationId, Int>.filled(setup.job.workstations, 0)
   loop {
@@ -40,13 +39,7 @@ fn watch(setup: Setup, faults: Faults) -> Run {
   }
 }
 
-// The lines of one of the report's paragraphs, without the padding between columns.
-fn Run.paragraph(self, number: Int) -> List<Text> {
-  text = @printed.split_text("\n\n").get(number) else panic("the report is too short")
-  text.lines().map(line => line.words().list().join(" "))
-}
-
-fn check_workstations(job: Job, run: Run) {
+pub fn check_workstations(job: Job, run: Run) {
   var expected: List<Text> = ["Workstation Peak memory Solved Helped Refused Spilled Crashes"]
   for id: StationId, workstation in job.workstations {
     facts = run.events.filter(event => event.station == id).map(event => event.fact)
@@ -61,16 +54,17 @@ fn check_workstations(job: Job, run: Run) {
     expected.push("{workstation.name} {run.peaks[id]} of {workstation.memory} {spaced(counts)}")
   }
 
-  expect run.paragraph(1) == expected
+  expect paragraph(run.printed, 1) == expected
 }
 
 fn spaced(numbers: [Int]) -> Text { numbers.map(number => "{number}").join(" ") }
 
 // The path has to be short enough to be listed in full.
-fn check_path(setup: Setup, run: Run) {
+pub fn check_path(setup: Setup, run: Run) {
   job = setup.job
   :solved(solver) = run.ending else panic("the run stalled")
-  expect run.paragraph(0)[0] == "Solved p0 at tick {run.end}, on {job.workstations[solver].name}."
+  expect paragraph(run.printed, 0)[0]
+    == "Solved p0 at tick {run.end}, on {job.workstations[solver].name}."
 
   var history = History(job)
   for event in run.events { history.record(event) }
@@ -88,8 +82,9 @@ fn check_path(setup: Setup, run: Run) {
   }
 
   totals = causes.map(cause => legs.sum(leg => leg.ticks[cause]))
-  expect run.paragraph(2) == expected + ["Total {spaced(totals)}"] and totals.sum() == run.end
-  expect fair_verdicts(job, legs).has(run.paragraph(3).join("\n"))
+  expect paragraph(run.printed, 2) == expected + ["Total {spaced(totals)}"]
+    and totals.sum() == run.end
+  expect fair_verdicts(job, legs).has(paragraph(run.printed, 3).join("\n"))
 }
 
 // The earlier column wins a tie between causes. There are several verdicts if pieces tie.
@@ -132,217 +127,14 @@ fn chain(length: Size) -> Setup {
 test "a long path lists its 20 slowest pieces in order, and adds up the rest" {
   run = watch(chain(23), Faults {})
   listed = List.filled_by(20, at => at + 4).map(n => "p{n} ash {n * (n + 1) / 2} {n}")
-  expect run.paragraph(2)[1..] == listed + ["(3 more) 6", "Total 276"]
-  expect run.paragraph(3) == ["Nothing held up the root but computing."]
+  expect paragraph(run.printed, 2)[1..] == listed + ["(3 more) 6", "Total 276"]
+  expect paragraph(run.printed, 3) == ["Nothing held up the root but computing."]
 }
 
 test "a peak from before a restart is still printed" {
   // Ash has done its part of the root by then, and holds nothing after it restarts.
   setup = Setup(samples.frame())
   crash = simulation.Crash { station: samples.ash, at: 484, downtime: 1 }
-  expect watch(setup, Faults { crashes: [crash] }).paragraph(1)[1] == "ash 1196 of 1200 4 2 0 0 1"
+  run = watch(setup, Faults { crashes: [crash] })
+  expect paragraph(run.printed, 1)[1] == "ash 1196 of 1200 4 2 0 0 1"
 }
-
-fn Run.has_summary(self, id: StationId, piece: PieceId) -> Bool {
-  @events.any(
-    event => event.station == id and match event.fact {
-      :solved(ticket, _) => ticket.piece == piece
-      :received(summary, _) => summary == piece
-      else => false
-    }
-  )
-}
-
-// Whether the workstation has failed to get the piece calculated for want of others.
-fn Run.has_lacked_team(self, id: StationId, piece: PieceId) -> Bool {
-  @events.any(
-    event => event.station == id and match event.fact {
-      :abandoned(ticket, setback, _) => ticket.piece == piece and setback != :unneeded
-      :short_of_room(waiting) => waiting == piece
-      else => false
-    }
-  )
-}
-
-// How many ticks had a calculation running after the last change, which is the event at that
-// position and tick. Only an owner's first 100 starts of each piece count.
-fn Run.ticks_calculating(self, change: Int, since: Tick) -> Int {
-  var starts = Map<Ticket, Tick>(), ends = Map<Ticket, Tick>()
-  for position, event in @events {
-    match event.fact {
-      :started(ticket) => starts[ticket] = max(event.at, since)
-      :solved(ticket, _) | :abandoned(ticket, _, _) if position <= change =>
-        starts.retain((each, _) => each != ticket)
-      :abandoned(ticket, _, _) => ends[ticket] = event.at
-      :crashed => starts.retain((each, _) => each.owner != event.station)
-      else => {}
-    }
-  }
-
-  var counts = Map<(StationId, PieceId), Int>(), busy = Set<Tick>()
-  for ticket, start in starts {
-    counts.increment((ticket.owner, ticket.piece))
-    if counts[(ticket.owner, ticket.piece)] > 100 { continue }
-    for tick in start..(ends.get(ticket) else @end) { busy.add(tick) }
-  }
-
-  busy.size
-}
-
-fn check_patience(setup: Setup, run: Run, survivors: [StationId]) {
-  Setup { job, tuning, .. } = setup
-  change = run.events.find_last_where(event => {
-    event.fact is :solved(_, _) | :received(_, _) | :crashed | :restarted
-  })
-
-  since = if change is some(position) { run.events[position].at } else { 0 }
-  quiet = run.end - since
-  if survivors.is_empty() {
-    expect quiet <= tuning.max_delay
-    return
-  }
-
-  refusals = run.events[(change else 0)..].count(event => event.fact is :abandoned(_, :refused, _))
-  timeouts = 100 + job.workstations.size + min(refusals, job.workstations.size.pow(2))
-  timeout = tuning.missed_reports * tuning.report_every + 2 * tuning.max_delay
-  idle = quiet - run.ticks_calculating(change else 0, since)
-  expect timeouts * timeout < idle <= timeouts * timeout + tuning.report_every
-}
-
-// Whom the workstation presumed to be down at the end.
-fn Run.presumed_down(self, by: StationId) -> Set<StationId> {
-  var silent = Set<StationId>()
-  for event in @events.filter(each => each.station == by) {
-    match event.fact {
-      :lost_touch(peer) => silent.add(peer)
-      :back_in_touch(peer) => silent.swap_remove(peer)
-      :restarted => silent.clear()
-      else => {}
-    }
-  }
-
-  silent
-}
-
-// Asks for the root, as its owners would if the `gone` were down and no message were lost. Returns
-// the pieces that would have to be solved, each with its owner.
-fn Run.lacking(self, setup: Setup, gone: Set<StationId>) -> Map<PieceId, StationId> {
-  present = setup.job.station_ids().filter(id => not gone.has(id))
-  var lacking = Map<PieceId, StationId>(), wanted: List<PieceId> = [setup.job.root()]
-  while wanted.pop() is some(piece) {
-    owner = present.first_where(id => id >= setup.plan[piece].owner) else present.first() else break
-    if @has_summary(owner, piece) { continue }
-    lacking[piece] = owner
-    wanted += setup.job.pieces[piece].inputs.filter(input => not @has_summary(owner, input))
-  }
-
-  lacking
-}
-
-fn check_stall(setup: Setup, faults: Faults, run: Run) {
-  job = setup.job
-  expect run.paragraph(0)[0] == "Gave up on p0 at tick {run.end}."
-  survivors = job.station_ids().filter(id => {
-    not faults.crashes.any(crash => crash.station == id and crash.downtime is none)
-  })
-
-  check_patience(setup, run, survivors)
-
-  lacking = run.lacking(setup, Set.of(job.station_ids().filter(id => not survivors.has(id))))
-  var is_blocked = false
-
-  // Everything that could truly be said.
-  var losses = List<Text>(), shortages = List<Text>(), troubles = List<Text>()
-  for id: StationId, workstation in job.workstations {
-    if not survivors.has(id) {
-      losses.push("{workstation.name} is down for good.")
-      continue
-    }
-
-    // On a bad network, a workstation may have to solve the root for itself.
-    lacking_here = run.lacking(setup, run.presumed_down(id))
-    for piece_id: PieceId, piece in job.pieces {
-      if run.has_summary(id, piece_id) { continue }
-      if not piece.inputs.all(input => run.has_summary(id, input)) { continue }
-      room = survivors.sum(each => job.workstations[each].memory / piece.row_memory)
-      opening = "{workstation.name} can't finish {piece.name}:"
-      if room < piece.rows {
-        if not lacking.has(piece_id) { continue }
-        if lacking[piece_id] == id { is_blocked = true }
-        shortages.push(
-          "{opening} the workstations that are left can hold {room} of its {piece.rows} rows."
-        )
-      } else if faults.loss > 40 and run.has_lacked_team(id, piece_id) {
-        if not lacking.has(piece_id) and not lacking_here.has(piece_id) { continue }
-        troubles.push("{opening} it can't get a team together and keep in touch with it.")
-      }
-    }
-  }
-
-  if faults.loss > 40 and not survivors.is_empty() {
-    troubles.push("Summaries were asked for, and never came.")
-  }
-
-  reasons = run.paragraph(2)[1..]
-  expect not reasons.is_empty() and losses.all(loss => reasons.has(loss))
-  for reason in reasons { expect (losses + shortages + troubles).has(reason) }
-
-  // While they can hear each other, only a lack of memory may stop them.
-  lacks_memory = reasons.any(reason => shortages.has(reason))
-  if is_blocked or (faults.loss <= 40 and not survivors.is_empty()) { expect lacks_memory }
-  if lacks_memory { expect not reasons.any(reason => troubles.has(reason)) }
-}
-
-fn check_risky_run(seed: Int) {
-  var rng = random.new(seed)
-  (setup, faults) = samples.random_risky_run(edit rng)
-  check_report(setup, faults)
-}
-
-fn check_stand_in_run(seed: Int) {
-  var rng = random.new(seed)
-  (setup, faults) = samples.random_stand_in_run(edit rng)
-  check_report(setup, faults)
-}
-
-fn check_report(setup: Setup, faults: Faults) {
-  run = watch(setup, faults)
-  check_workstations(setup.job, run)
-  if run.ending == :stalled { check_stall(setup, faults, run) } else { check_path(setup, run) }
-}
-
-test "a hopeless run ends in time, and every reason that it gives is true" (seed: u32) {
-  check_risky_run(seed)
-}
-
-test "the report is as true when workstations are avoided" (seed: u32) {
-  var rng = random.new(seed)
-  (setup, faults) = samples.random_risky_run(edit rng)
-  check_report(samples.avoiding_some(edit rng, setup), faults)
-}
-
-test "a stall names only what the root lacks, whatever a stand-in has asked for" (seed: u32) {
-  check_stand_in_run(seed)
-}
-
-test "a piece that only a stand-in wanted isn't named" { check_stand_in_run(each(17, 41, 106)) }
-
-test "a piece that doesn't fit is named, though nobody is trying it" {
-  check_risky_run(1_621_274_685)
-}
-
-test "a stall gives true reasons where pieces keep changing hands" {
-  check_risky_run(each(10_698, 15_749, 64_312))
-}
-
-test "a piece that's going well isn't blamed for a stall" {
-  // The leaves are being calculated alone at the first of these ticks, and the root by a team at
-  // the second.
-  (setup, tick) = (Setup(samples.frame()), each(20, 400))
-  var simulation = Simulation(setup, Faults {})
-  while simulation.now < tick { _ = simulation.step() }
-  expect simulation.machines.items.any(machine => not machine.station.calculations.is_empty())
-  expect not explain_stall(simulation).contains("can't finish")
-}
-
-test "where memory is lacking, a bad network isn't blamed as well" { check_risky_run(66) }

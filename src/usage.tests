@@ -10,6 +10,7 @@ import ./narration
 import ./protocol { Tick, Ticket }
 import ./report { Report }
 import ./samples
+import ./search { paragraph }
 import ./setup { Setup, Tuning }
 import ./simulation { Crash, Faults, Machine, Simulation }
 
@@ -99,12 +100,6 @@ fn Run.new(setup: Setup, faults: Faults) -> Run {
   }
 }
 
-// The lines of one of the paragraphs, without the padding between columns.
-fn Run.paragraph(self, number: Int) -> List<Text> {
-  text = @printed.split_text("\n\n").get(number) else panic("too little was printed")
-  text.lines().map(line => line.words().list().join(" "))
-}
-
 // The attempts that solved a piece which no later one did.
 fn Run.last_solutions(self) -> List<Ticket> {
   var tickets = List<Ticket>()
@@ -176,7 +171,7 @@ fn Run.check_time(self) {
     for at, ticks in @paced(legs).items { expected[at + 1] += " {ticks}" }
   }
 
-  expect @paragraph(0) == expected
+  expect paragraph(@printed, 0) == expected
 }
 
 fn Fullest.row(self, job: Job) -> Text {
@@ -202,7 +197,7 @@ fn Run.check_peaks(self) {
     expected.push("{workstation.name} {row}")
   }
 
-  expect @paragraph(1) == expected
+  expect paragraph(@printed, 1) == expected
 }
 
 fn Run.check_closing_lines(self) {
@@ -219,7 +214,7 @@ fn Run.check_closing_lines(self) {
     expected.push("The pace was set most by {@job.workstations[leaders[0]].name}.")
   }
 
-  expect @paragraph(2) == expected
+  expect paragraph(@printed, 2) == expected
 }
 
 fn Run.check_all(self) {
