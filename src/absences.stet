@@ -1,27 +1,23 @@
-// Plays back the crashes and silences of a run, to find when they were why a piece had to wait.
-import ./event { Event, Room }
+// Finds the ticks in which a piece had to wait because workstations were down or silent.
+import ./attendance { Attendance }
+import ./event { Room }
 import ./job { Piece, PieceId, StationId }
 import ./protocol { Tick }
 import ./roster { Seat }
 import ./setup { Setup }
 
+pub data RoomChange { at: Tick, station: StationId, room: Room }
+
 pub type Absences {
   setup: read Setup,
-  // The crashes, restarts, silences and changes of room that are still to be played back, in order.
-  events: [Event],
-  down: Set<StationId> = Set(),
-  // Whom each workstation presumes to be down.
-  silent: SideTable<StationId, Set<StationId>>,
+  attendance: read Attendance,
+  // The changes that are still to be played back into `rooms`, in order.
+  changes: [RoomChange],
   rooms: SideTable<StationId, Room>,
 }
 
-pub fn Absences.new(setup: Setup, events: [Event]) -> Absences {
-  Absences {
-    setup,
-    events,
-    silent: SideTable.filled(setup.job.workstations, Set<StationId>()),
-    rooms: SideTable.filled(setup.job.workstations, Room {}),
-  }
+pub fn Absences.new(setup: Setup, attendance: Attendance, changes: [RoomChange]) -> Absences {
+  Absences { setup, attendance, changes, rooms: SideTable.filled(setup.job.workstations, Room {}) }
 }
 
 // Counts the ticks of `start..end` that go to outages, while a piece waits for room or else for its
@@ -37,12 +33,13 @@ pub fn Absences.outage_ticks(
   piece = @setup.job.pieces[id]
   var ticks = 0, now = start
   while now < end {
-    @play_through(now)
-    next = min(@events.first()?.at else end, end)
-    usable = @usable(owner, id)
-    if @is_stranded(owner, piece, usable)
-        or (lacks_room and @would_fit_but_for_crashes(piece, usable)) {
+    next = min(@attendance.next_change(owner, now) else end, end)
+    silent = @attendance.presumed_down(owner, now)
+    seats = @usable(owner, id, silent)
+    if @needs_an_absentee(piece, seats, silent, now) {
       ticks += next - now
+    } else if lacks_room {
+      ticks += @ticks_crowded_out(piece, seats, now, next)
     }
 
     now = next
@@ -52,22 +49,48 @@ pub fn Absences.outage_ticks(
 }
 
 // The workstations that the piece may use, up or not, given whom its owner presumes to be down.
-fn Absences.usable(self, owner: StationId, id: PieceId) -> List<Seat> {
+fn Absences.usable(self, owner: StationId, id: PieceId, silent: Set<StationId>) -> List<Seat> {
   if not @setup.is_shared(id, owner) { return [Seat { station: owner }] }
-  @setup.roster.for_piece(@setup.job, @setup.job.pieces[id], @silent[owner])
+  @setup.roster.for_piece(@setup.job, @setup.job.pieces[id], silent)
 }
 
-// Whether the piece wouldn't fit in those of them that are up and in touch with its owner.
-fn Absences.is_stranded(self, owner: StationId, piece: Piece, usable: [Seat]) -> Bool {
-  present =
-    usable.filter(seat => not @down.has(seat.station) and not @silent[owner].has(seat.station))
+// Whether the piece wouldn't fit in those that are up and in touch, even if they were empty.
+fn Absences.needs_an_absentee(
+  self,
+  piece: Piece,
+  seats: [Seat],
+  silent: Set<StationId>,
+  now: Tick,
+) -> Bool {
+  present = seats.filter(
+    seat => not @attendance.is_down(seat.station, now) and not silent.has(seat.station)
+  )
   present.sum(seat => seat.rows_in(@setup.job.workstations[seat.station].memory, piece))
     < piece.rows
 }
 
-fn Absences.would_fit_but_for_crashes(self, piece: Piece, usable: [Seat]) -> Bool {
+// Counts the ticks of `start..end` in which the piece only lacks room that crashes have taken.
+fn Absences.ticks_crowded_out(
+  edit self,
+  piece: Piece,
+  seats: [Seat],
+  start: Tick,
+  end: Tick,
+) -> Int {
+  var ticks = 0, now = start
+  while now < end {
+    @play_through(now)
+    next = min(@changes.first()?.at else end, end)
+    if @would_fit_but_for_crashes(piece, seats) { ticks += next - now }
+    now = next
+  }
+
+  ticks
+}
+
+fn Absences.would_fit_but_for_crashes(self, piece: Piece, seats: [Seat]) -> Bool {
   var rows_that_fit = 0, rows_that_would = 0
-  for seat in usable {
+  for seat in seats {
     room = @rooms[seat.station]
     rows_that_fit += seat.rows_in(room.free, piece)
     rows_that_would += seat.rows_in(room.free + room.lost_to_crashes, piece)
@@ -77,19 +100,8 @@ fn Absences.would_fit_but_for_crashes(self, piece: Piece, usable: [Seat]) -> Boo
 }
 
 fn Absences.play_through(edit self, tick: Tick) {
-  while @events.first() is some(event) and event.at <= tick {
-    match event.fact {
-      :crashed => {
-        @down.add(event.station)
-        @silent[event.station].clear()
-      }
-      :restarted => @down.swap_remove(event.station)
-      :lost_touch(peer) => @silent[event.station].add(peer)
-      :back_in_touch(peer) => @silent[event.station].swap_remove(peer)
-      :room_changed(room) => @rooms[event.station] = room
-      else => panic("only absences are played back")
-    }
-
-    @events = @events[1..]
+  while @changes.first() is some(change) and change.at <= tick {
+    @rooms[change.station] = change.room
+    @changes = @changes[1..]
   }
 }

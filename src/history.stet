@@ -1,11 +1,13 @@
 // Works out what held up the root. It follows the input that came last, from the root down to a
 // leaf, and gives a cause for every tick along that critical path.
-import ./absences { Absences }
+import ./absences { Absences, RoomChange }
+import ./attendance { Attendance }
 import ./event { Event, Setback }
 import ./job { Job, PieceId, StationId }
 import ./plan { Branch }
 import ./protocol { Tick, Ticket }
 import ./setup { Setup }
+import ./spells { Spells }
 import ./team { Share }
 
 pub table Cause | heading: Str | description: Str {
@@ -42,56 +44,43 @@ type Stage =
 // One workstation's dealings with one piece. The marks begin when the piece is first tried.
 data Timeline { stage: Stage = :waiting, marks: List<Mark> = [] }
 
-// A time for which a workstation had a branch on its agenda.
-data Spell { began: Tick, ended: Tick? = none }
-
-// When a workstation came to presume that `peer` is down.
-data Silence { at: Tick, peer: StationId }
-
 data ShareTimes { queued: Tick, began: Tick, ended: Tick }
 
 pub type History {
   job: read Job,
   timelines: SideTable<StationId, Map<PieceId, Timeline>>,
-  spells: SideTable<StationId, Map<Branch, List<Spell>>>,
-  restarts: SideTable<StationId, List<Tick>>,
-  silences: SideTable<StationId, List<Silence>>,
+  // When each workstation had each branch on its agenda.
+  spells: SideTable<StationId, Map<Branch, Spells>>,
   shares: Map<(Ticket, StationId), ShareTimes> = Map(),
-  down: Set<StationId> = Set(),
-  last_crashes: Map<StationId, Tick> = Map(),
-  // When each workstation first crashed, or was presumed down.
-  first_outages: Map<StationId, Tick> = Map(),
-  absences: List<Event> = [],
+  attendance: Attendance,
+  room_changes: List<RoomChange> = [],
 }
 
 pub fn History.new(job: Job) -> History {
   History {
     job,
     timelines: SideTable.filled(job.workstations, Map<PieceId, Timeline>()),
-    spells: SideTable.filled(job.workstations, Map<Branch, List<Spell>>()),
-    restarts: SideTable.filled(job.workstations, List<Tick>()),
-    silences: SideTable.filled(job.workstations, List<Silence>()),
+    spells: SideTable.filled(job.workstations, Map<Branch, Spells>()),
+    attendance: Attendance(job),
   }
 }
 
 pub fn History.record(edit self, event: Event) {
   Event { at, station, fact } = event
-  if fact is :crashed | :restarted | :lost_touch(_) | :back_in_touch(_) | :room_changed(_) {
-    @absences.push(event)
-  }
-
+  @attendance.record(event)
   edit timelines = @timelines[station]
   match fact {
-    :took_branch(branch) => begin_spell(edit @spells[station].get_or_insert(branch, []), at)
-    :dropped_branch(branch) => end_spell(edit @spells[station][branch], at)
+    :took_branch(branch) => @spells[station].get_or_insert(branch, Spells()).begin(at)
+    :dropped_branch(branch) => @spells[station][branch].end(at)
     :short_of_room(piece) => timelines.get_or_insert(piece, Timeline {}).idle(at, :room)
     :set_aside(piece) => timelines[piece].idle(at, :queued)
     :recruiting(ticket, shares) =>
       timelines.get_or_insert(ticket.piece, Timeline {}).enter(:trying(at, shares), at, :messages)
-    :started(ticket) => timelines[ticket.piece].start(@restarts)
+    :started(ticket) => timelines[ticket.piece].start(at, @attendance)
     :abandoned(ticket, setback, culprit) => {
-      was_down = @down.has(culprit) or @restarts[culprit].any(time => time > ticket.opened)
-      has_crashed = @last_crashes.get(culprit) is some(crash) and crash > ticket.opened
+      has_restarted = @attendance.last_restart(culprit, at) is some(time) and time > ticket.opened
+      was_down = has_restarted or @attendance.is_down(culprit, at)
+      has_crashed = @attendance.last_crash(culprit, at) is some(time) and time > ticket.opened
       timelines[ticket.piece].enter(:waiting, ticket.opened, blame(setback, was_down, has_crashed))
     }
     :computed(ticket, queued, began) => @shares[(ticket, station)] = ShareTimes {
@@ -106,28 +95,18 @@ pub fn History.record(edit self, event: Event) {
     }
     :received(piece, from) =>
       timelines.get_or_insert(piece, Timeline {}).stage = :received(at, from)
-    :lost_touch(peer) => {
-      @silences[station].push(Silence { at, peer })
-      _ = @first_outages.get_or_insert(peer, at)
-    }
     :crashed => {
-      _ = @first_outages.get_or_insert(station, at)
-      @down.add(station)
-      @last_crashes[station] = at
       for piece in timelines.keys() { timelines[piece].interrupt() }
-      for branch in @spells[station].keys() { end_spell(edit @spells[station][branch], at) }
+      for branch in @spells[station].keys() { @spells[station][branch].end(at) }
     }
-    :restarted => {
-      @down.swap_remove(station)
-      @restarts[station].push(at)
-    }
+    :room_changed(room) => @room_changes.push(RoomChange { at, station, room })
     else => {}
   }
 }
 
 // Returns the legs from a leaf up to the root, which `solver` has to have solved.
 pub fn History.critical_path(self, setup: Setup, solver: StationId) -> List<Leg> {
-  var absences = Absences(setup, @absences), legs = List<Leg>()
+  var absences = Absences(setup, @attendance, @room_changes), legs = List<Leg>()
   for stretch in reverse @descend(setup, solver) { legs.push(@leg(stretch, edit absences)) }
   legs
 }
@@ -147,10 +126,8 @@ fn History.descend(self, setup: Setup, solver: StationId) -> List<Stretch> {
 
   // A leaf waits for nothing but to be asked for, which only involves the owners on its path.
   (asked, since_asked) = @since_ready(setup, station, piece, 0)
-  follows_outage = (path.map(stretch => stretch.piece) + [piece]).any(each => {
-    @first_outages.get(setup.plan[each].owner) is some(at) and at <= asked
-  })
-
+  owners = Set.of((path.map(stretch => stretch.piece) + [piece]).map(id => setup.plan[id].owner))
+  follows_outage = owners.any(owner => @attendance.has_been_absent(owner, asked))
   cause: Cause = if follows_outage { :outage } else { :messages }
   path.push(Stretch { piece, station, marks: [Mark { at: 0, cause }] + since_asked })
   path
@@ -166,19 +143,17 @@ fn History.since_ready(
   has_inputs: Tick,
 ) -> (Tick, List<Mark>) {
   timeline = @timelines[station][piece]
-  all_spells = @spells[station][setup.plan[piece].branch]
-  first = all_spells.partition_point(spell => spell.ended is some(end) and end < has_inputs)
-  last = all_spells.partition_point(spell => spell.began < timeline.saved()) - 1
-  takings = all_spells[first..=last].map(spell => {
+  spells = @spells[station][setup.plan[piece].branch].between(has_inputs, timeline.saved())
+  takings = spells.map(spell => {
     Mark { at: max(spell.began, has_inputs), cause: :queued, is_idle: true }
   })
 
-  drops = all_spells[first..last].map(spell => {
+  drops = spells[..spells.size - 1].map(spell => {
     Mark { at: spell.ended else panic("only the last spell is open"), cause: :outage }
   })
 
   // Within a tick, a piece is taken on before it's tried, and tried before it's dropped.
-  (all_spells[first].began, (takings + timeline.marks + drops).sorted_by(mark => mark.at))
+  (spells[0].began, (takings + timeline.marks + drops).sorted_by(mark => mark.at))
 }
 
 fn History.maker(self, holder: StationId, piece: PieceId) -> StationId {
@@ -201,23 +176,17 @@ fn History.wait_for_input(
   var both_up = max(made, taken_on)
   if @timelines[station][input].stage is :received(arrived, sender) {
     for holder in [maker, sender] {
-      both_up = max(both_up, @restarts[holder].last_where(at => at <= arrived) else made)
+      both_up = max(both_up, @attendance.last_restart(holder, arrived) else made)
     }
 
-    passed_on = @silences[station].last_where(silence => {
-      silence.at <= arrived
-        and place_in_line(setup, input, silence.peer) < place_in_line(setup, input, sender)
-    })
-
-    both_up = max(both_up, passed_on?.at else made)
+    var asked = setup.plan[input].owner
+    while asked != sender {
+      both_up = max(both_up, @attendance.last_lost_touch(station, asked, arrived) else made)
+      asked = setup.stand_in(asked)
+    }
   }
 
   [Mark { at: made, cause: :outage }, Mark { at: both_up, cause: :messages }]
-}
-
-// How many workstations have to fall silent before the piece passes to this one.
-fn place_in_line(setup: Setup, piece: PieceId, station: StationId) -> Int {
-  (Int(station) - Int(setup.plan[piece].owner)).floor_mod(setup.job.workstations.size)
 }
 
 fn History.leg(self, stretch: Stretch, edit absences: Absences) -> Leg {
@@ -263,16 +232,6 @@ fn ticks_to_compute(job: Job, id: PieceId, share: Share) -> Int {
   work.ceil_div(job.workstations[share.helper].speed)
 }
 
-// An agenda that's rebuilt takes its branches on again, which changes nothing.
-fn begin_spell(edit spells: List<Spell>, at: Tick) {
-  if spells.last() is some(spell) and spell.ended is none { return }
-  spells.push(Spell { began: at })
-}
-
-fn end_spell(edit spells: List<Spell>, at: Tick) {
-  if edit spells.last() is some(spell) and spell.ended is none { spell.ended = at }
-}
-
 // This may go back in time, and then replaces what was thought before.
 fn Timeline.mark(edit self, since: Tick, cause: Cause, is_idle: Bool = false) {
   while @marks.last() is some(last) and last.at >= since { @marks.pop() }
@@ -294,9 +253,9 @@ fn Timeline.interrupt(edit self) {
 }
 
 // Waiting for a helper to come back isn't the network's fault.
-fn Timeline.start(edit self, restarts: SideTable<StationId, List<Tick>>) {
+fn Timeline.start(edit self, at: Tick, attendance: Attendance) {
   :trying(opened, team) = @stage else panic("only an attempt starts")
-  last_restart = team.filter_map(share => restarts[share.helper].last()).max()
+  last_restart = team.filter_map(share => attendance.last_restart(share.helper, at)).max()
   if last_restart is some(all_up) and all_up > opened {
     @mark(opened, :outage)
     @mark(all_up, :messages)

@@ -51,10 +51,14 @@ pub fn Setup.is_shared(self, id: PieceId, owner: StationId) -> Bool {
 }
 
 // An absent workstation's pieces pass to the next one in the job's list.
+pub fn Setup.stand_in(self, absent: StationId) -> StationId {
+  StationId((Int(absent) + 1) % @job.workstations.size)
+}
+
 pub fn Setup.owner(self, piece: PieceId, absent: Set<StationId>) -> StationId {
   require absent.size < @job.workstations.size
 
   var owner = @plan[piece].owner
-  while absent.has(owner) { owner = StationId((Int(owner) + 1) % @job.workstations.size) }
+  while absent.has(owner) { owner = @stand_in(owner) }
   owner
 }
