@@ -1,9 +1,11 @@
 // A slow model of what held up the root. Where History only reads events, this runs the job again,
 // looks at what each owner on the path is doing, and judges every tick by itself.
 import random
+import ./cause { Cause }
+import ./critical_path { Leg }
 import ./drafts { job_of, piece, station }
 import ./event { Event, Setback }
-import ./history { Cause, History, Leg }
+import ./history { History }
 import ./job { Job, PieceId, StationId }
 import ./protocol { Tick, Ticket }
 import ./samples
@@ -123,7 +125,7 @@ fn Run.new(setup: Setup, faults: Faults) -> Run {
   var first = Simulation(setup, faults), history = History(setup.job), events = List<Event>()
   :solved(solver) = first.run(event => events.push(event)) else panic("the run stalled")
   for event in events { history.record(event) }
-  legs = history.critical_path(setup, solver)
+  legs = critical_path.find(setup, history, solver)
 
   crashes = events.filter(event => event.fact == :crashed)
   var again = Simulation(setup, faults), watches = List.filled(legs.size, Watch {})

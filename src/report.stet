@@ -1,7 +1,9 @@
 // What the designer reads after a run.
 import unicode
+import ./cause { Cause }
+import ./critical_path { Leg }
 import ./event { Event }
-import ./history { Cause, History, Leg }
+import ./history { History }
 import ./job { Job, StationId }
 import ./setup { Setup }
 import ./simulation { Ending, Simulation, last_tick }
@@ -39,13 +41,13 @@ pub fn Report.record(edit self, event: Event) {
 
 // A run that was given up on has none.
 pub fn Report.critical_path(self, setup: Setup, ending: Ending) -> List<Leg>? {
-  if ending is :solved(by) { @history.critical_path(setup, by) } else { none }
+  if ending is :solved(by) { critical_path.find(setup, @history, by) } else { none }
 }
 
 pub fn Report.render(self, simulation: Simulation, ending: Ending) -> Text {
   job = simulation.setup.job
   holdups = match ending {
-    :solved(by) => explain_path(job, @history.critical_path(simulation.setup, by))
+    :solved(by) => explain_path(job, critical_path.find(simulation.setup, @history, by))
     :stalled => explain_stall(simulation)
     :out_of_time => "The clock stops at tick {last_tick}. Give the times in larger units.\n"
   }

@@ -1,7 +1,7 @@
 // Checks what the report prints against what an observer saw during the run.
 import random
+import ./critical_path { Pacer }
 import ./drafts { job_of, piece, station }
-import ./history { History, Pacer }
 import ./samples
 import ./search { paragraph }
 import ./setup { Setup }
@@ -68,7 +68,7 @@ pub fn check_path(setup: Setup, run: Run) {
 
   var history = History(job)
   for event in run.events { history.record(event) }
-  legs = history.critical_path(setup, solver)
+  legs = critical_path.find(setup, history, solver)
   causes = Cause.all.filter(cause => legs.any(leg => leg.ticks[cause] != 0))
   var expected: List<Text> = [
     "Critical path Owner Solved at {causes.map(cause => cause.heading).join(" ")}",

@@ -1,7 +1,7 @@
 // Where each workstation's time and memory went, for --usage. It needs a detailed run's events.
 import unicode
+import ./critical_path { Leg }
 import ./event { Event, Item }
-import ./history { Leg }
 import ./holdings { Holdings }
 import ./job { Job, StationId }
 import ./protocol { Tick }

@@ -1,7 +1,9 @@
 import random
 import ./drafts { job_of, piece, station }
-import ./event { Fact }
+import ./event { Event, Fact }
 import ./job { Amount }
+import ./plan { Branch }
+import ./protocol { Ticket }
 import ./samples { ash, birch }
 import ./setup { Setup, Tuning }
 import ./simulation { Crash, Faults, Simulation }
@@ -11,7 +13,7 @@ import ./team { Share }
 fn path_of(setup: Setup, faults: Faults) -> (List<Leg>, Tick) {
   var simulation = Simulation(setup, faults), history = History(setup.job)
   :solved(solver) = simulation.run(event => history.record(event)) else panic("the run stalled")
-  (history.critical_path(setup, solver), simulation.now)
+  (find(setup, history, solver), simulation.now)
 }
 
 test "the path climbs from a leaf to the root, and accounts for every tick" (seed: u32) {
@@ -49,7 +51,7 @@ test "a run in which nobody crashes or is presumed down has no outages" (seed: u
   })
 
   :solved(solver) = ending else panic("the run stalled")
-  expect has_lost_touch or history.critical_path(setup, solver).all(leg => leg.ticks[:outage] == 0)
+  expect has_lost_touch or find(setup, history, solver).all(leg => leg.ticks[:outage] == 0)
 }
 
 test "a piece isn't said to compute or read for longer than its sizes could take" (seed: u32) {
@@ -161,7 +163,7 @@ test "a silence is blamed for the wait to take a piece over, and while it's drop
 
   var history = History(setup.job)
   for (at, fact) in story { history.record(Event { at, station: birch, fact }) }
-  ticks = history.critical_path(setup, birch)[0].ticks
+  ticks = find(setup, history, birch)[0].ticks
   expect (ticks[:outage], ticks[:queued], ticks[:computing]) == (200 + 393, 5 + 2, 40)
 }
 
