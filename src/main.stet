@@ -5,7 +5,7 @@ import system
 import ./job { Job }
 import ./narration
 import ./options { Options }
-import ./report { Report }
+import ./report { Conclusion, Report }
 import ./setup { Setup }
 import ./simulation { Simulation }
 import ./usage { Usage }
@@ -29,9 +29,9 @@ fn main() -> u8 {
     if options.usage { usage.record(event) }
   })
 
-  Console.print(report.render(simulation, ending).trim_end())
+  Conclusion { text, path } = report.conclude(simulation, ending)
+  Console.print(text.trim_end())
   if options.usage {
-    path = report.critical_path(setup, ending)
     Console.print("\n{usage.render(simulation.now, path).trim_end()}")
   }
 

@@ -48,7 +48,7 @@ test "every option reaches the run" with scenarios {
   var simulation = Simulation(setup, Faults { seed: 4, loss: 15, crashes })
   var report = Report(setup.job)
   ending = simulation.run(event => report.record(event))
-  expected = report.render(simulation, ending)
+  expected = report.conclude(simulation, ending).text
   with_tool(() => {
     timing = "--report-every 7 --max-delay 3 --missed-reports 9 --rows-per-helper 25"
     faults = "--seed 4 --loss 15 --crash elm@60 --crash ash@150+30"

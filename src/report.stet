@@ -5,7 +5,6 @@ import ./critical_path { Leg }
 import ./event { Event }
 import ./history { History }
 import ./job { Job, StationId }
-import ./setup { Setup }
 import ./simulation { Ending, Simulation, last_tick }
 import ./stall
 
@@ -21,6 +20,9 @@ data Tally {
 }
 
 pub type Report { tallies: SideTable<StationId, Tally>, history: History }
+
+// The report's text, and the critical path that it describes. A run that was given up on has none.
+pub data Conclusion { text: Text, path: List<Leg>? = none }
 
 pub fn Report.new(job: Job) -> Report {
   Report { tallies: SideTable.filled(job.workstations, Tally {}), history: History(job) }
@@ -39,20 +41,19 @@ pub fn Report.record(edit self, event: Event) {
   }
 }
 
-// A run that was given up on has none.
-pub fn Report.critical_path(self, setup: Setup, ending: Ending) -> List<Leg>? {
-  if ending is :solved(by) { critical_path.find(setup, @history, by) } else { none }
-}
-
-pub fn Report.render(self, simulation: Simulation, ending: Ending) -> Text {
-  job = simulation.setup.job
-  holdups = match ending {
-    :solved(by) => explain_path(job, critical_path.find(simulation.setup, @history, by))
-    :stalled => explain_stall(simulation)
-    :out_of_time => "The clock stops at tick {last_tick}. Give the times in larger units.\n"
+pub fn Report.conclude(self, simulation: Simulation, ending: Ending) -> Conclusion {
+  setup = simulation.setup
+  opening = "{headline(simulation, ending)}\n{@workstation_table(simulation)}\n"
+  match ending {
+    :solved(by) => {
+      path = critical_path.find(setup, @history, by)
+      Conclusion { text: opening + explain_path(setup.job, path), path }
+    }
+    :stalled => Conclusion { text: opening + explain_stall(simulation) }
+    :out_of_time => Conclusion {
+      text: "{opening}The clock stops at tick {last_tick}. Give the times in larger units.\n",
+    }
   }
-
-  "{headline(simulation, ending)}\n{@workstation_table(simulation)}\n{holdups}"
 }
 
 fn headline(simulation: Simulation, ending: Ending) -> Text {

@@ -34,7 +34,7 @@ pub fn watch(setup: Setup, faults: Faults) -> Run {
     }
 
     ending = simulation.ending else continue
-    printed = report.render(simulation, ending)
+    printed = report.conclude(simulation, ending).text
     return Run { printed, ending, end: simulation.now, events, peaks }
   }
 }

@@ -94,7 +94,7 @@ fn Run.new(setup: Setup, faults: Faults) -> Run {
     }
 
     ending = simulation.ending else continue
-    run.path = report.critical_path(setup, ending)
+    run.path = report.conclude(simulation, ending).path
     run.printed = usage.render(simulation.now, run.path)
     return run
   }
@@ -293,7 +293,7 @@ fn printout(setup: Setup, faults: Faults, is_detailed: Bool, is_traced: Bool = t
     report.record(event)
   })
 
-  lines + [report.render(simulation, ending)]
+  lines + [report.conclude(simulation, ending).text]
 }
 
 test "a detailed run has the same trace and report" (seed: u32) {
