@@ -70,14 +70,10 @@ pub fn Job.station_ids(self) -> List<StationId> {
   List.filled_by(@workstations.size, at => StationId(at))
 }
 
-// Whether the workstations that are present could hold all the piece's rows, if they were empty.
-pub fn Job.fits(self, piece: PieceId, is_present: fn(StationId) -> Bool) -> Bool {
-  var room = 0
-  for id: StationId, workstation in @workstations {
-    if is_present(id) { room += workstation.memory / @pieces[piece].row_memory }
-  }
-
-  room >= @pieces[piece].rows
+// How many rows of that size those workstations could hold between them, if they were empty. A row
+// can't be split.
+pub fn Job.rows_held(self, ids: [StationId], row_memory: Amount) -> Int {
+  ids.sum(id => @workstations[id].memory / row_memory)
 }
 
 pub fn Job.find_station(self, name: Str) -> StationId? {
@@ -91,14 +87,16 @@ pub fn Job.new(draft: Draft) -> Job {
   if draft.pieces.is_empty() { fail Problem.no_pieces }
   check_distinct(draft.workstations.map(workstation => workstation.name))
   check_distinct(draft.pieces.map(piece => piece.name))
+  var job = Job { workstations: draft.workstations, pieces: [] }
+  everyone = job.station_ids()
   for piece in draft.pieces {
-    rows_that_fit = draft.workstations.sum(workstation => workstation.memory / piece.row_memory)
-    if piece.rows > rows_that_fit { fail Problem.too_large(piece.name) }
+    if job.rows_held(everyone, piece.row_memory) < piece.rows { fail Problem.too_large(piece.name) }
   }
 
   // A misspelt input also leaves a second root, so it's looked for before the tree's shape is.
   check_inputs_exist(draft.pieces)
-  Job { workstations: draft.workstations, pieces: link(inputs_first(draft.pieces)) }
+  job.pieces = link(inputs_first(draft.pieces))
+  job
 }
 
 fn is_name(text: Str) -> Bool {

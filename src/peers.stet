@@ -53,9 +53,12 @@ pub fn Peers.candidates(self, turn: Turn, piece: Piece) -> List<Seat> {
   seats.filter(seat => not @silent.has(seat.station))
 }
 
-// A piece is stranded if it wouldn't fit in all the workstations that are in touch.
-pub fn Peers.is_stranded(self, turn: Turn, piece: PieceId) -> Bool {
-  not turn.setup.job.fits(piece, id => not @silent.has(id))
+// A piece is stranded if it wouldn't fit in all the workstations that are in touch. A job's pieces
+// all fit while nobody is silent.
+pub fn Peers.is_stranded(self, turn: Turn, id: PieceId) -> Bool {
+  if @silent.is_empty() { return false }
+  piece = turn.piece(id)
+  turn.setup.job.rows_held(@in_touch(turn), piece.row_memory) < piece.rows
 }
 
 pub fn Peers.report(self, id: StationId) -> MemoryReport { @all[id].report }

@@ -49,7 +49,8 @@ pub fn Roster.for_piece(self, job: Job, piece: Piece, silent: Set<StationId>) ->
 
   var seats = @others.map(id => Seat { station: id })
   if @avoided.is_empty() { return seats }
-  var left_over = piece.rows - @others.sum(id => rows_held(job, piece, silent, id))
+  others_in_touch = @others.filter(id => not silent.has(id))
+  var left_over = piece.rows - job.rows_held(others_in_touch, piece.row_memory)
   for at, id in @avoided {
     invariant left_over + avoided_rows(seats, silent)
       == piece.rows - capacity(job, piece, silent, @others)
@@ -57,17 +58,12 @@ pub fn Roster.for_piece(self, job: Job, piece: Piece, silent: Set<StationId>) ->
       == min(@shortfall(job, piece, silent), capacity(job, piece, silent, @avoided[..at]))
 
     if left_over <= 0 { break }
-    limit = min(left_over, job.workstations[id].memory / piece.row_memory)
+    limit = min(left_over, job.rows_held([id], piece.row_memory))
     seats.push(Seat { station: id, limit })
     if not silent.has(id) { left_over -= limit }
   }
 
   seats.sorted_by(seat => seat.station)
-}
-
-// How many of the piece's rows a workstation could be counted on for, if it were empty.
-fn rows_held(job: Job, piece: Piece, silent: Set<StationId>, id: StationId) -> Int {
-  if silent.has(id) { 0 } else { job.workstations[id].memory / piece.row_memory }
 }
 
 // Whether those that are in touch and aren't avoided could hold the piece, if they were empty.

@@ -1,6 +1,6 @@
 // Works out why a run stalled. Nobody calls off a piece that a stand-in once asked for, so what a
 // workstation is stuck on may be of no use to the root.
-import ./job { Piece, PieceId, StationId }
+import ./job { PieceId, StationId }
 import ./simulation { Simulation }
 
 // A lack of helpers is only blamed where there's no lack of memory.
@@ -72,7 +72,7 @@ fn shortage(
   id: PieceId,
 ) -> Text? {
   piece = simulation.setup.job.pieces[id]
-  room = rows_that_fit(simulation, survivors, piece)
+  room = simulation.setup.job.rows_held(survivors, piece.row_memory)
   if room >= piece.rows { return none }
   why = "the workstations that are left can hold {room} of its {piece.rows} rows"
   cannot_finish(simulation, owner, id, why)
@@ -91,7 +91,7 @@ fn troubles(
     station = simulation.machines[id].station
     for calculation in station.calculations.filter(each => each.has_lacked_helpers()) {
       piece = simulation.setup.job.pieces[calculation.piece]
-      if rows_that_fit(simulation, survivors, piece) < piece.rows { continue }
+      if simulation.setup.job.rows_held(survivors, piece.row_memory) < piece.rows { continue }
       if lacking.has(calculation.piece)
           or lacking_pieces(simulation, station.peers.silent).has(calculation.piece) {
         why = "it can't get a team together and keep in touch with it"
@@ -106,8 +106,4 @@ fn troubles(
 fn cannot_finish(simulation: Simulation, owner: StationId, piece: PieceId, why: Str) -> Text {
   job = simulation.setup.job
   "{job.workstations[owner].name} can't finish {job.pieces[piece].name}: {why}."
-}
-
-fn rows_that_fit(simulation: Simulation, survivors: [StationId], piece: Piece) -> Int {
-  survivors.sum(id => simulation.setup.job.workstations[id].memory / piece.row_memory)
 }
