@@ -35,7 +35,7 @@ pub fn Absences.outage_ticks(
   while now < end {
     next = min(@attendance.next_change(owner, now) else end, end)
     silent = @attendance.presumed_down(owner, now)
-    seats = @usable(owner, id, silent)
+    seats = @setup.seats(id, owner, silent)
     if @needs_an_absentee(piece, seats, silent, now) {
       ticks += next - now
     } else if lacks_room {
@@ -46,12 +46,6 @@ pub fn Absences.outage_ticks(
   }
 
   ticks
-}
-
-// The workstations that the piece may use, up or not, given whom its owner presumes to be down.
-fn Absences.usable(self, owner: StationId, id: PieceId, silent: Set<StationId>) -> List<Seat> {
-  if not @setup.is_shared(id, owner) { return [Seat { station: owner }] }
-  @setup.roster.for_piece(@setup.job, @setup.job.pieces[id], silent)
 }
 
 // Whether the piece wouldn't fit in those that are up and in touch, even if they were empty.

@@ -145,8 +145,8 @@ fn Attempt.prompt(self, edit turn: Turn) {
     if not @granted.has(share.helper) {
       turn.send(share.helper, :reserve(@ticket, share.rows()))
     } else if is_running and not @done.has(share.helper) {
-      work = @work.mul_div(share.rows(), turn.piece(@ticket.piece).rows, :ceiling)
-      turn.send(share.helper, :start(@ticket, work else panic("a fraction of an Int fits")))
+      work = share.part_of(@work, turn.piece(@ticket.piece).rows)
+      turn.send(share.helper, :start(@ticket, work))
     }
   }
 }

@@ -6,7 +6,6 @@ import ./job { PieceId, StationId }
 import ./memory { Memory }
 import ./peers { Peers }
 import ./protocol { Envelope, Reply, Tick, Ticket }
-import ./roster { Seat }
 import ./team { Offer }
 import ./turn { Turn }
 
@@ -50,24 +49,25 @@ pub fn Calculation.advance(edit self, edit turn: Turn, peers: Peers, memory: Mem
   // avoided workstation may count for less.
   spec sizes = (old turn).piece(old @piece)
   spec setup = (old turn).setup
+  spec is_shared = setup.is_shared(old @piece, old turn.me)
   claim before team.choose(rows, offers, _) {
     rows == sizes.rows and every offer in offers {
       reported = peers.report(offer.station).room / sizes.row_memory
       offer.room == reported
-        or (old @is_shared and setup.roster.is_avoided(offer.station) and offer.room < reported)
+        or (is_shared and setup.roster.is_avoided(offer.station) and offer.room < reported)
     }
   }
 
   // Whatever the reports say, no avoided workstation is a candidate if the others have the memory.
   claim before team.choose(_, offers, _) {
-    if old @is_shared and setup.roster.can_spare_avoided(setup.job, sizes, peers.silent) {
+    if is_shared and setup.roster.can_spare_avoided(setup.job, sizes, peers.silent) {
       every offer in offers { not setup.roster.is_avoided(offer.station) }
     }
   }
 
   // If they don't, the avoided ones are offered no more rows between them than the others lack.
   claim before team.choose(_, offers, _) {
-    if old @is_shared {
+    if is_shared {
       offers.sum(offer => if setup.roster.is_avoided(offer.station) { offer.room } else { 0 })
         <= setup.roster.shortfall(setup.job, sizes, peers.silent)
     }
@@ -88,12 +88,7 @@ pub fn Calculation.advance(edit self, edit turn: Turn, peers: Peers, memory: Mem
 
   if @is_under_way() or (@stage is :paused(until) and turn.now < until) { return }
   piece = turn.setup.job.pieces[@piece]
-  seats: List<Seat> = if @is_shared {
-    peers.candidates(turn, piece)
-  } else {
-    [Seat { station: turn.me }]
-  }
-
+  seats = peers.candidates(turn, @piece)
   offers = seats.map(seat => {
     Offer { station: seat.station, room: seat.rows_in(peers.report(seat.station).room, piece) }
   })

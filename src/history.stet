@@ -79,7 +79,5 @@ fn cause_of_failure(
 // How long the share would take with nothing to read back.
 fn ticks_to_compute(job: Job, id: PieceId, share: Share) -> Int {
   piece = job.pieces[id]
-  work =
-    piece.work.mul_div(share.rows(), piece.rows, :ceiling) else panic("a fraction of an Int fits")
-  work.ceil_div(job.workstations[share.helper].speed)
+  share.part_of(piece.work, piece.rows).ceil_div(job.workstations[share.helper].speed)
 }

@@ -1,6 +1,6 @@
 // What one workstation believes about the others. It all comes from their reports, so it's always
 // a little out of date, and two workstations may disagree.
-import ./job { Piece, PieceId, StationId }
+import ./job { PieceId, StationId }
 import ./protocol { MemoryReport, Tick }
 import ./roster { Seat }
 import ./turn { Turn }
@@ -47,10 +47,11 @@ pub fn Peers.in_touch(self, turn: Turn) -> List<StationId> {
   turn.setup.job.station_ids().filter(id => not @silent.has(id))
 }
 
-// Who may be asked to help with a shared piece.
-pub fn Peers.candidates(self, turn: Turn, piece: Piece) -> List<Seat> {
-  seats = turn.setup.roster.for_piece(turn.setup.job, piece, @silent)
-  seats.filter(seat => not @silent.has(seat.station))
+// Who may be asked for a piece's rows.
+pub fn Peers.candidates(self, turn: Turn, piece: PieceId) -> List<Seat> {
+  var seats = turn.setup.seats(piece, turn.me, @silent)
+  seats.retain(seat => not @silent.has(seat.station))
+  seats
 }
 
 // A piece is stranded if it wouldn't fit in all the workstations that are in touch. A job's pieces

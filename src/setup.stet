@@ -1,7 +1,7 @@
 // What every workstation knows from the start, and still knows after a crash.
 import ./job { Amount, Job, PieceId, StationId }
 import ./plan { Plan, place }
-import ./roster { Roster }
+import ./roster { Roster, Seat }
 
 pub data Tuning {
   report_every: Amount = 10,
@@ -43,11 +43,18 @@ pub fn Setup.new(
   Setup { plan: place(job), roster: Roster(job, avoided), job, tuning }
 }
 
-// A shared piece may use the workstations that the roster gives it, and any other only its owner.
+// Whether its owner recruits a team for the piece.
 pub fn Setup.is_shared(self, id: PieceId, owner: StationId) -> Bool {
   piece = @job.pieces[id]
   is_big_joint = @plan[id].is_joint and piece.rows > @tuning.rows_per_helper
   is_big_joint or piece.memory() > @job.workstations[owner].memory
+}
+
+// The workstations that a piece may use, including any that its owner presumes to be down. A shared
+// piece has those that the roster gives it, and any other only its owner.
+pub fn Setup.seats(self, id: PieceId, owner: StationId, silent: Set<StationId>) -> List<Seat> {
+  if not @is_shared(id, owner) { return [Seat { station: owner }] }
+  @roster.for_piece(@job, @job.pieces[id], silent)
 }
 
 // An absent workstation's pieces pass to the next one in the job's list.

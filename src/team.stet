@@ -11,6 +11,11 @@ pub data Share { helper: StationId, first: RowCount, end: RowCount }
 
 pub fn Share.rows(self) -> Int { @end - @first }
 
+// The share's part of the work on a piece that has `all_rows`, rounded up.
+pub fn Share.part_of(self, work: Int, all_rows: Amount) -> Int {
+  work.mul_div(@rows(), all_rows, :ceiling) else panic("a fraction of an Int fits")
+}
+
 pub spec fn covers_once(shares: [Share], rows: Int) -> Bool {
   every row: Int {
     shares.count(share => share.first <= row < share.end) == if 0 <= row < rows { 1 } else { 0 }
