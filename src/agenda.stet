@@ -103,8 +103,7 @@ pub fn Agenda.has(self, setup: Setup, piece: PieceId) -> Bool {
 
 // Returns the first piece that has all its inputs.
 pub fn Agenda.first_ready(edit self, turn: Turn, peers: Peers, is_joint: Bool) -> PieceId? {
-  edit ready = if is_joint { @ready_joints } else { @ready_in_subtrees }
-  ready.first(turn, peers, @on_disk)
+  @backlog(is_joint).first(turn, peers, @on_disk)
 }
 
 fn Agenda.backlog(self, is_joint: Bool) -> edit Backlog {

@@ -90,8 +90,7 @@ fn Station.replan(edit self, edit turn: Turn) {
     if not @agenda.has(turn.setup, piece) { @cancel(edit turn, piece) }
   }
 
-  unneeded = @stock.keep_branches(@agenda.taken)
-  for piece in @in_memory_order(unneeded) { @drop_summary(edit turn, piece) }
+  @stock.free_unneeded(edit turn, edit @memory, @agenda.taken)
 }
 
 fn Station.cancel(edit self, edit turn: Turn, piece: PieceId) {
@@ -137,22 +136,12 @@ fn Station.hear(edit self, edit turn: Turn, ticket: Ticket, helper: StationId, r
 
 // A summary always goes to disk, and stays in memory too if it will be used here.
 fn Station.save(edit self, edit turn: Turn, piece: PieceId) {
-  for input in turn.setup.job.pieces[piece].inputs { @drop_summary(edit turn, input) }
-  @stock.remove_inputs(turn.setup.plan, piece)
+  for input in turn.setup.job.pieces[piece].inputs { @stock.free(edit turn, edit @memory, input) }
   if turn.piece(piece).parent is some(parent) and @agenda.has(turn.setup, parent) {
-    if @memory.keep_summary(piece, turn.piece(piece).summary) {
-      @stock.add(turn.setup.plan, parent, piece)
-      turn.note_detail(:kept_in_memory(piece))
-    } else {
-      turn.note(:spilled(piece))
-    }
+    @stock.keep(edit turn, edit @memory, piece)
   }
 
   @agenda.save(edit turn, @peers, piece)
-}
-
-fn Station.drop_summary(edit self, edit turn: Turn, piece: PieceId) {
-  if @memory.drop_summary(piece) { turn.note_detail(:freed(:summary(piece))) }
 }
 
 // Does all that can be done without waiting. A joint gets the first chance at any room.
@@ -213,14 +202,5 @@ fn Station.is_anyone_starved(self, turn: Turn) -> Bool {
 // Frees every summary that no attempt is using.
 fn Station.spill(edit self, edit turn: Turn) {
   under_way = @calculations.filter_map(each => each.ticket()?.piece)
-  unused = @stock.keep_parents(turn.setup.plan, under_way)
-  for piece in @in_memory_order(unused) {
-    @drop_summary(edit turn, piece)
-    turn.note(:spilled(piece))
-  }
-}
-
-// The order in which summaries are freed shows in the trace.
-fn Station.in_memory_order(self, summaries: [PieceId]) -> List<PieceId> {
-  summaries.sorted_by(piece => @memory.summaries.position(piece) else panic("it's in stock"))
+  @stock.spill(edit turn, edit @memory, under_way)
 }
