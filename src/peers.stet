@@ -7,7 +7,12 @@ import ./turn { Turn }
 
 data Peer { report: MemoryReport, heard: Tick }
 
-pub type Peers { all: SideTable<StationId, Peer>, pub readonly silent: Set<StationId> = Set() }
+pub type Peers {
+  all: SideTable<StationId, Peer>,
+  // Those that are presumed to be down, and the rest. Only `review` changes them.
+  pub readonly silent: Set<StationId> = Set(),
+  pub readonly in_touch: List<StationId>,
+}
 
 // Until it hears otherwise, a workstation assumes that everyone is up and empty.
 pub fn Peers.new(turn: Turn) -> Peers {
@@ -15,7 +20,7 @@ pub fn Peers.new(turn: Turn) -> Peers {
     Peer { report: MemoryReport { sent: 0, room: workstation.memory }, heard: turn.now }
   })
 
-  Peers { all }
+  Peers { all, in_touch: turn.setup.job.station_ids() }
 }
 
 pub fn Peers.hear(edit self, now: Tick, from: StationId, report: MemoryReport) {
@@ -40,11 +45,11 @@ pub fn Peers.review(edit self, edit turn: Turn) -> Bool {
     }
   }
 
-  has_changed
-}
+  if has_changed {
+    @in_touch = turn.setup.job.station_ids().filter(id => not @silent.has(id))
+  }
 
-pub fn Peers.in_touch(self, turn: Turn) -> List<StationId> {
-  turn.setup.job.station_ids().filter(id => not @silent.has(id))
+  has_changed
 }
 
 // Who may be asked for a piece's rows.
@@ -54,12 +59,10 @@ pub fn Peers.candidates(self, turn: Turn, piece: PieceId) -> List<Seat> {
   seats
 }
 
-// A piece is stranded if it wouldn't fit in all the workstations that are in touch. A job's pieces
-// all fit while nobody is silent.
+// A piece is stranded if it wouldn't fit in all the workstations that are in touch.
 pub fn Peers.is_stranded(self, turn: Turn, id: PieceId) -> Bool {
-  if @silent.is_empty() { return false }
   piece = turn.piece(id)
-  turn.setup.job.rows_held(@in_touch(turn), piece.row_memory) < piece.rows
+  turn.setup.job.rows_held(@in_touch, piece.row_memory) < piece.rows
 }
 
 pub fn Peers.report(self, id: StationId) -> MemoryReport { @all[id].report }

@@ -21,7 +21,7 @@ test "pieces pass on from a silent owner, and go back when it's heard again" {
   expect peers.review(edit turn) and peers.owner(turn, root) == cedar
   turn.now = 271
   expect peers.review(edit turn) and peers.owner(turn, root) == ash
-  expect peers.in_touch(turn) == [ash]
+  expect peers.in_touch == [ash]
   peers.hear(271, birch, MemoryReport { sent: 270, room: 1 })
   expect peers.review(edit turn) and peers.owner(turn, root) == birch
 }

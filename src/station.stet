@@ -196,7 +196,7 @@ fn Station.report(self, now: Tick) -> MemoryReport {
 
 fn Station.is_anyone_starved(self, turn: Turn) -> Bool {
   @calculations.any(each => each.is_starved())
-    or @peers.in_touch(turn).any(id => id != turn.me and @peers.report(id).is_starved)
+    or @peers.in_touch.any(id => id != turn.me and @peers.report(id).is_starved)
 }
 
 // Frees every summary that no attempt is using.
