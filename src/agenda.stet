@@ -28,8 +28,6 @@ pub type Agenda {
   awaited: Deque<PieceId> = Deque(),
   ready_joints: Backlog = Backlog(),
   ready_in_subtrees: Backlog = Backlog(),
-  // Every piece on the agenda, but only in a traced run, since the trace has a line for each.
-  traced: Set<PieceId> = Set(),
 }
 
 pub fn Agenda.new(edit turn: Turn, peers: Peers, take on_disk: Set<PieceId>) -> Agenda {
@@ -40,7 +38,8 @@ pub fn Agenda.new(edit turn: Turn, peers: Peers, take on_disk: Set<PieceId>) -> 
 
 // Works out which branches are needed from scratch, for when they have changed hands.
 pub fn Agenda.rebuild(edit self, edit turn: Turn, peers: Peers) {
-  (former, formerly_traced) = (replace(edit @taken, Set()), replace(edit @traced, Set()))
+  turn.note(:cleared_agenda)
+  former = replace(edit @taken, Set())
   @awaited.clear()
   @ready_joints.shelve_all(turn)
   @ready_in_subtrees.shelve_all(turn)
@@ -49,13 +48,8 @@ pub fn Agenda.rebuild(edit self, edit turn: Turn, peers: Peers) {
   root = turn.setup.job.root()
   if peers.owner(turn, root) == turn.me { @obtain(edit turn, peers, root) }
   for piece in @askers.keys() { @obtain(edit turn, peers, piece) }
-  for branch in former {
-    if not @taken.has(branch) { turn.note(:dropped_branch(branch)) }
-  }
-
-  for piece in formerly_traced {
-    if not @traced.has(piece) { turn.note(:dropped(piece)) }
-  }
+  dropped = former.keys().filter(branch => not @taken.has(branch))
+  if not dropped.is_empty() { turn.note(:dropped(dropped)) }
 }
 
 // A request for someone else's piece is ignored, until the two agree on who is down.
@@ -82,19 +76,18 @@ pub fn Agenda.save(edit self, edit turn: Turn, peers: Peers, piece: PieceId) {
 
   @on_disk.add(piece)
   @missing.swap_remove(piece)
-  @traced.swap_remove(piece)
   if @askers.swap_remove(piece) is some(asker) { turn.send(asker, :summary(piece)) }
   parent = turn.piece(piece).parent else return
   edit count = @missing.get(parent) else return
   count -= 1
   if count > 0 { return }
+  is_joint = turn.setup.plan[parent].is_joint
   if @has(turn.setup, parent) {
-    @backlog(turn.setup.plan[parent].is_joint).line_up(turn, peers, parent)
+    @backlog(is_joint).line_up(turn, peers, parent)
+    turn.note(:ready(parent))
   } else {
-    @backlog(turn.setup.plan[parent].is_joint).shelve(turn, parent)
+    @backlog(is_joint).shelve(turn, parent)
   }
-
-  if @traced.has(parent) { turn.note(:ready(parent)) }
 }
 
 pub fn Agenda.has(self, setup: Setup, piece: PieceId) -> Bool {
@@ -114,7 +107,7 @@ fn Agenda.obtain(edit self, edit turn: Turn, peers: Peers, goal: PieceId) {
   // Nobody asks for any other piece, since whoever owns its parent owns it too.
   require turn.setup.plan[goal].branch.top == goal
 
-  var stack: List<Branch> = [Branch { top: goal }]
+  var stack: List<Branch> = [Branch { top: goal }], added = List<Branch>()
   while stack.pop() is some(branch) {
     if @on_disk.has(branch.top) or @taken.has(branch) { continue }
     if peers.owner(turn, branch.top) != turn.me {
@@ -123,8 +116,8 @@ fn Agenda.obtain(edit self, edit turn: Turn, peers: Peers, goal: PieceId) {
     }
 
     if not @missing.has(branch.top) { @survey(turn, branch) }
-    turn.note(:took_branch(branch))
     @taken.add(branch)
+    added.push(branch)
     @ready_joints.draw(turn, peers, branch)
     @ready_in_subtrees.draw(turn, peers, branch)
     edit feeders = @feeders.get(branch) else continue
@@ -132,7 +125,7 @@ fn Agenda.obtain(edit self, edit turn: Turn, peers: Peers, goal: PieceId) {
     stack.extend(feeders)
   }
 
-  if turn.is_traced { @trace(edit turn, goal) }
+  if not added.is_empty() { turn.note(:took_on(added)) }
 }
 
 // Goes through a branch's pieces, the first time that it's taken on.
@@ -152,18 +145,6 @@ fn Agenda.survey(edit self, turn: Turn, branch: Branch) {
   }
 
   if not feeders.is_empty() { @feeders[branch] = feeders.reversed() }
-}
-
-// Notes each piece, from `goal` down, that has just come onto the agenda.
-fn Agenda.trace(edit self, edit turn: Turn, goal: PieceId) {
-  var stack: List<PieceId> = [goal]
-  while stack.pop() is some(piece) {
-    if not @has(turn.setup, piece) or @traced.has(piece) { continue }
-    @traced.add(piece)
-    turn.note(:took_on(piece))
-    if @missing[piece] == 0 { turn.note(:ready(piece)) }
-    stack.extend(turn.piece(piece).inputs)
-  }
 }
 
 fn Agenda.ask(edit self, edit turn: Turn, peers: Peers, piece: PieceId) {

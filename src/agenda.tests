@@ -1,5 +1,5 @@
 import random
-import ./event { Fact }
+import ./narration { Narrator }
 import ./protocol { Envelope, MemoryReport }
 import ./samples { ash, birch, cedar }
 
@@ -74,8 +74,8 @@ type Model {
   on_disk: Set<PieceId> = Set(),
   pieces: Set<PieceId> = Set(),
   askers: Set<PieceId> = Set(),
-  // What it has noted and asked for since it was last compared.
-  facts: List<Fact> = [],
+  // What the trace should say, and what it has asked for, since it was last compared.
+  news: List<Text> = [],
   wants: List<PieceId> = [],
 }
 
@@ -87,8 +87,8 @@ fn Model.obtain(edit self, turn: Turn, peers: Peers, piece: PieceId) {
   if @on_disk.has(piece) or @pieces.has(piece) { return }
   if peers.owner(turn, piece) != turn.me { return @wants.push(piece) }
   @pieces.add(piece)
-  @facts.push(:took_on(piece))
-  if @is_ready(turn, piece) { @facts.push(:ready(piece)) }
+  @news.push("takes on {turn.piece(piece).name}")
+  if @is_ready(turn, piece) { @news.push("is ready for {turn.piece(piece).name}") }
   for input in reverse turn.piece(piece).inputs { @obtain(turn, peers, input) }
 }
 
@@ -99,7 +99,7 @@ fn Model.rebuild(edit self, turn: Turn, peers: Peers) {
   if peers.owner(turn, root) == turn.me { @obtain(turn, peers, root) }
   for piece in @askers.keys() { @obtain(turn, peers, piece) }
   for piece in former {
-    if not @pieces.has(piece) { @facts.push(:dropped(piece)) }
+    if not @pieces.has(piece) { @news.push("drops {turn.piece(piece).name}") }
   }
 }
 
@@ -114,14 +114,26 @@ fn Model.save(edit self, turn: Turn, piece: PieceId) {
   @pieces.swap_remove(piece)
   @askers.swap_remove(piece)
   if turn.piece(piece).parent is some(parent) and @is_ready(turn, parent) {
-    @facts.push(:ready(parent))
+    @news.push("is ready for {turn.piece(parent).name}")
   }
 }
 
-fn Model.compare(edit self, edit agenda: Agenda, edit turn: Turn, peers: Peers) {
-  facts = replace(edit turn.events, []).map(event => event.fact)
-  expect facts.filter(fact => fact is :took_on(_) | :ready(_) | :dropped(_))
-    == replace(edit @facts, [])
+fn Model.compare(
+  edit self,
+  edit agenda: Agenda,
+  edit narrator: Narrator,
+  edit turn: Turn,
+  peers: Peers,
+) {
+  var told = List<Text>()
+  for event in replace(edit turn.events, []) {
+    narrator.tell(event, line => {
+      if event.fact is :lost_touch(_) | :back_in_touch(_) | :received(_, _) { return }
+      told.push(line.words().list()[2..].join(" "))
+    })
+  }
+
+  expect told == replace(edit @news, [])
   sent = replace(edit turn.outbox, [])
   expect sent.filter_map(each => if each.message is :want(piece) { piece } else { none })
     == replace(edit @wants, [])
@@ -136,7 +148,7 @@ fn Model.compare(edit self, edit agenda: Agenda, edit turn: Turn, peers: Peers) 
   }
 }
 
-test "an agenda agrees with the model, however often pieces change hands" (seed: u32) {
+test "an agenda and its trace agree with the model, however often pieces change hands" (seed: u32) {
   var rng = random.new(seed)
   stations = rng.between(2, 4)
   setup = Setup(samples.random_job(edit rng, stations, stations))
@@ -148,11 +160,11 @@ test "an agenda agrees with the model, however often pieces change hands" (seed:
     tradable += piece.inputs.filter(input => setup.plan[input].owner != setup.plan[id].owner)
   }
 
-  var turn = Turn { setup, me: ash, now: 0, is_traced: true }, peers = Peers(turn)
-  var agenda = Agenda(edit turn, peers, Set()), model = Model {}
+  var turn = Turn { setup, me: ash, now: 0 }, peers = Peers(turn)
+  var agenda = Agenda(edit turn, peers, Set()), narrator = Narrator(setup), model = Model {}
   model.rebuild(turn, peers)
   for _ in 0..60 {
-    model.compare(edit agenda, edit turn, peers)
+    model.compare(edit agenda, edit narrator, edit turn, peers)
     match rng.below(8) {
       0..=2 => {
         turn.now += 1000
@@ -177,6 +189,7 @@ test "an agenda agrees with the model, however often pieces change hands" (seed:
 
         piece = next else continue
         if model.on_disk.has(piece) { continue }
+        turn.note(:received(piece, birch))
         agenda.save(edit turn, peers, piece)
         model.save(turn, piece)
       }

@@ -152,9 +152,9 @@ test "a silence is blamed for the wait to take a piece over, and while it's drop
   ticket = Ticket { owner: birch, piece: top, opened: 600 }
   story: List<(Tick, Fact)> = [
     (200, :lost_touch(ash)),
-    (200, :took_branch(Branch { top })),
-    (205, :dropped_branch(Branch { top })),
-    (598, :took_branch(Branch { top })),
+    (200, :took_on([Branch { top }])),
+    (205, :dropped([Branch { top }])),
+    (598, :took_on([Branch { top }])),
     (600, :recruiting(ticket, [Share { helper: birch, first: 0, end: 1 }])),
     (600, :started(ticket)),
     (640, :computed(ticket, 600, 600)),

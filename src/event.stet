@@ -13,8 +13,10 @@ pub type Fact =
   | lapsed(Ticket)
   | computed(Ticket, queued: Tick, since: Tick)
   // As an owner.
-  | took_branch(Branch)
-  | dropped_branch(Branch)
+  | cleared_agenda  // At each start, too. It then takes on what's needed, and drops the rest.
+  | took_on(List<Branch>)  // The others lead into the first.
+  | dropped(List<Branch>)
+  | ready(PieceId)  // A piece on the agenda has got its last input.
   | short_of_room(PieceId)
   | set_aside(PieceId)
   | recruiting(Ticket, List<Share>)
@@ -31,14 +33,13 @@ pub type Fact =
   | restarted
   | message_lost(Message, to: StationId)
   | room_changed(Room)  // Only from the run's first crash on.
-  // Only in a traced run.
-  | took_on(PieceId)
-  | dropped(PieceId)
-  | ready(PieceId)
   // Only in a detailed run.
   | activity_changed(Activity)
   | kept_in_memory(PieceId)
   | freed(Item)  // A crash frees everything, without this.
+
+// A detailed run is the same run, but slower, since its observers are told more.
+pub type Detail = basic | detailed
 
 // Something that takes up a workstation's memory.
 pub type Item = rows(Ticket) | summary(PieceId)

@@ -35,8 +35,10 @@ pub fn History.record(edit self, event: Event) {
   edit timelines = @timelines[station]
   edit agenda = @agendas[station]
   match fact {
-    :took_branch(branch) => agenda.get_or_insert(branch, Spells()).begin(at)
-    :dropped_branch(branch) => agenda[branch].end(at)
+    :took_on(branches) => for branch in branches {
+      agenda.get_or_insert(branch, Spells()).begin(at)
+    }
+    :dropped(branches) => for branch in branches { agenda[branch].end(at) }
     :short_of_room(piece) => timelines.get_or_insert(piece, Timeline()).wait(at, :awaiting_room)
     :set_aside(piece) => timelines[piece].wait(at, :awaiting_turn)
     :recruiting(ticket, team) => timelines.get_or_insert(ticket.piece, Timeline()).recruit(at, team)

@@ -2,8 +2,9 @@
 import cli
 import io
 import system
+import ./event { Detail }
 import ./job { Job }
-import ./narration
+import ./narration { Narrator }
 import ./options { Options }
 import ./report { Conclusion, Report }
 import ./setup { Setup }
@@ -21,10 +22,11 @@ fn main() -> u8 {
   avoided = options.avoided(job) catch e { return refuse("--avoid: {e.name} isn't a workstation") }
   setup = Setup(job, options.tuning(), avoided)
 
-  var simulation = Simulation(setup, faults, is_detailed: options.usage, is_traced: options.trace)
-  var report = Report(setup.job), usage = Usage(setup.job)
+  detail: Detail = if options.usage { :detailed } else { :basic }
+  var simulation = Simulation(setup, faults, detail: detail)
+  var narrator = Narrator(setup), report = Report(setup.job), usage = Usage(setup.job)
   ending = simulation.run(event => {
-    if options.trace and narration.line(setup.job, event) is some(line) { Console.print(line) }
+    if options.trace { narrator.tell(event, line => Console.print(line)) }
     report.record(event)
     if options.usage { usage.record(event) }
   })

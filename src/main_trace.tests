@@ -1,8 +1,12 @@
 // What the command prints with --trace.
-import server/scenarios { run_command }
+import json
+import server/scenarios { CommandResult, run_command }
 import ./drafts { piece, station }
-import ./job { Draft }
+import ./job { Draft, Job }
 import ./main { expect_report, frame_report, with_tool }
+import ./samples
+import ./setup { Setup }
+import ./simulation { Faults }
 
 test "a trace comes before the report, and doesn't change the run" with scenarios {
   with_tool(() => {
@@ -16,6 +20,39 @@ test "a trace comes before the report, and doesn't change the run" with scenario
     }
 
     expect troubled.contains(" sent, {troubled.count(" loses a message ")} lost.")
+  })
+}
+
+fn json_of(job: Job) -> Text {
+  pieces = job.pieces.map(each => {
+    inputs = each.inputs.map(input => job.pieces[input].name)
+    piece(each.name, each.rows, each.work, inputs, each.row_memory, each.summary)
+  })
+
+  json.encode(Draft { workstations: job.workstations, pieces })
+}
+
+fn options_of(setup: Setup, faults: Faults) -> Text {
+  tuning = setup.tuning
+  var options = "--seed {faults.seed} --loss {faults.loss} --max-delay {tuning.max_delay}"
+  options += " --report-every {tuning.report_every} --missed-reports {tuning.missed_reports}"
+  options += " --rows-per-helper {tuning.rows_per_helper}"
+  for crash in faults.crashes {
+    options += " --crash {setup.job.workstations[crash.station].name}@{crash.at}"
+    if crash.downtime is some(ticks) { options += "+{ticks}" }
+  }
+
+  options
+}
+
+test "a traced run has the same report" (seed: u32) with scenarios {
+  (setup, faults) = samples.draw_run(seed, each(false, true))
+  (input, options) = (json_of(setup.job), options_of(setup, faults))
+  with_tool(() => {
+    plain = run_command("- {options}", input: input)
+    traced = run_command("- {options} --trace", input: input)
+    expect plain.exit_code != 2 and traced.stdout.ends_with("\n{plain.stdout}")
+    expect CommandResult { ..traced, stdout: plain.stdout } == plain
   })
 }
 

@@ -102,6 +102,12 @@ pub fn random_risky_run(edit rng: random.Rng) -> (Setup, Faults) {
   (Setup(job, random_tuning(edit rng)), Faults { seed: rng.below(1_000_000), loss, crashes })
 }
 
+// A run that ought to finish, or one that may well not.
+pub fn draw_run(seed: Int, is_risky: Bool) -> (Setup, Faults) {
+  var rng = random.new(seed)
+  if is_risky { random_risky_run(edit rng) } else { random_run(edit rng) }
+}
+
 // A run that's often hopeless. A workstation crashes for good just after it delivers a summary, and
 // the one that got it is down for long enough that a stand-in asks for it again.
 pub fn random_stand_in_run(edit rng: random.Rng) -> (Setup, Faults) {

@@ -1,6 +1,6 @@
 // Runs the workstations on a simulated network and clock. The same seed gives the same run.
 import random
-import ./event { Activity, Event, Room }
+import ./event { Activity, Detail, Event, Room }
 import ./job { Amount, PieceId, StationId }
 import ./network { Network, Percent }
 import ./protocol { Tick }
@@ -45,22 +45,19 @@ pub type Simulation {
   events: List<Event> = [],
   watchdog: Watchdog,
   last_crashes: Map<StationId, Tick> = Map(),
-  is_detailed: Bool,
-  is_traced: Bool,
+  detail: Detail,
   // What observers were last told.
   rooms: SideTable<StationId, Room>,
   activities: SideTable<StationId, Activity>,
 }
   claim @now <= last_tick
 
-// The larger `patience` is, the longer it carries on with a run that's getting nowhere. A detailed
-// or traced run is the same run, but slower, since its observers are told more.
+// The larger `patience` is, the longer it carries on with a run that's getting nowhere.
 pub fn Simulation.new(
   setup: Setup,
   faults: Faults,
   patience: Size = 100,
-  is_detailed: Bool = false,
-  is_traced: Bool = false,
+  detail: Detail = :basic,
 ) -> Simulation {
   var rng = random.new(faults.seed)
   network = Network(faults.loss, setup.tuning.max_delay, rng.next())
@@ -68,18 +65,7 @@ pub fn Simulation.new(
   watchdog = Watchdog(setup, patience)
   rooms = SideTable<StationId, Room>.filled(setup.job.workstations, Room {})
   activities = SideTable<StationId, Activity>.filled(setup.job.workstations, :idle)
-  var simulation = Simulation {
-    setup,
-    network,
-    switches,
-    rng,
-    watchdog,
-    is_detailed,
-    is_traced,
-    rooms,
-    activities,
-  }
-
+  var simulation = Simulation { setup, network, switches, rng, watchdog, detail, rooms, activities }
   for id in setup.job.station_ids() {
     station = simulation.boot(id, Set())
     simulation.machines.push(Machine { station })
@@ -174,7 +160,7 @@ fn Simulation.restart(edit self, id: StationId) {
 }
 
 fn Simulation.boot(edit self, id: StationId, take on_disk: Set<PieceId>) -> Station {
-  var turn = Turn(@setup, id, @now, @is_detailed, @is_traced)
+  var turn = Turn { setup: @setup, me: id, now: @now, detail: @detail }
   station = Station(edit turn, on_disk, @rng.next())
   @carry_out(turn)
   station
@@ -182,7 +168,7 @@ fn Simulation.boot(edit self, id: StationId, take on_disk: Set<PieceId>) -> Stat
 
 fn Simulation.act(edit self, id: StationId, action: fn(edit Station, edit Turn)) {
   if not @machines[id].is_up() { return }
-  var turn = Turn(@setup, id, @now, @is_detailed, @is_traced)
+  var turn = Turn { setup: @setup, me: id, now: @now, detail: @detail }
   action(edit @machines[id].station, edit turn)
   @carry_out(turn)
   @measure_room(id)
@@ -207,7 +193,7 @@ fn Simulation.carry_out(edit self, turn: Turn) {
 }
 
 fn Simulation.watch_activity(edit self, id: StationId) {
-  if not @is_detailed { return }
+  if @detail == :basic { return }
   activity: Activity = if @machines[id].is_down { :down } else { @machines[id].station.activity() }
   if replace(edit @activities[id], activity) != activity {
     @events.push(Event { at: @now, station: id, fact: :activity_changed(activity) })

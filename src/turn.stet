@@ -1,6 +1,6 @@
 // One workstation's turn to act. It's all that the rules see of the world, and collects what they
 // send and note.
-import ./event { Event, Fact }
+import ./event { Detail, Event, Fact }
 import ./job { Piece, PieceId, StationId }
 import ./protocol { Envelope, Message, Tick }
 import ./setup { Setup }
@@ -9,20 +9,9 @@ pub data Turn {
   setup: read Setup,
   me: StationId,
   now: Tick,
-  is_detailed: Bool = false,
-  is_traced: Bool = false,
+  detail: Detail = :basic,
   outbox: List<Envelope> = [],
   events: List<Event> = [],
-}
-
-pub fn Turn.new(
-  setup: Setup,
-  me: StationId,
-  now: Tick,
-  is_detailed: Bool,
-  is_traced: Bool,
-) -> Turn {
-  Turn { setup, me, now, is_detailed, is_traced }
 }
 
 pub fn Turn.piece(self, id: PieceId) -> read Piece { @setup.job.pieces[id] }
@@ -36,5 +25,5 @@ pub fn Turn.note(edit self, take fact: Fact) {
 }
 
 pub fn Turn.note_detail(edit self, take fact: Fact) {
-  if @is_detailed { @note(fact) }
+  if @detail == :detailed { @note(fact) }
 }

@@ -4,9 +4,10 @@ import random
 import ./audit
 import ./audit_shares { ShareAudit }
 import ./drafts { job_of, piece, station }
+import ./event { Detail }
 import ./job { Amount, PieceId }
 import ./memory { Memory }
-import ./narration
+import ./narration { Narrator }
 import ./protocol { Tick, Ticket }
 import ./report { Report }
 import ./samples
@@ -68,7 +69,7 @@ const patience = 4
 
 fn Run.new(setup: Setup, faults: Faults) -> Run {
   job = setup.job
-  var simulation = Simulation(setup, faults, patience, is_detailed: true), usage = Usage(job)
+  var simulation = Simulation(setup, faults, patience, :detailed), usage = Usage(job)
   var shares = ShareAudit(), report = Report(job)
   var run = Run { job, by_tick: SideTable.filled(job.workstations, List<Sight>()) }
   loop {
@@ -225,14 +226,8 @@ fn Run.check_all(self) {
 
 fn check_usage(setup: Setup, faults: Faults) { Run(setup, faults).check_all() }
 
-// A run that ought to finish, or one that may well not.
-fn draw_run(seed: Int, is_risky: Bool) -> (Setup, Faults) {
-  var rng = random.new(seed)
-  if is_risky { samples.random_risky_run(edit rng) } else { samples.random_run(edit rng) }
-}
-
 test "the usage is the model's, whether a run is solved or given up on" (seed: u32) {
-  (setup, faults) = draw_run(seed, each(false, true))
+  (setup, faults) = samples.draw_run(seed, each(false, true))
   check_usage(setup, faults)
 }
 
@@ -285,11 +280,11 @@ test "the earlier workstation wins a tie for the pace" {
 }
 
 // The trace and the report.
-fn printout(setup: Setup, faults: Faults, is_detailed: Bool, is_traced: Bool = true) -> List<Text> {
-  var simulation = Simulation(setup, faults, patience, is_detailed, is_traced)
-  var report = Report(setup.job), lines = List<Text>()
+fn printout(setup: Setup, faults: Faults, detail: Detail) -> List<Text> {
+  var simulation = Simulation(setup, faults, patience, detail)
+  var narrator = Narrator(setup), report = Report(setup.job), lines = List<Text>()
   ending = simulation.run(event => {
-    if narration.line(setup.job, event) is some(line) { lines.push(line) }
+    narrator.tell(event, line => lines.push(line))
     report.record(event)
   })
 
@@ -297,12 +292,6 @@ fn printout(setup: Setup, faults: Faults, is_detailed: Bool, is_traced: Bool = t
 }
 
 test "a detailed run has the same trace and report" (seed: u32) {
-  (setup, faults) = draw_run(seed, each(false, true))
-  expect printout(setup, faults, true) == printout(setup, faults, false)
-}
-
-test "a traced run has the same report" (seed: u32) {
-  (setup, faults) = draw_run(seed, each(false, true))
-  expect printout(setup, faults, false).last()
-    == printout(setup, faults, false, is_traced: false).last()
+  (setup, faults) = samples.draw_run(seed, each(false, true))
+  expect printout(setup, faults, :detailed) == printout(setup, faults, :basic)
 }
