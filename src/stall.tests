@@ -110,7 +110,7 @@ fn check_stall(setup: Setup, faults: Faults, run: Run) {
   var is_blocked = false
 
   // Everything that could truly be said.
-  var losses = List<Text>(), shortages = List<Text>(), troubles = List<Text>()
+  var losses = List<Text>(), too_large = List<Text>(), teamless = List<Text>()
   for id: StationId, workstation in job.workstations {
     if not survivors.has(id) {
       losses.push("{workstation.name} is down for good.")
@@ -127,28 +127,28 @@ fn check_stall(setup: Setup, faults: Faults, run: Run) {
       if room < piece.rows {
         if not lacking.has(piece_id) { continue }
         if lacking[piece_id] == id { is_blocked = true }
-        shortages.push(
+        too_large.push(
           "{opening} the workstations that are left can hold {room} of its {piece.rows} rows."
         )
       } else if faults.loss > 40 and run.has_lacked_team(id, piece_id) {
         if not lacking.has(piece_id) and not lacking_here.has(piece_id) { continue }
-        troubles.push("{opening} it can't get a team together and keep in touch with it.")
+        teamless.push("{opening} it can't get a team together and keep in touch with it.")
       }
     }
   }
 
   if faults.loss > 40 and not survivors.is_empty() {
-    troubles.push("Summaries were asked for, and never came.")
+    teamless.push("Summaries were asked for, and never came.")
   }
 
   reasons = paragraph(run.printed, 2)[1..]
   expect not reasons.is_empty() and losses.all(loss => reasons.has(loss))
-  for reason in reasons { expect (losses + shortages + troubles).has(reason) }
+  for reason in reasons { expect (losses + too_large + teamless).has(reason) }
 
   // While they can hear each other, only a lack of memory may stop them.
-  lacks_memory = reasons.any(reason => shortages.has(reason))
+  lacks_memory = reasons.any(reason => too_large.has(reason))
   if is_blocked or (faults.loss <= 40 and not survivors.is_empty()) { expect lacks_memory }
-  if lacks_memory { expect not reasons.any(reason => troubles.has(reason)) }
+  if lacks_memory { expect not reasons.any(reason => teamless.has(reason)) }
 }
 
 fn check_risky_run(seed: Int) {
