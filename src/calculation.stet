@@ -161,8 +161,9 @@ fn Calculation.back_off(edit self, turn: Turn, edit rng: random.Rng) {
 
 // An input that's only on disk costs one unit of work for each unit of its size.
 fn reading_back(turn: Turn, piece: PieceId, memory: Memory) -> Int {
-  spilled = turn.piece(piece).inputs.filter(input => not memory.summaries.has(input))
-  spilled.sum(input => turn.piece(input).summary)
+  turn.piece(piece).inputs.sum(input => {
+    if memory.summaries.has(input) { 0 } else { turn.piece(input).summary }
+  })
 }
 
 // If there was an attempt, it either goes on, or each of its helpers has been sent a release.

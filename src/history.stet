@@ -31,7 +31,6 @@ pub fn History.new(job: Job) -> History {
 
 pub fn History.record(edit self, event: Event) {
   Event { at, station, fact } = event
-  @attendance.record(event)
   edit timelines = @timelines[station]
   edit agenda = @agendas[station]
   match fact {
@@ -56,7 +55,9 @@ pub fn History.record(edit self, event: Event) {
       timeline.solve(at, helper, @shares[(ticket, helper)], computing)
     }
     :received(piece, from) => timelines.get_or_insert(piece, Timeline()).receive(at, from)
+    :restarted | :lost_touch(_) | :back_in_touch(_) => @attendance.record(event)
     :crashed => {
+      @attendance.record(event)
       for piece in timelines.keys() { timelines[piece].interrupt() }
       for branch in agenda.keys() { agenda[branch].end(at) }
     }

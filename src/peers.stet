@@ -32,8 +32,8 @@ pub fn Peers.hear(edit self, now: Tick, from: StationId, report: MemoryReport) {
 // Decides who is presumed to be down, and returns whether that has changed.
 pub fn Peers.review(edit self, edit turn: Turn) -> Bool {
   var has_changed = false
-  for id in turn.setup.job.station_ids() {
-    is_silent = id != turn.me and turn.now - @all[id].heard > turn.setup.tuning.silence()
+  for id, peer in @all {
+    is_silent = id != turn.me and turn.now - peer.heard > turn.setup.tuning.silence()
     if is_silent == @silent.has(id) { continue }
     has_changed = true
     if is_silent {

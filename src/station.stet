@@ -78,7 +78,7 @@ fn Station.do_round(edit self, edit turn: Turn) {
   @settle(edit turn)
 
   report = @report(turn.now)
-  for id in turn.setup.job.station_ids() {
+  for id: StationId, _ in turn.setup.job.workstations {
     if id != turn.me { turn.send(id, :report(report)) }
   }
 }
