@@ -10,8 +10,8 @@ import ./job { Job, PieceId, StationId }
 import ./protocol { Tick, Ticket }
 import ./samples
 import ./search
-import ./setup { Setup }
-import ./simulation { Faults, Simulation }
+import ./setup { Setup, Tuning }
+import ./simulation { Crash, Faults, Simulation }
 
 // `absent` means that the owner is down, or doesn't take the piece to be its job. `stranded` means
 // that no amount of waiting would help, until a workstation comes back. `crowded_out_by_crash`
@@ -321,34 +321,57 @@ fn check_causes(setup: Setup, faults: Faults) {
   }
 }
 
-fn check_drawn_run(seed: Int) {
+test "every tick of the path has the cause that the model gives it" (seed: u32) {
   var rng = random.new(seed)
   (setup, faults) = samples.random_run(edit rng)
   check_causes(setup, faults)
 }
 
-test "every tick of the path has the cause that the model gives it" (seed: u32) {
-  check_drawn_run(seed)
-}
-
+// Ash is computing `tie` for birch when birch comes back. After birch's second crash, `tie` waits
+// on ash from tick 460 until `leg` is solved at 1300.
 test "a piece that was dropped in mid-attempt, and taken on again, is queued like any other" {
-  check_drawn_run(22_826)
+  job = job_of(
+    [station("ash", 100), station("birch", 100)],
+    [
+      piece("top", 10, 300, ["leg", "tie"]),
+      piece("leg", 10, 1000, ["beam"]),
+      piece("beam", 10, 300),
+      piece("tie", 10, 1000),
+    ],
+  )
+
+  crashes: List<Crash> = [
+    Crash { station: samples.birch, at: 0, downtime: 200 },
+    Crash { station: samples.birch, at: 300, downtime: none },
+  ]
+
+  (setup, faults) = (Setup(job, Tuning { max_delay: 1 }), Faults { crashes })
+  run = Run(setup, faults)
+  tie = run.legs[0]
+  expect run.events.any(
+    each => each.fact is :abandoned(ticket, :unneeded, _) and ticket.piece == tie.piece
+  )
+  expect tie.ticks[:queued] == 1300 - 460
+  check_causes(setup, faults)
 }
 
-test "an input is waited for while its dead owner is still being asked" { check_drawn_run(772) }
+test "an input is waited for while its dead owner is still being asked" {
+  (setup, faults) = samples.asking_a_dead_owner()
+  check_causes(setup, faults)
+}
 
 // A drawn crash seldom lands in the few ticks that a summary or a request is on its way.
 test "the causes are right whichever tick a crash comes in" {
   setup = Setup(samples.fork(each(10, 160)))
   (station, downtime) = (StationId(each(0, 1)), each(1, 12, 45, 250))
   for at in 0..100 {
-    check_causes(setup, Faults { crashes: [simulation.Crash { station, at, downtime }] })
+    check_causes(setup, Faults { crashes: [Crash { station, at, downtime }] })
   }
 }
 
 test "the causes are right when a piece on the path is set aside" {
   setup = Setup(Job(samples.lopsided_fork()))
-  crash = simulation.Crash { station: samples.ash, at: 5, downtime: 200 + 13 * each(0..20) }
+  crash = Crash { station: samples.ash, at: 5, downtime: 200 + 13 * each(0..20) }
   faults = Faults { seed: each(0..3), crashes: [crash] }
   run = Run(setup, faults)
   expect run.events.any(event => event.fact == :set_aside(run.legs[0].piece))
@@ -372,7 +395,7 @@ test "the causes are right when a row would straddle free room and room that's l
     )
   )
 
-  crash = simulation.Crash { station: samples.birch, at: 20, downtime: 10 }
+  crash = Crash { station: samples.birch, at: 20, downtime: 10 }
   check_causes(setup, Faults { seed: each(0..3), crashes: [crash] })
 }
 
@@ -391,7 +414,7 @@ fn check_crashes_in_the_thick(edit rng: random.Rng, setup: Setup, faults: Faults
   start = rng.choice(starts) else return
   crashes = List.filled_by(rng.between(1, 3), at => {
     station = if at == 0 { start.station } else { StationId(rng.below(calm.machines.items.size)) }
-    simulation.Crash { station, at: start.at + rng.between(1, 40), downtime: rng.between(1, 100) }
+    Crash { station, at: start.at + rng.between(1, 40), downtime: rng.between(1, 100) }
   })
 
   check_causes(setup, Faults { ..faults, crashes })
@@ -417,6 +440,6 @@ test "the causes are right when reservations lapse" (seed: u32) {
   check_causes(setup, faults)
 
   // This crash is over before the first attempt starts, or else comes in the middle of one.
-  crash = simulation.Crash { station: StationId(1), at: each(0, rng.below(300)), downtime: 2 }
+  crash = Crash { station: StationId(1), at: each(0, rng.below(300)), downtime: 2 }
   check_causes(setup, Faults { ..faults, crashes: [crash] })
 }

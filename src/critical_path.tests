@@ -70,9 +70,7 @@ test "a piece isn't said to compute or read for longer than its sizes could take
 // With no loss, a leg has six messages to wait for: want, summary, reserve, granted, start and
 // done. A workstation that has just come back may be a round late in being asked. A leaf is asked
 // for by each piece above it in turn.
-fn check_network_is_not_blamed(seed: Int) {
-  var rng = random.new(seed)
-  (setup, faults) = samples.random_run(edit rng)
+fn check_network_is_not_blamed(setup: Setup, faults: Faults) {
   (legs, _) = path_of(setup, Faults { ..faults, loss: 0 })
   for at, leg in legs {
     messages = if at == 0 { legs.size + 3 } else { 6 }
@@ -83,7 +81,17 @@ fn check_network_is_not_blamed(seed: Int) {
 }
 
 test "a network that loses nothing is never blamed for a long wait" (seed: u32) {
-  check_network_is_not_blamed(seed)
+  var rng = random.new(seed)
+  (setup, faults) = samples.random_run(edit rng)
+  check_network_is_not_blamed(setup, faults)
+}
+
+test "asking a dead workstation for an input isn't put down to the network" {
+  (setup, faults) = samples.asking_a_dead_owner()
+  check_network_is_not_blamed(setup, faults)
+
+  // `beam` is solved at tick 271.
+  expect path_of(setup, faults).0[1].ticks[:outage] == 620 - 271
 }
 
 // Describes the fork's path when a message takes a tick.
@@ -122,10 +130,6 @@ test "two joints that each hold what the other needs are refused, and then take 
 test "a helper that comes back in time to be recruited is still blamed for the wait" {
   expect holdups(160, [Crash { station: birch, at: 0, downtime: 19 }])
     == "b: computing 20 room 23 refused 18 messages 4 outage 21 top: computing 5 messages 1"
-}
-
-test "asking a dead workstation for an input isn't put down to the network" {
-  check_network_is_not_blamed(each(772, 6971, 8275, 9952))
 }
 
 test "the crash of a workstation that had no part in the run isn't blamed" {

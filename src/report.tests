@@ -57,6 +57,10 @@ pub fn check_workstations(job: Job, run: Run) {
   expect paragraph(run.printed, 1) == expected
 }
 
+pub fn root_name(job: Job) -> Text {
+  job.pieces.first_where(each => each.parent is none)?.name else panic("a job has a root")
+}
+
 fn spaced(numbers: [Int]) -> Text { numbers.map(number => "{number}").join(" ") }
 
 // The path has to be short enough to be listed in full.
@@ -64,7 +68,7 @@ pub fn check_path(setup: Setup, run: Run) {
   job = setup.job
   :solved(solver) = run.ending else panic("the run stalled")
   expect paragraph(run.printed, 0)[0]
-    == "Solved p0 at tick {run.end}, on {job.workstations[solver].name}."
+    == "Solved {root_name(job)} at tick {run.end}, on {job.workstations[solver].name}."
 
   var history = History(job)
   for event in run.events { history.record(event) }

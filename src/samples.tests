@@ -45,6 +45,22 @@ pub fn lopsided_fork() -> Draft {
   }
 }
 
+// Birch owns `beam`, and is down from the start. Cedar solves it instead, while ash is down. Once
+// it's back, ash asks birch for `beam` again, until it gives up on birch at tick 620.
+pub fn asking_a_dead_owner() -> (Setup, Faults) {
+  job = job_of(
+    [station("ash", 100), station("birch", 100), station("cedar", 100)],
+    [piece("top", 10, 10, ["leg", "beam"]), piece("leg", 10, 100), piece("beam", 10, 100)],
+  )
+
+  crashes: List<Crash> = [
+    Crash { station: birch, at: 0, downtime: none },
+    Crash { station: ash, at: 250, downtime: 200 },
+  ]
+
+  (Setup(job, Tuning { max_delay: 1 }), Faults { crashes })
+}
+
 // A tree of any shape on uneven workstations. Some pieces need all the memory that the
 // `survivors` from w0 up have, and some summaries are too large for any one of them.
 pub fn random_job(edit rng: random.Rng, stations: Size, survivors: Size) -> Job {

@@ -1,11 +1,13 @@
 // Checks when a hopeless run ends, and the reasons that it gives, against what an observer saw.
 import random
+import ./drafts { job_of, piece, station }
+import ./job { DraftPiece }
 import ./protocol { Tick, Ticket }
-import ./report { Run, check_path, check_workstations, watch }
-import ./samples
+import ./report { Run, check_path, check_workstations, root_name, watch }
+import ./samples { ash, birch, cedar }
 import ./search { arrival, paragraph }
-import ./setup { Setup }
-import ./simulation { Faults }
+import ./setup { Setup, Tuning }
+import ./simulation { Crash, Faults }
 
 fn Run.has_summary(self, id: StationId, piece: PieceId) -> Bool {
   arrival(@events, id, piece) is not none
@@ -99,7 +101,7 @@ fn Run.lacking(self, setup: Setup, gone: Set<StationId>) -> Map<PieceId, Station
 
 fn check_stall(setup: Setup, faults: Faults, run: Run) {
   job = setup.job
-  expect paragraph(run.printed, 0)[0] == "Gave up on p0 at tick {run.end}."
+  expect paragraph(run.printed, 0)[0] == "Gave up on {root_name(job)} at tick {run.end}."
   survivors = job.station_ids().filter(id => {
     not faults.crashes.any(crash => crash.station == id and crash.downtime is none)
   })
@@ -151,18 +153,6 @@ fn check_stall(setup: Setup, faults: Faults, run: Run) {
   if lacks_memory { expect not reasons.any(reason => teamless.has(reason)) }
 }
 
-fn check_risky_run(seed: Int) {
-  var rng = random.new(seed)
-  (setup, faults) = samples.random_risky_run(edit rng)
-  check_report(setup, faults)
-}
-
-fn check_stand_in_run(seed: Int) {
-  var rng = random.new(seed)
-  (setup, faults) = samples.random_stand_in_run(edit rng)
-  check_report(setup, faults)
-}
-
 fn check_report(setup: Setup, faults: Faults) {
   run = watch(setup, faults)
   check_workstations(setup.job, run)
@@ -170,7 +160,9 @@ fn check_report(setup: Setup, faults: Faults) {
 }
 
 test "a hopeless run ends in time, and every reason that it gives is true" (seed: u32) {
-  check_risky_run(seed)
+  var rng = random.new(seed)
+  (setup, faults) = samples.random_risky_run(edit rng)
+  check_report(setup, faults)
 }
 
 test "the report is as true when workstations are avoided" (seed: u32) {
@@ -180,17 +172,109 @@ test "the report is as true when workstations are avoided" (seed: u32) {
 }
 
 test "a stall names only what the root lacks, whatever a stand-in has asked for" (seed: u32) {
-  check_stand_in_run(seed)
+  var rng = random.new(seed)
+  (setup, faults) = samples.random_stand_in_run(edit rng)
+  check_report(setup, faults)
 }
 
-test "a piece that only a stand-in wanted isn't named" { check_stand_in_run(each(17, 41, 106)) }
+// Returns a stalled run's reasons, once they've passed the checks above. Each workstation has 100
+// memory.
+fn reasons_for(
+  stations: Size,
+  pieces: List<DraftPiece>,
+  tuning: Tuning,
+  faults: Faults,
+) -> List<Text> {
+  workstations = ["ash", "birch", "cedar", "elm"][..stations].map(name => station(name, 100))
+  setup = Setup(job_of(workstations, pieces), tuning)
+  run = watch(setup, faults)
+  check_workstations(setup.job, run)
+  check_stall(setup, faults, run)
+  paragraph(run.printed, 2)[1..]
+}
 
+// With heavy loss, workstations keep presuming each other down, and pieces keep changing hands.
+const hasty = Tuning { max_delay: 1, missed_reports: 5 }
+
+const no_team = "it can't get a team together and keep in touch with it."
+
+// Cedar delivers `tie` to ash, and both crash. Birch stands in for ash, and asks elm for `tie`,
+// which no longer fits. Elm is still stuck on it after ash is back.
+test "a piece that only a stand-in wanted isn't named" {
+  pieces: List<DraftPiece> = [
+    piece("top", 10, 92, ["left", "right", "tie"]),
+    piece("left", 10, 64, ["leg"]),
+    piece("leg", 400, 149),
+    piece("right", 10, 113, ["beam"]),
+    piece("beam", 400, 44),
+    piece("tie", 400, 12),
+  ]
+
+  crashes: List<Crash> = [
+    Crash { station: cedar, at: 270, downtime: none },
+    Crash { station: ash, at: 270, downtime: 251 },
+  ]
+
+  expect reasons_for(4, pieces, Tuning { missed_reports: 5 }, Faults { seed: 306_551, crashes })
+    == [
+      "cedar is down for good.",
+      "ash can't finish leg: the workstations that are left can hold 300 of its 400 rows.",
+    ]
+}
+
+// Nobody gets past `leg`, so `beam` never has its turn.
 test "a piece that doesn't fit is named, though nobody is trying it" {
-  check_risky_run(1_621_274_685)
+  pieces: List<DraftPiece> = [
+    piece("top", 10, 100, ["leg", "beam"]),
+    piece("leg", 150, 1000),
+    piece("beam", 250, 50),
+  ]
+  faults = Faults { loss: 100, crashes: [Crash { station: cedar, at: 0, downtime: none }] }
+  expect reasons_for(3, pieces, Tuning { max_delay: 1 }, faults) == [
+    "cedar is down for good.",
+    "birch can't finish beam: the workstations that are left can hold 200 of its 250 rows.",
+  ]
 }
 
-test "a stall gives true reasons where pieces keep changing hands" {
-  check_risky_run(each(10_698, 15_749, 64_312))
+// Cedar is failing to get a team for `leg` at the end.
+test "where memory is lacking, a bad network isn't blamed as well" {
+  pieces: List<DraftPiece> = [piece("top", 250, 300, ["leg"]), piece("leg", 150, 100)]
+  faults = Faults { loss: 80, crashes: [Crash { station: birch, at: 100, downtime: none }] }
+  expect reasons_for(3, pieces, hasty, faults) == [
+    "birch is down for good.",
+    "ash can't finish top: the workstations that are left can hold 200 of its 250 rows.",
+  ]
+}
+
+// Birch ends with an attempt at `top` under way, which is its first since it last took that over.
+test "a workstation that has only just begun a piece isn't said to lack a team" {
+  pieces: List<DraftPiece> = [piece("top", 150, 300, ["leg"]), piece("leg", 10, 100)]
+  expect reasons_for(3, pieces, hasty, Faults { loss: 80 }) == ["ash can't finish top: {no_team}"]
+}
+
+// Ash owns both pieces, and has solved `leg`. Birch ends cut off, and solving the root for itself.
+test "a lack of helpers is named if the workstation's own view lacks the piece" {
+  pieces: List<DraftPiece> = [piece("top", 150, 300, ["leg"]), piece("leg", 150, 50)]
+  expect reasons_for(2, pieces, hasty, Faults { loss: 80 })
+    == ["ash can't finish top: {no_team}", "birch can't finish leg: {no_team}"]
+}
+
+// Ash ends failing to get a team for `beam`, though it knows that birch, who has that, is up.
+test "a lack of helpers isn't named if no view lacks the piece" {
+  pieces: List<DraftPiece> = [
+    piece("top", 250, 50, ["leg"]),
+    piece("leg", 10, 300, ["beam", "tie"]),
+    piece("beam", 150, 10),
+    piece("tie", 10, 100),
+  ]
+
+  crashes: List<Crash> = [
+    Crash { station: cedar, at: 400, downtime: 20 },
+    Crash { station: ash, at: 500, downtime: 300 },
+  ]
+
+  expect reasons_for(3, pieces, hasty, Faults { loss: 90, crashes })
+    == ["birch can't finish top: {no_team}"]
 }
 
 test "a piece that's going well isn't blamed for a stall" {
@@ -202,5 +286,3 @@ test "a piece that's going well isn't blamed for a stall" {
   expect simulation.machines.items.any(machine => not machine.station.calculations.is_empty())
   expect not reasons(simulation).any(reason => reason.contains("can't finish"))
 }
-
-test "where memory is lacking, a bad network isn't blamed as well" { check_risky_run(66) }
