@@ -247,8 +247,8 @@ Checked as each calculation begins, and not proved: all its inputs are on the ow
 
 Also only tested: that each reply reaches the right attempt, the checks on a job, who owns each
 piece and which is next, the critical path and its causes, when a run gives up and why, and all
-that's printed. test/speed.sh times runs of 100,000 pieces, and REVIEWS.md has the bugs that reviews
-found. The tests below run generated jobs, with crashes and lost messages. They also run them with
+that's printed. test/speed.sh times runs of 100,000 pieces.
+The tests below run generated jobs, with crashes and lost messages. They also run them with
 `--avoid`, though history.tests does so only in its check for no Outages:
 
 | In src/ | What it checks |
