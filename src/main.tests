@@ -3,14 +3,19 @@
 import json
 import server/scenarios { CommandResult, run_command }
 import ./job { Draft }
-import ./samples { frame_json }
+import ./samples { frame_json, truss_json }
 import ./setup { Tuning }
 import ./simulation { Crash, Faults }
 
 pub const frame_report: Str = embed "../examples/frame.report"
 
 pub fn with_tool(scene: fn()) {
-  scenarios.run(main, autostart: false, files: [("frame.json", frame_json)], scene)
+  scenarios.run(
+    main,
+    autostart: false,
+    files: [("frame.json", frame_json), ("truss.json", truss_json)],
+    scene,
+  )
 }
 
 pub fn expect_report(draft: Draft, options: Str, report: Str, exit_code: u8 = 0) {

@@ -6,6 +6,7 @@ import ./setup { Setup, Tuning }
 import ./simulation { Crash, Faults, Simulation }
 
 pub const frame_json: Str = embed "../examples/frame.json"
+pub const truss_json: Str = embed "../examples/truss.json"
 
 pub const ash = StationId(0)
 pub const birch = StationId(1)
